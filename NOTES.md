@@ -3,10 +3,10 @@
 ## Open questions
 SPEC.md is a brief, so these were decided here. The owner may want them otherwise.
 
-- **Is money spent on a scene before it's filmed overspending?** Not until the scene's first page is
-  filmed, and only up to its budget. It's in the real cost, but is shown apart as "committed ahead".
-  From the first page on, all of a scene's cost is set against what it has earned, so a half-filmed
-  scene that was paid for in full reads as over budget until it's finished.
+- **Is money spent on pages that aren't filmed yet overspending?** Not while the budget for those
+  pages covers it. It's in the real cost, but is shown apart as "committed ahead". Before a scene
+  begins, that goes for all its costs. Once it has begun, its invoices are set against what it has
+  earned, so a half-filmed scene that was invoiced in full reads as over budget until it's finished.
 - **What are shared rentals divided by?** By the pages of the scenes that they serve.
 - **Does a credit note reopen its purchase order?** Yes, since it undoes part of an invoice. A
   refund that won't be billed again needs the order closed, or no order on the credit.

@@ -1,3 +1,5 @@
+import ./ledger { Invoice, Order }
+import ./money { Money }
 import ./samples { march }
 
 fn chase() -> Scene {
@@ -27,4 +29,32 @@ test "a reshoot doesn't finish an unfinished scene, and extra pages don't count"
   ]
 
   expect [0, 1, 2, 3].map(day => scene.pages_filmed(march(day))) == [0, 8, 8, 24]
+}
+
+// Returns what's committed ahead and what's overspent, when the chase has these pages and costs.
+fn gaps(filmed: Int, invoiced: Int, on_order: Size) -> (Int, Int) {
+  var scene = chase()
+  scene.budget = 900
+  if Eighths.of(filmed) is some(pages) { scene.filming.push(Filming { date: march(1), pages }) }
+  scene.costs.invoices.push(Invoice { date: march(1), amount: Money(invoiced) })
+  scene.costs.orders.push(Order { date: march(1), amount: Allowance(on_order) })
+  figures = scene.own_figures(march(5))
+  (figures.ahead.to_int(:down), figures.overspend().to_int(:down))
+}
+
+test "cost on a postponed scene is committed ahead, as far as its budget goes" {
+  expect gaps(filmed: 0, invoiced: 0, on_order: 0) == (0, 0)
+  expect gaps(filmed: 0, invoiced: 200, on_order: 500) == (700, 0)
+  expect gaps(filmed: 0, invoiced: 200, on_order: 800) == (900, 100)
+}
+
+test "once a scene has begun, its invoices are set against what it has earned" {
+  expect gaps(filmed: 8, invoiced: 500, on_order: 0) == (0, 200)
+  expect gaps(filmed: 8, invoiced: 500, on_order: 400) == (400, 200)
+  expect gaps(filmed: 8, invoiced: 0, on_order: 900) == (600, 0)
+  expect gaps(filmed: 8, invoiced: 100, on_order: 0) == (0, -200)
+}
+
+test "a finished scene has nothing committed ahead" {
+  expect gaps(filmed: 24, invoiced: 800, on_order: 250) == (0, 150)
 }
