@@ -1,0 +1,77 @@
+import ./samples { march }
+
+fn valid() -> Files {
+  Files {
+    scenes: "scene,title,pages,budget\n1,Harbor,1 4/8,\"1,000\"\n2A,Storm,2,500.25\n",
+    schedule: "date,scene,pages\n2027-03-01,1,\n2027-03-01,2A,1\n2027-03-02,2A,1\n",
+    filmed: "date,scene,pages,reshoot\n2027-03-02,1,1 4/8,\n2027-03-03,1,3/8,yes\n",
+  }
+}
+
+fn refusal(files: Files) -> Text {
+  _ = read(files) catch mistake { return mistake.text() }
+  "accepted"
+}
+
+// Each of these returns what's said when `row` is added to one of the valid files.
+fn with_scene(row: Str) -> Text { refusal(Files { ..valid(), scenes: valid().scenes + row }) }
+
+fn with_slot(row: Str) -> Text {
+  refusal(Files { ..valid(), schedule: valid().schedule + row })
+}
+
+fn with_filming(row: Str) -> Text { refusal(Files { ..valid(), filmed: valid().filmed + row }) }
+
+test "a scene gets its budget, its schedule and its filming" {
+  scene = read(valid()).scenes[0]
+  expect (scene.name, scene.title, scene.pages) == ("1", "Harbor", 12)
+  expect scene.budget == 1000
+  expect scene.schedule == [Slot { date: march(1), pages: 12 }]
+  expect scene.filming == [
+    Filming { date: march(2), pages: 12 },
+    Filming { date: march(3), pages: 3, is_reshoot: true },
+  ]
+}
+
+test "a spreadsheet's habits are accepted" {
+  filmed = "\u{feff}Reshoot, Scene ,PAGES,Date,Notes\r\n,,,,\r\nNo, 2a ,0.5,2027-03-02,rain\r\n"
+  expect read(Files { ..valid(), filmed }).scenes[1].filming
+    == [Filming { date: march(2), pages: 4 }]
+}
+
+test "mistakes in the scenes" {
+  expect with_scene("2a,,1,5") == `scenes.csv, line 4: "2a" is listed twice`
+  expect with_scene(",,1,5") == `scenes.csv, line 4: "scene" can't be blank`
+  expect with_scene("3,,1,-5") == `scenes.csv, line 4: "budget" should be 0 or more, not "-5"`
+  expect with_scene("3,,1,tbd")
+    == `scenes.csv, line 4: "budget" should be an amount such as 1250.50, not "tbd"`
+  expect with_scene("3,,1,92233720368547758")
+    == "scenes.csv, line 4: the amounts add up to more than can be counted"
+  expect with_scene("3,,1152921504606846975 1/8,0")
+    == "scenes.csv, line 4: the pages add up to more than can be counted"
+  expect refusal(Files { ..valid(), scenes: "scene,pages,budget\n" })
+    == "scenes.csv, line 1: there are no scenes"
+}
+
+test "the schedule has to hold each scene exactly" {
+  expect with_scene("3,,2,5")
+    == "scenes.csv, line 4: scene 3 has 2 pages that aren't in schedule.csv"
+  expect with_slot("2027-03-03,1,1/8")
+    == "schedule.csv, line 5: scene 1 has only 0 pages left to schedule"
+  expect with_slot("2027-03-03,9,") == `schedule.csv, line 5: there's no scene "9"`
+}
+
+test "mistakes in what was filmed" {
+  expect with_filming("3/4/27,1,1,")
+    == `filmed.csv, line 4: "date" should be a date such as 2027-03-01, not "3/4/27"`
+  expect with_filming("2027-03-04,1,1/3,")
+    == `filmed.csv, line 4: "pages" should be a length in eighths such as 2 3/8, not "1/3"`
+  expect with_filming("2027-03-04,1,1,maybe")
+    == `filmed.csv, line 4: "reshoot" should be yes, no or blank, not "maybe"`
+  expect with_filming("2027-03-04,\"1") == "filmed.csv, line 4: a quote isn't closed"
+}
+
+test "a misspelled column can't turn a reshoot into new work" {
+  expect refusal(Files { ..valid(), filmed: "date,scene,pages,re-shoot\n" })
+    == `filmed.csv, line 1: there's no "reshoot" column`
+}

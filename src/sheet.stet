@@ -1,0 +1,83 @@
+// Reads the rows and cells of one CSV file, and says where a mistake is.
+import csv
+import time { Date }
+import unicode
+import ./money { Allowance, Money }
+import ./pages { Eighths }
+
+pub data Mistake { file: Text, line: Int, message: Text }
+
+Mistake is Shown {
+  fn text(self) -> Text { "{@file}, line {@line}: {@message}" }
+}
+
+pub type Sheet { file: Text, reader: csv.Reader }
+
+// The sheet has to have each of `columns`, in any order or case. It may have others too.
+pub fn Sheet.open(file: Str, text: Str, columns: [Str]) -> Sheet {
+  var reader = csv.named_reader(text, ',') catch e { fail not_csv(file, e) }
+  reader.rename_columns(name => name.trim().lower_ascii()) catch e { fail not_csv(file, e) }
+  for column in columns {
+    if not reader.names.any(name => name == column) {
+      fail Mistake { file, line: 1, message: "there's no \"{column}\" column" }
+    }
+  }
+
+  Sheet { file, reader }
+}
+
+fn not_csv(file: Str, error: csv.ParseError) -> Mistake {
+  Mistake { file, line: error.line, message: "{error.kind.message()}" }
+}
+
+// Moves to the next row that isn't blank, and returns false if there's none.
+pub fn Sheet.next(edit self) -> Bool {
+  loop {
+    has_row = @reader.next() catch e { fail not_csv(@file, e) }
+    if not has_row or @reader.row.any(cell => not cell.is_blank()) { return has_row }
+  }
+}
+
+pub fn Sheet.line(self) -> Int { @reader.line }
+
+pub fn Sheet.mistake(self, message: Str) -> Mistake {
+  Mistake { file: @file, line: @line(), message }
+}
+
+// An optional column that the sheet doesn't have reads as blank.
+pub fn Sheet.cell(self, column: Str) -> Str { unicode.trim(@reader.get(column) else "") }
+
+pub fn Sheet.is_blank(self, column: Str) -> Bool { @cell(column).is_empty() }
+
+fn Sheet.wrong(self, column: Str, wanted: Str) -> Mistake {
+  @mistake("\"{column}\" should be {wanted}, not \"{@cell(column)}\"")
+}
+
+pub fn Sheet.name(self, column: Str) -> Text {
+  if @is_blank(column) { fail @mistake("\"{column}\" can't be blank") }
+  @cell(column)
+}
+
+pub fn Sheet.date(self, column: Str) -> Date {
+  Date.parse(@cell(column)) else fail @wrong(column, "a date such as 2027-03-01")
+}
+
+pub fn Sheet.amount(self, column: Str) -> Money {
+  money.read(@cell(column)) else fail @wrong(column, "an amount such as 1250.50")
+}
+
+pub fn Sheet.allowance(self, column: Str) -> Allowance {
+  Allowance.of(@amount(column)) else fail @wrong(column, "0 or more")
+}
+
+pub fn Sheet.pages(self, column: Str) -> Eighths {
+  pages.read(@cell(column)) else fail @wrong(column, "a length in eighths such as 2 3/8")
+}
+
+pub fn Sheet.is_yes(self, column: Str) -> Bool {
+  match @cell(column).lower_ascii() {
+    "yes" | "y" | "true" => true
+    "no" | "n" | "false" | "" => false
+    else => fail @wrong(column, "yes, no or blank")
+  }
+}
