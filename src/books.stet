@@ -1,25 +1,41 @@
 // Builds a production from the accountant's files, and checks that they agree with each other.
 import unicode { name_key }
+import ./ledger { Invoice, Ledger, Order }
 import ./money { Allowance, Money }
 import ./pages { Eighths }
 import ./production { Production }
+import ./rental { Rental }
 import ./scene { Filming, Scene, Slot }
 import ./sheet { Mistake, Sheet }
 
 // The text of each file.
-pub data Files { scenes: Text, schedule: Text, filmed: Text }
+pub data Files {
+  scenes: Text,
+  schedule: Text,
+  filmed: Text,
+  rentals: Text,
+  orders: Text,
+  invoices: Text,
+}
 
 pub fn read(files: Files) -> Production {
   var books = Books {}
   books.read_scenes(files.scenes)
   books.read_schedule(files.schedule)
   books.read_filmed(files.filmed)
+  books.read_rentals(files.rentals)
+  books.read_orders(files.orders)
+  books.read_invoices(files.invoices)
   books.production
 }
 
+// What a cost is charged to, by its position in the production.
+type Account = scene(Size) | rental(Size)
+
 type Books {
   production: Production = Production { scenes: [] },
-  scene_positions: Map<Text, Size> = Map(),
+  accounts: Map<Text, Account> = Map(),
+  orders: Map<Text, (Account, Size)> = Map(),  // Each order's position in its account's ledger.
   scene_lines: List<Int> = [],
   // Every later sum is of some of the numbers that were read. So if these totals fit, they all do.
   money_read: Money = 0,
@@ -30,7 +46,7 @@ fn Books.read_scenes(edit self, text: Str) {
   var sheet = Sheet.open("scenes.csv", text, ["scene", "pages", "budget"])
   while sheet.next() {
     name = sheet.name("scene")
-    if @scene_positions.has(name_key(name)) { fail sheet.mistake("\"{name}\" is listed twice") }
+    @add_account(sheet, name, :scene(@production.scenes.size))
     scene = Scene {
       name,
       title: sheet.cell("title"),
@@ -38,7 +54,6 @@ fn Books.read_scenes(edit self, text: Str) {
       budget: @read_allowance(sheet, "budget"),
     }
 
-    @scene_positions[name_key(name)] = @production.scenes.size
     @scene_lines.push(sheet.line())
     @production.scenes.push(scene)
   }
@@ -89,8 +104,103 @@ fn Books.read_filmed(edit self, text: Str) {
   }
 }
 
+fn Books.read_rentals(edit self, text: Str) {
+  var sheet = Sheet.open("rentals.csv", text, ["rental", "budget", "scenes"])
+  while sheet.next() {
+    name = sheet.name("rental")
+    @add_account(sheet, name, :rental(@production.rentals.size))
+    rental = Rental { name, budget: @read_allowance(sheet, "budget"), serves: @read_served(sheet) }
+    @production.rentals.push(rental)
+  }
+}
+
+// Returns the scenes in the order of scenes.csv, so that how they're listed can't move an odd cent.
+fn Books.read_served(self, sheet: Sheet) -> List<Size> {
+  listed = sheet.name("scenes")
+  if name_key(listed) == "all" {
+    return List.filled_by(@production.scenes.size, at => Size(at))
+  }
+
+  var served = Set<Size>()
+  for name in listed.replace(",", ";").split(';') {
+    if not served.add(@find_scene(sheet, name.trim())) {
+      fail sheet.mistake("scene {name.trim()} is listed twice")
+    }
+  }
+
+  served.keys().sorted()
+}
+
+fn Books.read_orders(edit self, text: Str) {
+  var sheet = Sheet.open("orders.csv", text, ["order", "date", "for", "amount"])
+  while sheet.next() {
+    number = sheet.name("order")
+    if @orders.has(name_key(number)) { fail sheet.mistake("order {number} is listed twice") }
+    account = @find_account(sheet)
+    date = sheet.date("date")
+    closed = if sheet.is_blank("closed") { none } else { some(sheet.date("closed")) }
+    if closed is some(day) and day < date {
+      fail sheet.mistake("order {number} is closed before its date")
+    }
+
+    order = Order { date, amount: @read_allowance(sheet, "amount"), closed }
+    @orders[name_key(number)] = (account, @ledger(account).orders.size)
+    @ledger(account).orders.push(order)
+  }
+}
+
+fn Books.read_invoices(edit self, text: Str) {
+  var sheet = Sheet.open("invoices.csv", text, ["invoice", "date", "order", "for", "amount"])
+  var seen = Set<(Text, Text)>()
+  while sheet.next() {
+    number = sheet.name("invoice")
+    if not seen.add((name_key(sheet.cell("vendor")), name_key(number))) {
+      fail sheet.mistake("invoice {number} is listed twice")
+    }
+
+    invoice = Invoice { date: sheet.date("date"), amount: sheet.amount("amount") }
+    @count_money(sheet, invoice.amount)
+    if sheet.is_blank("order") {
+      @ledger(@find_account(sheet)).invoices.push(invoice)
+    } else {
+      (account, at) = @find_order(sheet)
+      @ledger(account).orders[at].invoices.push(invoice)
+    }
+  }
+}
+
+fn Books.add_account(edit self, sheet: Sheet, name: Str, account: Account) {
+  if @accounts.has(name_key(name)) { fail sheet.mistake("the name \"{name}\" is already used") }
+  @accounts[name_key(name)] = account
+}
+
 fn Books.find_scene(self, sheet: Sheet, name: Str) -> Size {
-  @scene_positions.get(name_key(name)) else fail sheet.mistake("there's no scene \"{name}\"")
+  some(:scene(at)) =
+    @accounts.get(name_key(name)) else fail sheet.mistake("there's no scene \"{name}\"")
+  at
+}
+
+fn Books.find_account(self, sheet: Sheet) -> Account {
+  name = sheet.name("for")
+  @accounts.get(name_key(name)) else fail sheet.mistake("there's no scene or rental \"{name}\"")
+}
+
+fn Books.find_order(self, sheet: Sheet) -> (Account, Size) {
+  number = sheet.cell("order")
+  (account, at) =
+    @orders.get(name_key(number)) else fail sheet.mistake("there's no order \"{number}\"")
+  if not sheet.is_blank("for") and @find_account(sheet) != account {
+    fail sheet.mistake("order {number} isn't for \"{sheet.cell("for")}\"")
+  }
+
+  (account, at)
+}
+
+fn Books.ledger(self, account: Account) -> edit Ledger {
+  match account {
+    :scene(at) => @production.scenes[at].costs
+    :rental(at) => @production.rentals[at].costs
+  }
 }
 
 fn Books.read_pages(edit self, sheet: Sheet) -> Eighths {

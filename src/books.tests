@@ -5,6 +5,9 @@ fn valid() -> Files {
     scenes: "scene,title,pages,budget\n1,Harbor,1 4/8,\"1,000\"\n2A,Storm,2,500.25\n",
     schedule: "date,scene,pages\n2027-03-01,1,\n2027-03-01,2A,1\n2027-03-02,2A,1\n",
     filmed: "date,scene,pages,reshoot\n2027-03-02,1,1 4/8,\n2027-03-03,1,3/8,yes\n",
+    rentals: "rental,budget,scenes\nCrane,300,2a; 1\nVan,70,ALL\n",
+    orders: "order,date,for,amount,closed\nP1,2027-03-01,crane,300,\nP2,2027-03-01,1,90,2027-03-04\n",
+    invoices: "invoice,vendor,date,order,for,amount\n7,Ace,2027-03-02,p1,,120\n7,Bay,2027-03-03,,2A,(5)\n",
   }
 }
 
@@ -21,6 +24,12 @@ fn with_slot(row: Str) -> Text {
 }
 
 fn with_filming(row: Str) -> Text { refusal(Files { ..valid(), filmed: valid().filmed + row }) }
+fn with_rental(row: Str) -> Text { refusal(Files { ..valid(), rentals: valid().rentals + row }) }
+fn with_order(row: Str) -> Text { refusal(Files { ..valid(), orders: valid().orders + row }) }
+
+fn with_invoice(row: Str) -> Text {
+  refusal(Files { ..valid(), invoices: valid().invoices + row })
+}
 
 test "a scene gets its budget, its schedule and its filming" {
   scene = read(valid()).scenes[0]
@@ -40,7 +49,7 @@ test "a spreadsheet's habits are accepted" {
 }
 
 test "mistakes in the scenes" {
-  expect with_scene("2a,,1,5") == `scenes.csv, line 4: "2a" is listed twice`
+  expect with_scene("2a,,1,5") == `scenes.csv, line 4: the name "2a" is already used`
   expect with_scene(",,1,5") == `scenes.csv, line 4: "scene" can't be blank`
   expect with_scene("3,,1,-5") == `scenes.csv, line 4: "budget" should be 0 or more, not "-5"`
   expect with_scene("3,,1,tbd")
@@ -74,4 +83,41 @@ test "mistakes in what was filmed" {
 test "a misspelled column can't turn a reshoot into new work" {
   expect refusal(Files { ..valid(), filmed: "date,scene,pages,re-shoot\n" })
     == `filmed.csv, line 1: there's no "reshoot" column`
+}
+
+test "each cost goes to its scene or rental, and each invoice to its order" {
+  production = read(valid())
+  settled = Invoice { date: march(2), amount: 120 }
+  expect production.rentals.map(rental => rental.serves) == [[0, 1], [0, 1]]
+  expect production.rentals[0].costs
+    == Ledger { orders: [Order { date: march(1), amount: 300, invoices: [settled] }] }
+  expect production.scenes[0].costs
+    == Ledger { orders: [Order { date: march(1), amount: 90, closed: march(4) }] }
+  expect production.scenes[1].costs == Ledger { invoices: [Invoice { date: march(3), amount: -5 }] }
+}
+
+test "mistakes in the rentals" {
+  expect with_rental("2A,5,1") == `rentals.csv, line 4: the name "2A" is already used`
+  expect with_rental("Boat,5,") == `rentals.csv, line 4: "scenes" can't be blank`
+  expect with_rental("Boat,5,1;Van") == `rentals.csv, line 4: there's no scene "Van"`
+  expect with_rental("Boat,5,\"1, 1\"") == "rentals.csv, line 4: scene 1 is listed twice"
+}
+
+test "mistakes in the orders" {
+  expect with_order("p2,2027-03-01,1,5,") == "orders.csv, line 4: order p2 is listed twice"
+  expect with_order("P3,2027-03-01,Boat,5,")
+    == `orders.csv, line 4: there's no scene or rental "Boat"`
+  expect with_order("P3,2027-03-02,1,5,2027-03-01")
+    == "orders.csv, line 4: order P3 is closed before its date"
+}
+
+test "an invoice that could count twice, or nowhere, is refused" {
+  expect with_invoice("7,ACE,2027-03-09,,1,120")
+    == "invoices.csv, line 4: invoice 7 is listed twice"
+  expect with_invoice("8,Ace,2027-03-09,P9,1,5") == `invoices.csv, line 4: there's no order "P9"`
+  expect with_invoice("8,Ace,2027-03-09,P1,1,5") == `invoices.csv, line 4: order P1 isn't for "1"`
+  expect with_invoice("8,Ace,2027-03-09,,,5") == `invoices.csv, line 4: "for" can't be blank`
+  expect with_invoice("8,Ace,2027-03-09,P1,Crane,5") == "accepted"
+  expect refusal(Files { ..valid(), invoices: "invoice,date,po,for,amount\n" })
+    == `invoices.csv, line 1: there's no "order" column`
 }
