@@ -47,6 +47,16 @@ pub fn Ledger.cost(self, day: Date) -> Money {
 // Returns the part of the real cost that hasn't been invoiced yet.
 pub fn Ledger.on_order(self, day: Date) -> Money { @orders.sum(order => order.unsettled(day)) }
 
+// Adds each day on which the ledger has an entry.
+pub fn Ledger.add_dates(self, edit dates: Set<Date>) {
+  for invoice in @invoices { dates.add(invoice.date) }
+  for order in @orders {
+    dates.add(order.date)
+    if order.closed is some(closed) { dates.add(closed) }
+    for invoice in order.invoices { dates.add(invoice.date) }
+  }
+}
+
 // The harm to rule out is that the cost rises just because the paperwork arrived.
 pub proof fn an_invoice_within_its_order_costs_nothing_more(
   before: Order,

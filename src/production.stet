@@ -45,3 +45,20 @@ pub fn Production.on_order(self, day: Date) -> Money {
   @scenes.sum(scene => scene.costs.on_order(day))
     + @rentals.sum(rental => rental.costs.on_order(day))
 }
+
+// Returns the shooting days of the original schedule, in order.
+pub fn Production.scheduled_dates(self) -> List<Date> {
+  Set.of(@scenes.flat_map(scene => scene.schedule.map(slot => slot.date))).keys().sorted()
+}
+
+// Returns the days on which anything was filmed, ordered, invoiced or closed, in order.
+pub fn Production.recorded_dates(self) -> List<Date> {
+  var dates = Set<Date>()
+  for rental in @rentals { rental.costs.add_dates(edit dates) }
+  for scene in @scenes {
+    scene.costs.add_dates(edit dates)
+    for each in scene.filming { dates.add(each.date) }
+  }
+
+  dates.keys().sorted()
+}

@@ -1,0 +1,38 @@
+// The plan, the finished work and the real cost, added up through time.
+import time { Date }
+import ./figures { Figures }
+import ./money { Money }
+import ./production { Production }
+
+pub data Curves {
+  plan: List<Milestone>,  // One for each scheduled day, including those still to come.
+  history: List<Point>,   // One for each day on which anything happened, and for the report's date.
+} where not plan.is_empty() and not history.is_empty()
+
+pub data Milestone { date: Date, planned: Money }
+pub data Point { date: Date, figures: Figures }
+
+// Whatever is recorded after `as_of` is left out, so an earlier report can be made again.
+pub fn of(production: Production, as_of: Date) -> Curves {
+  scheduled = production.scheduled_dates()
+  plan =
+    scheduled.map(date => Milestone { date, planned: point_on(production, date).figures.planned })
+
+  var dates = (scheduled + production.recorded_dates()).filter(date => date < as_of).sorted()
+  dates.dedup()
+  dates.push(as_of)
+  Curves { plan, history: dates.map(date => point_on(production, date)) }
+}
+
+fn point_on(production: Production, date: Date) -> Point {
+  Point { date, figures: figures.total(production.by_scene(date)) }
+}
+
+pub fn Curves.latest(self) -> read Point { @history[@history.size - 1] }
+
+// Returns the date of the latest record. If there's none yet, it's the eve of the shoot.
+pub fn default_date(production: Production) -> Date {
+  if production.recorded_dates().last() is some(latest) { return latest }
+  first = production.scheduled_dates().first() else panic("a production has a schedule")
+  first.plus_days(-1) else first
+}

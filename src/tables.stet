@@ -1,0 +1,42 @@
+// The figures as CSV, so that an accountant can check them to the cent.
+import csv
+import time { Date }
+import ./curves { Curves }
+import ./figures { Figures }
+import ./production { Production }
+
+const figure_columns: List<Text> = [
+  "planned", "earned", "real_cost", "committed_ahead", "overspend",
+]
+
+fn cells(figures: Figures) -> List<Text> {
+  [figures.planned, figures.earned, figures.cost, figures.ahead, figures.overspend()].map(
+    amount => amount.text()
+  )
+}
+
+// Returns a row for each point of the curves. Days that are still to come have only their plan.
+pub fn by_day(curves: Curves) -> Text {
+  var out = csv.Writer.for_programs(',', line_ending: :lf)
+  out.write_row(["date"] + figure_columns)
+  for point in curves.history { out.write_row([point.date.text()] + cells(point.figures)) }
+  for milestone in curves.plan {
+    if milestone.date <= curves.latest().date { continue }
+    out.write_row([milestone.date.text(), milestone.planned.text(), "", "", "", ""])
+  }
+
+  out.take_text()
+}
+
+// Returns a row for each scene, with its shares of the rentals. Names come from outside, so they're
+// guarded against a spreadsheet running them as formulas.
+pub fn by_scene(production: Production, as_of: Date) -> Text {
+  var out = csv.Writer.for_people(',', line_ending: :lf)
+  out.write_row(["scene", "title", "budget"] + figure_columns)
+  for at, figures in production.by_scene(as_of) {
+    scene = production.scenes[at]
+    out.write_row([scene.name, scene.title, figures.budget.text()] + cells(figures))
+  }
+
+  "\u{feff}" + out.take_text()  // Without the byte-order mark, Excel garbles accents.
+}
