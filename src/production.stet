@@ -62,3 +62,7 @@ pub fn Production.recorded_dates(self) -> List<Date> {
 
   dates.keys().sorted()
 }
+
+pub fn Production.is_all_filmed(self, day: Date) -> Bool {
+  @scenes.all(scene => scene.pages_filmed(day) == scene.pages)
+}
