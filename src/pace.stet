@@ -8,14 +8,23 @@ import ./production { Production }
 pub type Days = Decimal(1)
 
 pub data Pace {
-  elapsed: Size,  // Shooting days so far. They stop adding up at the wrap.
-  done: Days,     // How many days the schedule gave to as much work as has been filmed.
-  wrap: Date,     // When the last page was filmed, or will be if the rest takes its planned time.
+  scheduled: Size,  // Shooting days in the original schedule.
+  elapsed: Size,    // Shooting days so far. They stop adding up at the wrap.
+  done: Days,       // How many days the schedule gave to as much work as has been filmed.
+  wrap: Date,       // When the last page was filmed, or will be if the rest takes its planned time.
   is_wrapped: Bool,
 }
 
 // It's negative when filming is early.
 pub fn Pace.days_behind(self) -> Days { Days(@elapsed) - @done }
+
+// Returns the days behind that still have to be made up. Any more than the work that's left have
+// been lived through already, and paid for.
+pub fn Pace.days_to_make_up(self) -> Days {
+  claim result >= 0
+
+  max(min(@days_behind(), Days(@scheduled) - @done), 0)
+}
 
 pub fn of(production: Production, curves: Curves, calendar: Calendar) -> Pace {
   latest = curves.latest()
@@ -24,11 +33,17 @@ pub fn of(production: Production, curves: Curves, calendar: Calendar) -> Pace {
   elapsed = calendar.days_by(wrapped?.date else latest.date)
   done = days_done(plan, latest.figures.earned, elapsed)
   if wrapped is some(point) {
-    return Pace { elapsed, done, wrap: point.date, is_wrapped: true }
+    return Pace { scheduled: plan.size, elapsed, done, wrap: point.date, is_wrapped: true }
   }
 
   days_left = max(plan.size - done.to_int(:floor), 1)
-  Pace { elapsed, done, wrap: calendar.days_after(latest.date, days_left), is_wrapped: false }
+  Pace {
+    scheduled: plan.size,
+    elapsed,
+    done,
+    wrap: calendar.days_after(latest.date, days_left),
+    is_wrapped: false,
+  }
 }
 
 // `plan` has the running total at the end of each scheduled day. A part of a day is rounded away

@@ -43,6 +43,7 @@ test "filming early is ahead" {
 test "past the schedule's end, its working week goes on" {
   pace = pace_on(16, [(100, 5, 5), (100, 8, later)])
   expect pace.days_behind() == 7  // The 8th to the 12th, the 15th and the 16th.
+  expect pace.days_to_make_up() == 1
   expect pace_on(12, [(100, 5, 5), (100, 8, later)]).wrap == march(15)
   expect pace_on(5, [(100, 4, 4), (100, 5, later)]).wrap == march(8)
   expect pace_on(12, [(100, 6, 6), (100, 8, later)]).wrap == march(13)
