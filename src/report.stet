@@ -1,0 +1,64 @@
+// All that the chart says about a production on one day.
+import time { Date }
+import ./calendar { Calendar }
+import ./curves { Curves }
+import ./figures { Figures }
+import ./forecast { Forecast }
+import ./money { Money }
+import ./pace { Pace }
+import ./production { Production }
+
+pub data Report {
+  title: Text,
+  currency: Text,
+  as_of: Date,
+  now: Figures,
+  on_order: Money,
+  curves: Curves,
+  calendar: Calendar,
+  pace: Pace,
+  forecast: Forecast,
+  scenes: List<SceneLine>,
+  reshoot_dates: List<Date>,
+}
+
+pub data SceneLine { name: Text, title: Text, pages: Int, pages_filmed: Int, figures: Figures }
+
+pub fn of(production: Production, as_of: Date, title: Str = "", currency: Str = "$") -> Report {
+  history = curves.of(production, as_of)
+  days = calendar.of(production, as_of)
+  progress = pace.of(production, history, days)
+  now = history.latest().figures
+  by_scene = production.by_scene(as_of)
+
+  var scenes = List<SceneLine>(), reshoots = Set<Date>()
+  for at, scene in production.scenes {
+    scenes.push(SceneLine {
+      name: scene.name,
+      title: scene.title,
+      pages: scene.pages,
+      pages_filmed: scene.pages_filmed(as_of),
+      figures: by_scene[at],
+    })
+
+    for each in scene.filming {
+      if each.is_reshoot and each.date <= as_of { reshoots.add(each.date) }
+    }
+  }
+
+  Report {
+    title,
+    currency,
+    as_of,
+    now,
+    on_order: production.on_order(as_of),
+    curves: history,
+    calendar: days,
+    pace: progress,
+    forecast: forecast.of(now, forecast.rate_of(by_scene), progress),
+    scenes,
+    reshoot_dates: reshoots.keys().sorted(),
+  }
+}
+
+pub fn Report.show(self, amount: Money) -> Text { money.show(amount, @currency) }

@@ -1,0 +1,43 @@
+import ./production { Production }
+import ./samples { march, postponed_storm, short_film }
+
+fn headlines(production: Production, day: Int) -> List<Text> {
+  made = report.of(production, march(day))
+  [schedule(made).headline, spending(made).headline, final_cost(made).headline]
+}
+
+test "a production that looks cheap is shown to be both behind and overspending" {
+  expect headlines(postponed_storm(), 2)
+    == ["0.8 shooting days behind", "$300 over budget", "$8,300 to $10,725"]
+
+  made = report.of(postponed_storm(), march(2))
+  expect subtitle(made) == "As of Tue 2 Mar 2027 · shooting day 2 of 4 · 2 of 4 pages filmed"
+  expect schedule(made).detail == "$4,000 of the work that's due isn't filmed"
+  expect spending(made).detail == "$2,300 used, for work worth $2,000"
+  expect caution(made)
+    == "Real cost is $3,200 below the plan only because filming is behind. It isn't a saving."
+}
+
+test "behind without overspending, and overspending without being behind" {
+  expect headlines(short_film("2027-03-01,1,1,", "A,2027-03-01,,1,1000"), 2)
+    == ["1 shooting day behind", "On budget", "$8,000 to $10,000"]
+
+  overspent = short_film("2027-03-01,1,1,", "A,2027-03-01,,1,1100.01")
+  expect headlines(overspent, 1) == ["On schedule", "$100.01 over budget", "$8,101 to $8,801"]
+  expect caution(report.of(overspent, march(1))) is none
+}
+
+test "a production that looks dear may only be early" {
+  early = short_film("2027-03-01,1,1,\n2027-03-01,2,1,", "A,2027-03-01,,2,5400")
+  expect headlines(early, 1) == ["1 shooting day ahead", "$600 under budget", "$7,200 to $7,400"]
+  expect caution(report.of(early, march(1)))
+    == "Real cost is $4,400 above the plan only because work was filmed or committed early."
+}
+
+test "before the shoot and after the wrap, the final cost is one exact figure" {
+  expect headlines(short_film("", ""), 0) == ["On schedule", "On budget", "$8,000"]
+
+  filmed = [1, 2, 3, 4].map(scene => "2027-03-05,{scene},1,").join("\n")
+  expect headlines(short_film(filmed, "A,2027-03-09,,2,8200.50"), 20)
+    == ["1 shooting day behind", "$200.50 over budget", "$8,200.50"]
+}
