@@ -4,20 +4,26 @@ import io
 import system
 import time { Date }
 import ./books
+import ./calendar { OutOfDates }
+import ./chart
 import ./curves
+import ./forecast { TooLarge }
+import ./report
 import ./sheet { Mistake }
 import ./tables
 
-// Compares a film's planned cost, finished work and real cost. FOLDER holds scenes.csv,
+// Charts a film's planned cost, finished work and real cost. FOLDER holds scenes.csv,
 // schedule.csv, filmed.csv, rentals.csv, orders.csv and invoices.csv.
 data Options {
   folder: cli.File,
-  out: cli.File?,          // save to FILE, in place of printing
-  as_of: Date?,            // report as of the end of DATE (default: the latest record's)
-  format: Format = :days,  // a CSV table by day or by scene
+  out: cli.File?,  // save to FILE, in place of printing
+  as_of: Date?,  // report as of the end of DATE (default: the latest record's)
+  format: Format = :chart,  // the SVG chart, or a CSV table by day or by scene
+  title: Text = "Shooting cost progress",  // the chart's heading
+  currency: Text = "$",  // what the chart writes before an amount
 }
 
-type Format = days | scenes
+type Format = chart | days | scenes
 
 Options is cli.Cli {
   folder as "FOLDER", out as "-o --out FILE", as_of as "--as-of DATE", format as "--format"
@@ -46,6 +52,7 @@ fn render(files: books.Files, options: Options) -> Text {
   production = books.read(files)
   as_of = options.as_of else curves.default_date(production)
   match options.format {
+    :chart => chart.draw(report.of(production, as_of, options.title, options.currency))
     :days => tables.by_day(curves.of(production, as_of))
     :scenes => tables.by_scene(production, as_of)
   }
@@ -60,6 +67,8 @@ fn main() -> u8 {
   output = render(read_files(options.folder.path(), options.out?.path()), options) catch e {
     return match e {
       Mistake(mistake) => complain(1, mistake.text())
+      TooLarge(_) => complain(1, "the forecast is more than can be counted")
+      OutOfDates(_) => complain(1, "the shoot would end after the year 9999")
       WouldOverwriteInput(_) => complain(2, "--out is one of the input files")
       io.Error(error) => complain(2, "{error}")
     }
