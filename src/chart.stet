@@ -3,12 +3,13 @@ import markup
 import ./frame
 import ./plot
 import ./report { Report }
-import ./svg { Area, Color, Font }
+import ./svg { Area, Color, Font, Spot }
 import ./wording { Finding }
 
 const width = 1200.0
 const height = 840.0
 const margin = 36.0
+const reshoot_key_width = 80.0
 const plot_area = Area { left: 92.0, top: 272.0, right: 970.0, bottom: 792.0 }
 
 pub fn draw(report: Report) -> Text {
@@ -68,7 +69,7 @@ fn legend(report: Report) -> List<Html> {
     (:ahead_fill, 12.0, "Committed ahead of filming"),
   ]
 
-  room = width - 2.0 * margin - 44.0 * F64(entries.size)
+  room = width - 2.0 * margin - 44.0 * F64(entries.size) - reshoot_key_width
   font = Font {}.fitting(entries.map(entry => entry.2).join(""), room)
   var shapes = List<Html>(), x = margin
   for (color, thickness, label) in entries {
@@ -76,6 +77,11 @@ fn legend(report: Report) -> List<Html> {
     shapes.push(svg.rectangle(Area { left: x, top, right: x + 24.0, bottom }, color))
     shapes.push(svg.text(x + 31.0, 232.5, label, font))
     x += 44.0 + font.width_of(label)
+  }
+
+  if not report.reshoot_dates.is_empty() {
+    shapes.push(svg.triangle(Spot { x: x + 5.0, y: 228.0 }, :cost))
+    shapes.push(svg.text(x + 17.0, 232.5, "Reshoot", font))
   }
 
   shapes

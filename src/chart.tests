@@ -9,6 +9,8 @@ test "the chart states its findings and today's totals" {
       ">Planned: $6,000<",
       ">Filmed, at budget: $2,000<",
       ">Real cost: $2,800<",
+      ">Likely wrap 5 Mar<",
+      ">Reshoot<",
     )
   )
 }

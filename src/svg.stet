@@ -45,6 +45,11 @@ pub fn polygon(spots: [Spot], color: Color, opacity: F64 = 1.0) -> Html {
   "<polygon points=\"{points(spots)}\" fill=\"{color.hex}\" fill-opacity=\"{opacity}\"/>\n"
 }
 
+pub fn triangle(center: Spot, color: Color) -> Html {
+  corners = [(-5.0, 4.0), (5.0, 4.0), (0.0, -5.0)]
+  polygon(corners.map(((x, y)) => Spot { x: center.x + x, y: center.y + y }), color)
+}
+
 pub fn rectangle(area: Area, color: Color, radius: F64 = 0.0, opacity: F64 = 1.0) -> Html {
   (width, height) = (number(area.right - area.left), number(area.bottom - area.top))
   """
