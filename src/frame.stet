@@ -31,9 +31,9 @@ pub fn around(report: Report, area: Area) -> Frame {
 }
 
 fn Frame.days(self) -> Int { time.days_between(@first, @last) + 1 }
-fn Frame.day_width(self) -> F64 { (@area.right - @area.left) / F64(@days()) }
+pub fn Frame.day_width(self) -> F64 { (@area.right - @area.left) / F64(@days()) }
 
-fn Frame.start_of(self, date: Date) -> F64 {
+pub fn Frame.start_of(self, date: Date) -> F64 {
   @area.left + F64(time.days_between(@first, date)) * @day_width()
 }
 

@@ -1,11 +1,12 @@
 // Draws the three curves, and all that's marked on them.
 import markup
+import ./brackets
 import ./fan
 import ./figures { Figures }
 import ./frame { Frame }
 import ./money { Money }
 import ./report { Report }
-import ./svg { Anchor, Font, Spot }
+import ./svg { Anchor, Color, Font, Spot }
 import ./wording
 
 pub fn draw(report: Report, frame: Frame) -> List<Html> {
@@ -23,7 +24,19 @@ pub fn draw(report: Report, frame: Frame) -> List<Html> {
   shapes.push(svg.line(plan, :plan, 4.5))
   shapes.push(svg.line(earned, :earned, 3.0))
   shapes.push(svg.line(cost, :cost, 2.0))
-  shapes
+
+  (now, today) = (report.now, frame.end_of(report.as_of))
+  for (amount, color) in [
+    (now.planned, Color.plan),
+    (now.earned, Color.earned),
+    (now.cost, Color.cost),
+  ] {
+    shapes.push(svg.dot(Spot { x: today, y: frame.y(amount) }, color))
+  }
+
+  // The line along the foot keeps labels off the reshoot marks.
+  lines = [plan, earned, cost, used, frame.level(frame.area.bottom - 9.0)]
+  shapes + brackets.draw(report, frame, fan.lines(report, frame) + lines)
 }
 
 fn plan_curve(report: Report, frame: Frame) -> List<Spot> {

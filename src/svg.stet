@@ -50,12 +50,16 @@ pub fn triangle(center: Spot, color: Color) -> Html {
   polygon(corners.map(((x, y)) => Spot { x: center.x + x, y: center.y + y }), color)
 }
 
-pub fn rectangle(area: Area, color: Color, radius: F64 = 0.0, opacity: F64 = 1.0) -> Html {
+pub fn rectangle(area: Area, color: Color, radius: F64 = 0.0) -> Html {
   (width, height) = (number(area.right - area.left), number(area.bottom - area.top))
   """
-    <rect x="{number(area.left)}" y="{number(area.top)}" width="{width}" height="{height}" rx="{radius}" fill="{color.hex}" fill-opacity="{opacity}"/>
+    <rect x="{number(area.left)}" y="{number(area.top)}" width="{width}" height="{height}" rx="{radius}" fill="{color.hex}"/>
 
     """
+}
+
+pub fn outlined_box(area: Area, color: Color) -> Html {
+  "<g stroke=\"{color.hex}\" stroke-width=\"0.8\">{rectangle(area, :paper, 4.0)}</g>\n"
 }
 
 pub fn dot(at: Spot, color: Color) -> Html {
