@@ -47,8 +47,9 @@ fn endings(report: Report) -> List<Ending> {
   first_reason = if report.pace.is_wrapped { "final cost" } else { "if the rest is on budget" }
   var cases: List<(Money, Text)> = [(forecast.on_budget, first_reason)]
   if forecast.at_rate != forecast.on_budget and forecast.rate is some(rate) {
-    percent = F64(rate.cost) / F64(rate.earned) * 100.0
-    cases.push((forecast.at_rate, "if it costs {percent.to_fixed(1)}%, as so far"))
+    percent = F64((rate.cost - rate.earned).abs()) / F64(rate.earned) * 100.0
+    way = if rate.cost > rate.earned { "over" } else { "under" }
+    cases.push((forecast.at_rate, "if the rest runs {percent.to_fixed(1)}% {way}"))
   }
 
   if forecast.with_delay != forecast.at_rate {

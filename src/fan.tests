@@ -15,7 +15,7 @@ test "the fan runs from today's real cost to each final cost at the wrap" {
   expect edges.map(edge => edge[1].y) == [scale.y(8300), scale.y(9125), scale.y(10725)]
   expect named(made) == [
     "$10,725 with 0.8 days to make up",
-    "$9,125 if it costs 115.0%, as so far",
+    "$9,125 if the rest runs 15.0% over",
     "$8,300 if the rest is on budget",
     "$8,000 budget",
   ]
