@@ -1,5 +1,6 @@
 // Lays out the whole picture.
 import markup
+import ./culprits
 import ./frame
 import ./plot
 import ./report { Report }
@@ -7,16 +8,18 @@ import ./svg { Area, Color, Font, Spot }
 import ./wording { Finding }
 
 const width = 1200.0
-const height = 840.0
+const height = 1030.0
 const margin = 36.0
 const reshoot_key_width = 80.0
 const plot_area = Area { left: 92.0, top: 272.0, right: 970.0, bottom: 792.0 }
+const lists_area = Area { left: margin, top: 856.0, right: width - margin, bottom: height }
 
 pub fn draw(report: Report) -> Text {
   findings = [wording.schedule(report), wording.spending(report), wording.final_cost(report)]
   var shapes = heading(report) + legend(report)
   for index, finding in findings { shapes.append(card(finding, index)) }
   shapes.append(plot.draw(report, frame.around(report, plot_area)))
+  shapes.append(culprits.draw(report, lists_area))
 
   description = findings.map(finding => "{finding.topic}: {finding.headline}.").join(" ")
   svg.document(width, height, report.title, description, shapes)

@@ -34,6 +34,11 @@ fn is_digits(text: Str) -> Bool {
 
 // Writes an amount for people, such as $1,250 or $1,250.50. It's never rounded.
 pub fn show(amount: Money, currency: Str) -> Text {
+  show_with_cents(amount, currency).trim_suffix(".00")
+}
+
+// In a column, every amount needs its cents, so that the digits line up.
+pub fn show_with_cents(amount: Money, currency: Str) -> Text {
   sign = if amount < 0 { "−" } else { "" }
-  "{sign}{currency}{amount.abs().text().with_commas().trim_suffix(".00")}"
+  "{sign}{currency}{amount.abs().text().with_commas()}"
 }
