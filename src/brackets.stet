@@ -20,12 +20,16 @@ pub fn draw(report: Report, frame: Frame, lines: [List<Spot>]) -> List<Html> {
     shapes.push(svg.line(outline, gap.color, 1.8))
   }
 
-  for gap in gaps {
-    middle = Spot { x: (gap.from.x + gap.to.x) / 2.0, y: (gap.from.y + gap.to.y) / 2.0 }
-    shapes.append(board.label(middle, gap.label, gap.color))
+  // Going from the top down tends to stack the labels in the order of their brackets.
+  for gap in gaps.sorted_by(each => each.middle().y) {
+    shapes.append(board.label(gap.middle(), gap.label, gap.color))
   }
 
   shapes
+}
+
+fn Bracket.middle(self) -> Spot {
+  Spot { x: (@from.x + @to.x) / 2.0, y: (@from.y + @to.y) / 2.0 }
 }
 
 // Returns the bracket's line, with a tick across each end.
