@@ -32,8 +32,10 @@ fn heading(report: Report) -> List<Html> {
     svg.text(margin, 74.0, wording.subtitle(report), Font { size: 14.0, color: :muted }),
   ]
 
-  if wording.caution(report) is some(caution) {
-    shapes.push(svg.text(margin, 202.0, caution, Font { size: 15.0, is_bold: true }))
+  cautions = wording.cautions(report).join(" ")
+  if not cautions.is_empty() {
+    font = Font { size: 15.0, is_bold: true }.fitting(cautions, width - 2.0 * margin)
+    shapes.push(svg.text(margin, 202.0, cautions, font))
   }
 
   shapes

@@ -20,6 +20,7 @@ pub data Report {
   forecast: Forecast,
   scenes: List<SceneLine>,
   reshoot_dates: List<Date>,
+  unbilled_scenes: Size,  // Those that have begun and have a budget, but no cost of their own yet.
 }
 
 pub data SceneLine { name: Text, title: Text, pages: Int, pages_filmed: Int, figures: Figures }
@@ -58,6 +59,9 @@ pub fn of(production: Production, as_of: Date, title: Str = "", currency: Str = 
     forecast: forecast.of(now, forecast.rate_of(by_scene), progress),
     scenes,
     reshoot_dates: reshoots.keys().sorted(),
+    unbilled_scenes: production.scenes.count(scene => {
+      scene.pages_filmed(as_of) > 0 and scene.budget > 0 and scene.costs.cost(as_of) == 0
+    }),
   }
 }
 

@@ -89,8 +89,20 @@ pub fn estimate(report: Report, amount: Money) -> Text {
   report.show(if is_range { amount.round(0, :ceiling) else amount } else { amount })
 }
 
+// Returns a sentence for each way in which the figures could mislead.
+pub fn cautions(report: Report) -> List<Text> {
+  var sentences = List<Text>()
+  if against_plan(report) is some(sentence) { sentences.push(sentence) }
+  if report.unbilled_scenes > 0 {
+    scenes = report.unbilled_scenes.with_noun("filmed scene has", "filmed scenes have")
+    sentences.push("{scenes} no order or invoice yet, so costs may be understated.")
+  }
+
+  sentences
+}
+
 // Explains the comparison that a reader makes first, of real cost with the plan, when it misleads.
-pub fn caution(report: Report) -> Text? {
+fn against_plan(report: Report) -> Text? {
   now = report.now
   if now.cost < now.planned and now.overspend() >= 0 {
     below = report.show(now.planned - now.cost)

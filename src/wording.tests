@@ -14,7 +14,7 @@ test "a production that looks cheap is shown to be both behind and overspending"
   expect subtitle(made) == "As of Tue 2 Mar 2027 · shooting day 2 of 4 · 2 of 4 pages filmed"
   expect schedule(made).detail == "$4,000 of the work that's due isn't filmed"
   expect spending(made).detail == "$2,300 used, for work worth $2,000"
-  expect caution(made)
+  expect against_plan(made)
     == "Real cost is $3,200 below the plan only because filming is behind. It isn't a saving."
 }
 
@@ -24,13 +24,13 @@ test "behind without overspending, and overspending without being behind" {
 
   overspent = short_film("2027-03-01,1,1,", "A,2027-03-01,,1,1100.01")
   expect headlines(overspent, 1) == ["On schedule", "$100.01 over budget", "$8,101 to $8,801"]
-  expect caution(report.of(overspent, march(1))) is none
+  expect against_plan(report.of(overspent, march(1))) is none
 }
 
 test "a production that looks dear may only be early" {
   early = short_film("2027-03-01,1,1,\n2027-03-01,2,1,", "A,2027-03-01,,2,5400")
   expect headlines(early, 1) == ["1 shooting day ahead", "$600 under budget", "$7,200 to $7,400"]
-  expect caution(report.of(early, march(1)))
+  expect against_plan(report.of(early, march(1)))
     == "Real cost is $4,400 above the plan only because work was filmed or committed early."
 }
 
@@ -40,4 +40,11 @@ test "before the shoot and after the wrap, the final cost is one exact figure" {
   filmed = [1, 2, 3, 4].map(scene => "2027-03-05,{scene},1,").join("\n")
   expect headlines(short_film(filmed, "A,2027-03-09,,2,8200.50"), 20)
     == ["1 shooting day behind", "$200.50 over budget", "$8,200.50"]
+}
+
+test "a saving that may only be missing paperwork comes with a warning" {
+  unbilled = short_film("2027-03-01,1,1,", "A,2027-03-02,,1,1000")
+  expect cautions(report.of(unbilled, march(1)))
+    == ["1 filmed scene has no order or invoice yet, so costs may be understated."]
+  expect not cautions(report.of(unbilled, march(2))).join(" ").contains("understated")
 }
