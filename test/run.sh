@@ -20,6 +20,10 @@ expect_text() {
 
 example="$(dirname "$0")/../example"
 
+expect_exit 0 "$PROGRAM" "$example" --title "The Salt Road" -o chart.svg
+expect_text chart.svg '5.5 shooting days behind'
+expect_text chart.svg '$65,385.60 over budget'
+
 expect_exit 0 "$PROGRAM" "$example" --format scenes -o scenes.csv
 expect_text scenes.csv 'Storm at sea'
 
