@@ -7,7 +7,10 @@ SPEC.md is a brief, so these were decided here. The owner may want them otherwis
   pages covers it. It's in the real cost, but is shown apart as "committed ahead". Before a scene
   begins, that goes for all its costs. Once it has begun, its invoices are set against what it has
   earned, so a half-filmed scene that was invoiced in full reads as over budget until it's finished.
-- **What are shared rentals divided by?** By the pages of the scenes that they serve.
+- **How are shared rentals divided?** The budget goes by the pages of the scenes served. The cost
+  fills the filmed pages' shares first and then the others', and an overrun goes by pages. Nothing
+  says which days an invoice covers, so a rental that's billed weekly above its rate reads as
+  "committed ahead" until it passes its budget. Listing it as a rental for each week shows it sooner.
 - **Does a credit note reopen its purchase order?** Yes, since it undoes part of an invoice. A
   refund that won't be billed again needs the order closed, or no order on the credit.
 - **What about scenes that are added or cut during the shoot?** The plan is the original one, so
@@ -22,3 +25,21 @@ SPEC.md is a brief, so these were decided here. The owner may want them otherwis
 5. Postponing a scene never looks like a saving, and overspending never looks like a delay.
 6. No final cost is forecast below what's already invoiced or on order.
 7. A record that can't be understood is refused by file and line, and never skipped.
+
+## Other rules
+- Part of a scene earns in proportion to its pages, rounded down to the cent. Pages logged beyond
+  its length earn nothing. Of two equal shares of a rental, the earlier scene gets the odd cent.
+- Names and numbers are matched without regard to case. A scene and a rental can't share a name.
+- A vendor's invoice number may appear once, so an invoice that's split needs a suffix on each line.
+- An invoice counts from its own date, even if that's before its order's or after the order closed.
+- Shooting days are those of the original schedule. After its end they go on, except on weekdays
+  that it passed over and on a weekend it didn't use, unless something was filmed that day. Other
+  days are shaded. The count stops when the last page is filmed.
+- The gap in days is rounded away from zero, to a tenth. The likely wrap gives the remaining work
+  its scheduled time. The days to make up are never more than the days of work that remain.
+- Until the scenes begun have both earned and cost something, the middle forecast equals the first.
+  A range's figures are rounded up to whole units of currency.
+- The date that a report defaults to is the latest on which anything was filmed, ordered, invoiced
+  or closed. If there's none, it's the eve of the shoot.
+- The chart warns when filmed scenes have a budget but no cost of their own yet.
+- `--out` is refused if it names one of the input files.
