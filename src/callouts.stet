@@ -1,6 +1,5 @@
 // Finds room for labels on the plot. The curves can come in any order and at any distance, so each
 // label goes to the nearest place that covers the least of what's already drawn.
-import arrays
 import markup
 import ./svg { Area, Color, Font, Spot }
 
@@ -92,7 +91,7 @@ fn Board.box_at(self, column: Int, row: Int, width: F64) -> Area {
 fn handle_of(box: Area, target: Spot) -> Spot {
   (x, y) = ((box.left + box.right) / 2.0, (box.top + box.bottom) / 2.0)
   sides = [(box.left, y), (box.right, y), (x, box.top), (x, box.bottom)]
-  spots = arrays.map(sides, side => Spot { x: side.0, y: side.1 })
+  spots = sides.map(side => Spot { x: side.0, y: side.1 })
   spots.min_by(spot => distance(spot, target)) else never
 }
 
