@@ -33,8 +33,8 @@ SPEC.md is a brief, so these were decided here. The owner may want them otherwis
 - A vendor's invoice number may appear once, so an invoice that's split needs a suffix on each line.
 - An invoice counts from its own date, even if that's before its order's or after the order closed.
 - Shooting days are those of the original schedule. After its end they go on, except on weekdays
-  that it passed over and on a weekend it didn't use, unless something was filmed that day. Other
-  days are shaded. The count stops when the last page is filmed.
+  that it passed over and on a weekend it didn't use, unless something other than a reshoot was
+  filmed that day. Other days are shaded. The count stops when the last page is filmed.
 - The gap in days is rounded away from zero, to a tenth. The likely wrap gives the remaining work
   its scheduled time. The days to make up are never more than the days of work that remain.
 - Until the scenes begun have both earned and cost something, the middle forecast equals the first.

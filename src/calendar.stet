@@ -6,7 +6,7 @@ pub type Calendar {
   first: Date,
   last: Date,
   scheduled: Set<Date>,
-  filmed: Set<Date>,
+  filmed: Set<Date>,  // Reshoots are left out, since they add only cost, and never a day of delay.
   rest_weekdays: Set<Int>,  // Those that the schedule passes over, and a weekend it doesn't use.
 }
 
@@ -20,7 +20,8 @@ pub fn of(production: Production, as_of: Date) -> Calendar {
   (first, last) = (dates[0], dates[dates.size - 1])
   worked = Set.of(dates.map(date => date.weekday()))
   spanned = Set.of(first.through(last).map(date => date.weekday()))
-  filmed = production.scenes.flat_map(scene => scene.filming.map(each => each.date))
+  filming = production.scenes.flat_map(scene => scene.filming.filter(each => not each.is_reshoot))
+  filmed = filming.map(each => each.date)
   Calendar {
     first,
     last,

@@ -2,7 +2,7 @@
 // in cents, and calls none of the program's code.
 import ./books
 import ./chart
-import ./samples { march }
+import ./samples { march, short_film }
 
 type Day = Int where 1 <= it <= 9
 type Cents = Int where 0 <= it <= 100_000
@@ -157,7 +157,15 @@ test "a reshoot adds only cost" (world: World, today: Day, scene: Which, cents: 
   after = World { ..world, entries: world.entries + reshoot }.report(today)
   expect after.now.earned == before.now.earned and after.now.planned == before.now.planned
   expect after.now.cost.units == before.now.cost.units + cents
-  expect after.pace.done == before.pace.done
+  expect after.pace == before.pace
+}
+
+test "a reshoot on a day off, past the schedule's end, isn't a day of delay" {
+  filmed = [1, 2, 3].map(scene => "2027-03-0{scene},{scene},1,\n").join("")
+  today = march(each(6, 7, 8))
+  before = of(short_film(filmed, ""), today)
+  after = of(short_film(filmed + "2027-03-06,1,1,yes", ""), today)
+  expect after.pace == before.pace
 }
 
 test "no invoice changes the gap in days" (world: World, today: Day) {
