@@ -1,6 +1,7 @@
 // Generated productions, and a slow model of SPEC.md and NOTES.md to compare reports with. The
 // model works in cents and days of March, and calls none of the program's code.
 import ./books
+import ./figures { Figures }
 import ./report { Report }
 import ./samples { march }
 
@@ -20,6 +21,7 @@ pub type Entry =
   | filmed(Day, Which, Length)
   | reshot(Day, Which, Length)
   | billed(Day, Account, Cents)
+  | refunded(Day, Account, Cents)
   | settled(Day, Which, Cents)
   | credited(Day, Which, Cents)
 
@@ -30,8 +32,10 @@ pub data World {
   entries: List<Entry>,
 }
 
+const scene_numbers = [0, 1, 2]
+
 fn SceneRow.length(self) -> Int { @first.1 + @second.1 }
-fn RentalRow.served(self) -> List<Int> { [0, 1, 2].filter(at => ((@scenes >> at) & 1) == 1) }
+fn RentalRow.served(self) -> List<Int> { scene_numbers.filter(at => ((@scenes >> at) & 1) == 1) }
 fn dollars(cents: Int) -> Text { "{cents / 100}.{(cents % 100).zero_pad(2)}" }
 
 fn World.files(self) -> books.Files {
@@ -67,6 +71,8 @@ fn World.files(self) -> books.Files {
       :reshot(day, scene, length) => files.filmed += "{march(day)},{scene},{length}/8,yes\n"
       :billed(day, account, cents) =>
         files.invoices += "{at},{march(day)},,{account},{dollars(cents)}\n"
+      :refunded(day, account, cents) =>
+        files.invoices += "{at},{march(day)},,{account},({dollars(cents)})\n"
       :settled(day, order, cents) =>
         files.invoices += "{at},{march(day)},P{order},,{dollars(cents)}\n"
       :credited(day, order, cents) =>
@@ -77,44 +83,59 @@ fn World.files(self) -> books.Files {
   files
 }
 
-// Returns the scene's own budget and its shares. Spare cents go one at a time to whoever is owed
-// most.
-pub fn World.budget_parts(self, scene: Int) -> List<Int> {
-  var parts: List<Int> = [@scenes[scene].budget]
-  for rental in @rentals {
-    served = rental.served()
-    whole = served.sum(at => @scenes[at].length())
-    var shares = List.filled(3, 0)
-    for at in served { shares[at] = rental.budget * @scenes[at].length() / whole }
-    while shares.sum() < rental.budget {
-      neediest = served.min_by(at => shares[at] * whole - rental.budget * @scenes[at].length())
-      shares[neediest else panic("a rental serves a scene")] += 1
-    }
+pub fn World.report(self, today: Int) -> Report { report.of(books.read(@files()), march(today)) }
 
-    parts.push(shares[scene])
+// Where a budget stands at the end of a day.
+pub data Standing { budget: Int, planned: Int, earned: Int, cost: Int, ahead: Int, overspend: Int }
+
+pub fn in_cents(figures: Figures) -> Standing {
+  Standing {
+    budget: figures.budget.units,
+    planned: figures.planned.units,
+    earned: figures.earned.units,
+    cost: figures.cost.units,
+    ahead: figures.ahead.units,
+    overspend: figures.overspend().units,
+  }
+}
+
+fn added(parts: [Standing]) -> Standing {
+  Standing {
+    budget: parts.sum(part => part.budget),
+    planned: parts.sum(part => part.planned),
+    earned: parts.sum(part => part.earned),
+    cost: parts.sum(part => part.cost),
+    ahead: parts.sum(part => part.ahead),
+    overspend: parts.sum(part => part.overspend),
+  }
+}
+
+// Spare cents go one at a time to whoever is owed most.
+fn divided(cents: Int, weights: [Int]) -> List<Int> {
+  if cents < 0 { return divided(-cents, weights).map(share => -share) }
+  whole = max(weights.sum(), 1)
+  var shares = weights.map(weight => cents * weight / whole)
+  while shares.sum() < cents {
+    neediest = scene_numbers.min_by(at => shares[at] * whole - cents * weights[at])
+    shares[neediest else panic("there are scenes")] += 1
   }
 
-  parts
+  shares
 }
 
-fn World.worth(self, scene: Int, eighths: Int) -> Int {
-  length = @scenes[scene].length()
-  @budget_parts(scene).sum(part => if eighths >= length { part } else { part * eighths / length })
-}
-
-// Returns what's planned, what's earned and the real cost.
-pub fn World.totals(self, today: Int) -> (Int, Int, Int) {
-  var filmed = [0, 0, 0], cost = 0, balances = @orders.map(order => Int(order.amount))
+// Returns what's been invoiced to an account, and what's still on order.
+fn World.charges(self, account: Int, today: Int) -> (Int, Int) {
+  var invoiced = [0; 5], on_order = [0; 5], balances = @orders.map(order => Int(order.amount))
   for entry in @entries {
     match entry {
-      :filmed(day, scene, length) if day <= today => filmed[scene] += length
-      :billed(day, _, cents) if day <= today => cost += cents
+      :billed(day, to, cents) if day <= today => invoiced[to] += cents
+      :refunded(day, to, cents) if day <= today => invoiced[to] -= cents
       :settled(day, order, cents) if day <= today => {
-        cost += cents
+        invoiced[@orders[order].account] += cents
         balances[order] -= cents
       }
       :credited(day, order, cents) if day <= today => {
-        cost -= cents
+        invoiced[@orders[order].account] -= cents
         balances[order] += cents
       }
       else => {}
@@ -123,13 +144,79 @@ pub fn World.totals(self, today: Int) -> (Int, Int, Int) {
 
   for at, order in @orders {
     is_open = order.day <= today < order.day + (order.days_open else 99)
-    if is_open and balances[at] > 0 { cost += balances[at] }
+    if is_open and balances[at] > 0 { on_order[order.account] += balances[at] }
   }
 
-  due = @scenes.map(
-    scene => [scene.first, scene.second].filter(slot => slot.0 <= today).sum(slot => Int(slot.1))
-  )
-  ([0, 1, 2].sum(at => @worth(at, due[at])), [0, 1, 2].sum(at => @worth(at, filmed[at])), cost)
+  (invoiced[account], on_order[account])
 }
 
-pub fn World.report(self, today: Int) -> Report { report.of(books.read(@files()), march(today)) }
+pub fn World.on_order(self, today: Int) -> Int {
+  [0, 1, 2, 3, 4].sum(account => @charges(account, today).1)
+}
+
+pub fn World.eighths_filmed(self, scene: Int, today: Int) -> Int {
+  logged = @entries.sum(entry => match entry {
+    :filmed(day, which, length) if which == scene and day <= today => Int(length)
+    else => 0
+  })
+
+  min(logged, @scenes[scene].length())
+}
+
+// Returns where one of a scene's budgets stands, given what it has cost.
+fn World.part(
+  self,
+  scene: Int,
+  today: Int,
+  budget: Int,
+  cost: Int = 0,
+  ahead: Int = 0,
+) -> Standing {
+  row = @scenes[scene]
+  due = [row.first, row.second].filter(slot => slot.0 <= today).sum(slot => Int(slot.1))
+  planned = budget * due / row.length()
+  earned = budget * @eighths_filmed(scene, today) / row.length()
+  Standing { budget, planned, earned, cost, ahead, overspend: cost - ahead - earned }
+}
+
+// Once a scene has begun, its orders first make up what its invoices lack of its earnings.
+fn World.own_part(self, scene: Int, today: Int) -> Standing {
+  budget = @scenes[scene].budget
+  earned = @part(scene, today, budget).earned
+  (invoiced, on_order) = @charges(scene, today)
+  has_begun = @eighths_filmed(scene, today) > 0
+  to_come = if has_begun { on_order - max(earned - invoiced, 0) } else { invoiced + on_order }
+  @part(scene, today, budget, invoiced + on_order, min(max(to_come, 0), budget - earned))
+}
+
+// Returns a rental's part in each of the three scenes.
+fn World.rental_parts(self, rental: Int, today: Int) -> List<Standing> {
+  row = @rentals[rental]
+  pages = scene_numbers.map(at => if row.served().has(at) { @scenes[at].length() } else { 0 })
+  budgets = divided(row.budget, pages)
+  earned = scene_numbers.map(at => @part(at, today, budgets[at]).earned)
+  unearned = scene_numbers.map(at => budgets[at] - earned[at])
+  (invoiced, on_order) = @charges(rental + 3, today)
+  cost = invoiced + on_order
+  nothing: List<Int> = [0, 0, 0]
+  (used, ahead, by_pages) = if cost < 0 {
+    (nothing, nothing, divided(cost, pages))
+  } else if cost <= earned.sum() {
+    (divided(cost, earned), nothing, nothing)
+  } else if cost <= row.budget {
+    (earned, divided(cost - earned.sum(), unearned), nothing)
+  } else {
+    (earned, unearned, divided(cost - row.budget, pages))
+  }
+
+  scene_numbers.map(at => {
+    @part(at, today, budgets[at], used[at] + ahead[at] + by_pages[at], ahead[at])
+  })
+}
+
+pub fn World.by_scene(self, today: Int) -> List<Standing> {
+  (first, second) = (@rental_parts(0, today), @rental_parts(1, today))
+  scene_numbers.map(at => added([@own_part(at, today), first[at], second[at]]))
+}
+
+pub fn World.totals(self, today: Int) -> Standing { added(@by_scene(today)) }

@@ -1,4 +1,4 @@
-import ./ledger { Invoice, Ledger }
+import ./ledger { Invoice, Ledger, Order }
 import ./money { Allowance }
 import ./pages { Eighths }
 import ./samples { march }
@@ -54,4 +54,18 @@ test "an overrun is shared at once by every scene served, and so is a net refund
   expect column(overrun, 1, each => each.overspend()) == "10.00 10.00 20.00 10.00"
   refund = sharing([rental(0, [0, 1, 3], [-1])])
   expect column(refund, 0, each => each.cost) == "-0.34 -0.33 0.00 -0.33"
+}
+
+test "only what no invoice has replaced is on order, for a rental as for a scene" {
+  var production = sharing([rental(500, [0, 1], [70])])
+  deposit = Invoice { date: march(2), amount: 100 }
+  production.rentals[0].costs.orders.push(Order {
+    date: march(1),
+    amount: 400,
+    invoices: [deposit],
+  })
+
+  production.scenes[3].costs.orders.push(Order { date: march(1), amount: 150, invoices: [deposit] })
+  expect [0, 1, 2].map(day => production.on_order(march(day)).text())
+    == ["0.00", "550.00", "350.00"]
 }

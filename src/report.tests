@@ -1,23 +1,30 @@
 // Compares whole reports, made from generated CSV, with the model and with each other.
 import ./chart
-import ./model { Cents, Day, Entry, Which, World }
+import ./model { Cents, Day, Entry, Standing, Which, World, in_cents }
 import ./samples { march, short_film }
 
 test "every point of the curves matches the model" (world: World, today: Day) {
   made = world.report(today)
   for day in 1..=today {
-    figures =
-      made.curves.history.last_where(point => point.date <= march(day))?.figures else Figures.zero()
-    expect (figures.planned.units, figures.earned.units, figures.cost.units) == world.totals(day)
+    wanted = world.totals(day)
+    if made.curves.history.last_where(point => point.date <= march(day)) is some(point) {
+      expect in_cents(point.figures) == wanted
+    } else {
+      expect wanted == Standing { ..in_cents(Figures.zero()), budget: wanted.budget }
+    }
   }
 
-  for at, milestone in made.curves.plan {
-    expect milestone.planned.units == world.totals(milestone.date.day).0
+  for milestone in made.curves.plan {
+    expect milestone.planned.units == world.totals(milestone.date.day).planned
   }
+}
 
-  for at, line in made.scenes {
-    expect line.figures.budget.units == world.budget_parts(at).sum()
-  }
+test "today's figures match the model, in all and scene by scene" (world: World, today: Day) {
+  made = world.report(today)
+  expect in_cents(made.now) == world.totals(today)
+  expect made.on_order.units == world.on_order(today)
+  expect made.scenes.map(line => in_cents(line.figures)) == world.by_scene(today)
+  for at, line in made.scenes { expect line.pages_filmed == world.eighths_filmed(at, today) }
 }
 
 test "a reshoot adds only cost" (world: World, today: Day, scene: Which, cents: Cents) {
