@@ -38,6 +38,7 @@ SPEC.md is a brief, so these were decided here. The owner may want them otherwis
 - The gap in days is rounded away from zero, to a tenth. The likely wrap gives the remaining work
   its scheduled time. The days to make up are never more than the days of work that remain.
 - Until the scenes begun have both earned and cost something, the middle forecast equals the first.
+  A scene that has earned nothing, such as an added one with no budget, has no part in its rate.
   A range's figures are rounded up to whole units of currency.
 - The date that a report defaults to is the latest on which anything was filmed, ordered, invoiced
   or closed. If there's none, it's the eve of the shoot.

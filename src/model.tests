@@ -5,13 +5,15 @@ import ./figures { Figures }
 import ./report { Report }
 import ./samples { march }
 
-pub type Day = Int where 1 <= it <= 9
+// The schedule spans at most one weekend. Records and reports run from before it to past the next.
+pub type DueDay = Int where 1 <= it <= 9
+pub type Day = Int where 0 <= it <= 16
 pub type Cents = Int where 0 <= it <= 100_000
 pub type Length = Int where 1 <= it <= 12
 pub type Which = Int where 0 <= it <= 2
 
 // A scene is scheduled in two parts. Bit n of a rental's `scenes` says that it serves scene n.
-pub data SceneRow { budget: Cents, first: (Day, Length), second: (Day, Length) }
+pub data SceneRow { budget: Cents, first: (DueDay, Length), second: (DueDay, Length) }
 pub data RentalRow { budget: Cents, scenes: SceneBits }
 pub type SceneBits = Int where 1 <= it <= 7
 pub data OrderRow { day: Day, amount: Cents, account: Account, days_open: Length? }
@@ -30,15 +32,23 @@ pub data World {
   rentals: [RentalRow; 2],
   orders: [OrderRow; 3],
   entries: List<Entry>,
+  finished: [Day?; 3],  // When all of each scene is logged, since the entries seldom add up to it.
 }
 
 const scene_numbers = [0, 1, 2]
+
+pub fn Entry.day(self) -> Day {
+  match self {
+    :filmed(day, _, _) | :reshot(day, _, _) => day
+    :billed(day, _, _) | :refunded(day, _, _) | :settled(day, _, _) | :credited(day, _, _) => day
+  }
+}
 
 fn SceneRow.length(self) -> Int { @first.1 + @second.1 }
 fn RentalRow.served(self) -> List<Int> { scene_numbers.filter(at => ((@scenes >> at) & 1) == 1) }
 fn dollars(cents: Int) -> Text { "{cents / 100}.{(cents % 100).zero_pad(2)}" }
 
-fn World.files(self) -> books.Files {
+pub fn World.files(self) -> books.Files {
   var files = books.Files {
     scenes: "scene,pages,budget\n",
     schedule: "date,scene,pages\n",
@@ -53,6 +63,8 @@ fn World.files(self) -> books.Files {
     for (day, length) in [scene.first, scene.second] {
       files.schedule += "{march(day)},{at},{length}/8\n"
     }
+
+    if @finished[at] is some(day) { files.filmed += "{march(day)},{at},{scene.length()}/8,no\n" }
   }
 
   for at, rental in @rentals {
@@ -155,6 +167,7 @@ pub fn World.on_order(self, today: Int) -> Int {
 }
 
 pub fn World.eighths_filmed(self, scene: Int, today: Int) -> Int {
+  if @finished[scene] is some(day) and day <= today { return @scenes[scene].length() }
   logged = @entries.sum(entry => match entry {
     :filmed(day, which, length) if which == scene and day <= today => Int(length)
     else => 0
@@ -220,3 +233,89 @@ pub fn World.by_scene(self, today: Int) -> List<Standing> {
 }
 
 pub fn World.totals(self, today: Int) -> Standing { added(@by_scene(today)) }
+
+pub fn World.due_days(self) -> List<Int> {
+  days = @scenes.flat_map(scene => [scene.first, scene.second].map(slot => Int(slot.0)))
+  Set.of(days).keys().sorted()
+}
+
+pub fn World.is_shooting_day(self, day: Int, today: Int) -> Bool {
+  due = @due_days()
+  (first, last) = (due[0], due[due.size - 1])
+  if day <= last { return due.has(day) }
+
+  was_filmed_on = @finished.any(each => each is some(on) and on == day)
+    or @entries.any(entry => entry is :filmed(on, _, _) and on == day)
+  if was_filmed_on and day <= today { return true }
+  if due.any(each => each % 7 == day % 7) { return true }
+
+  // The schedule never works on this weekday, so it's a day off if it was ever passed over.
+  for each in first..=last {
+    if each % 7 == day % 7 { return false }
+  }
+
+  day % 7 != 6 and day % 7 != 0
+}
+
+// `done` and `behind` are in tenths of a shooting day.
+pub data Progress { elapsed: Int, done: Int, behind: Int, wrap: Int, is_wrapped: Bool }
+
+pub fn World.progress(self, today: Int) -> Progress {
+  var elapsed = 0, wrapped_on: Int? = none
+  for day in 0..=today {
+    if @is_shooting_day(day, today) { elapsed += 1 }
+    if scene_numbers.all(at => @eighths_filmed(at, day) == @scenes[at].length()) {
+      wrapped_on = day
+      break
+    }
+  }
+
+  // The plan at each tenth of a shooting day, in tenths of a cent.
+  var plan: List<Int> = [0]
+  for day in @due_days() {
+    before = plan[plan.size - 1]
+    rise = @totals(day).planned - before / 10
+    for tenth in 1..=10 { plan.push(before + rise * tenth) }
+  }
+
+  // From today's place in the plan, walk back or on until it meets the filmed value.
+  earned = @totals(today).earned * 10
+  var done = min(elapsed * 10, plan.size - 1)
+  if plan[done] > earned {
+    while plan[done] > earned { done -= 1 }
+  } else {
+    while plan[done] < earned { done += 1 }
+  }
+
+  var wrap = today, tenths_left = max(plan.size - 1 - done, 1)
+  while tenths_left > 0 {
+    wrap += 1
+    if @is_shooting_day(wrap, today) { tenths_left -= 10 }
+  }
+
+  Progress {
+    elapsed,
+    done,
+    behind: elapsed * 10 - done,
+    wrap: wrapped_on else wrap,
+    is_wrapped: wrapped_on is not none,
+  }
+}
+
+fn nearest(numerator: Int, denominator: Int) -> Int {
+  (2 * numerator + denominator) / (2 * denominator)
+}
+
+// Returns the final cost if the rest is on budget, at the rate so far, and with the delay too.
+pub fn World.final_costs(self, today: Int) -> List<Int> {
+  now = @totals(today)
+  rest = now.budget - now.earned - now.ahead
+  begun = added(@by_scene(today).filter(scene => scene.earned > 0))
+  used = begun.earned + begun.overspend
+  at_rate = now.cost + if used > 0 { nearest(rest * used, begun.earned) } else { rest }
+
+  progress = @progress(today)
+  tenths = @due_days().size * 10
+  to_make_up = max(min(progress.behind, tenths - progress.done), 0)
+  [now.cost + rest, at_rate, at_rate + nearest(now.budget * to_make_up, tenths)]
+}

@@ -1,11 +1,12 @@
 // Compares whole reports, made from generated CSV, with the model and with each other.
+import ./books
 import ./chart
-import ./model { Cents, Day, Entry, Standing, Which, World, in_cents }
+import ./model { Cents, Day, DueDay, Entry, Standing, Which, World, in_cents }
 import ./samples { march, short_film }
 
 test "every point of the curves matches the model" (world: World, today: Day) {
   made = world.report(today)
-  for day in 1..=today {
+  for day in 0..=today {
     wanted = world.totals(day)
     if made.curves.history.last_where(point => point.date <= march(day)) is some(point) {
       expect in_cents(point.figures) == wanted
@@ -14,9 +15,8 @@ test "every point of the curves matches the model" (world: World, today: Day) {
     }
   }
 
-  for milestone in made.curves.plan {
-    expect milestone.planned.units == world.totals(milestone.date.day).planned
-  }
+  expect made.curves.plan.map(milestone => (milestone.date, milestone.planned.units))
+    == world.due_days().map(day => (march(day), world.totals(day).planned))
 }
 
 test "today's figures match the model, in all and scene by scene" (world: World, today: Day) {
@@ -25,6 +25,33 @@ test "today's figures match the model, in all and scene by scene" (world: World,
   expect made.on_order.units == world.on_order(today)
   expect made.scenes.map(line => in_cents(line.figures)) == world.by_scene(today)
   for at, line in made.scenes { expect line.pages_filmed == world.eighths_filmed(at, today) }
+}
+
+test "the days behind and the wrap date match the model" (world: World, today: Day) {
+  (pace, wanted) = (world.report(today).pace, world.progress(today))
+  expect pace.scheduled == world.due_days().size and pace.elapsed == wanted.elapsed
+  expect (pace.done.units, pace.days_behind().units) == (wanted.done, wanted.behind)
+  expect (pace.wrap, pace.is_wrapped) == (march(wanted.wrap), wanted.is_wrapped)
+}
+
+test "the final costs match the model" (world: World, today: Day) {
+  (range, wanted) = (world.report(today).forecast, world.final_costs(today))
+  expect [range.on_budget, range.at_rate, range.with_delay].map(cost => cost.units) == wanted
+  expect range.low().units == wanted.min() and range.high().units == wanted.max()
+}
+
+test "the default date is that of the latest record" (world: World) {
+  var days = world.entries.map(entry => Int(entry.day()))
+  days.append(world.orders.map(order => order.day + (order.days_open else 0)))
+  for finished in world.finished {
+    if finished is some(day) { days.push(day) }
+  }
+
+  expect curves.default_date(books.read(world.files())) == march(days.max() else never)
+}
+
+test "with no records, the default date is the eve of the shoot" {
+  expect curves.default_date(short_film("", "")) == march(0)
 }
 
 test "a reshoot adds only cost" (world: World, today: Day, scene: Which, cents: Cents) {
@@ -53,13 +80,13 @@ test "no invoice changes the gap in days" (world: World, today: Day) {
   expect unbilled.report(today).pace == world.report(today).pace
 }
 
-test "moving the schedule doesn't change what's overspent" (world: World, today: Day, to: Day) {
+test "moving the schedule doesn't change what's overspent" (world: World, today: Day, to: DueDay) {
   var moved = copy world
   moved.scenes[0].first.0 = to
   expect moved.report(today).now.overspend() == world.report(today).now.overspend()
 }
 
 test "any production can be drawn" (world: World, today: Day) {
-  drawn = chart.draw(world.report(today * 2 - 2))
+  drawn = chart.draw(world.report(today))
   expect drawn.ends_with("</svg>\n") and not drawn.contains("NaN") and not drawn.contains("inf")
 }
