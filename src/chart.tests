@@ -1,3 +1,5 @@
+import ./model { Day, World, shown }
+import ./picture
 import ./samples { march, postponed_storm }
 
 fn storm_chart(title: Str = "Storm") -> Text { draw(report.of(postponed_storm(), march(2), title)) }
@@ -17,4 +19,33 @@ test "the chart states its findings and today's totals" {
 
 test "a title can't become markup" {
   expect storm_chart("</title><b>&").contains("<title>&lt;/title&gt;&lt;b&gt;&amp;</title>")
+}
+
+test "the legend gives the model's totals, and what's on order" (world: World, today: Day) {
+  (seen, now) = (picture.read(draw(world.report(today))), world.totals(today))
+  on_order = world.on_order(today)
+  ending = if on_order == 0 { "" } else { ", with {shown(on_order)} on order" }
+  expect seen.says("Planned: {shown(now.planned)}")
+  expect seen.says("Filmed, at budget: {shown(now.earned)}")
+  expect seen.says("Real cost: {shown(now.cost)}{ending}")
+}
+
+test "the three cards give the model's findings" (world: World, today: Day) {
+  seen = picture.read(draw(world.report(today)))
+  headlines =
+    ["SCHEDULE", "SPENDING", "FINAL COST"].map(topic => seen.shapes[seen.find(topic) + 1].words())
+
+  tenths = world.progress(today).behind
+  days = "{F64(tenths.abs()) / 10.0} shooting day{if tenths.abs() == 10 { "" } else { "s" }}"
+  expect headlines[0] == ["{days} ahead", "On schedule", "{days} behind"][tenths.sign() + 1][..]
+
+  over = world.totals(today).overspend
+  gap = shown(over.abs())
+  expect headlines[1]
+    == ["{gap} under budget", "On budget", "{gap} over budget"][over.sign() + 1][..]
+
+  costs = world.final_costs(today).sorted()
+  rounded_up = costs.map(cents => shown(cents + (-cents).floor_mod(100)))
+  expect headlines[2]
+    == if costs[0] == costs[2] { shown(costs[0]) } else { "{rounded_up[0]} to {rounded_up[2]}" }
 }

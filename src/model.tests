@@ -48,6 +48,12 @@ fn SceneRow.length(self) -> Int { @first.1 + @second.1 }
 fn RentalRow.served(self) -> List<Int> { scene_numbers.filter(at => ((@scenes >> at) & 1) == 1) }
 fn dollars(cents: Int) -> Text { "{cents / 100}.{(cents % 100).zero_pad(2)}" }
 
+// Writes an amount as the chart does.
+pub fn shown(cents: Int) -> Text {
+  if cents < 0 { return "−{shown(-cents)}" }
+  "${dollars(cents).with_commas().trim_suffix(".00")}"
+}
+
 pub fn World.files(self) -> books.Files {
   var files = books.Files {
     scenes: "scene,pages,budget\n",

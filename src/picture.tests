@@ -32,6 +32,8 @@ pub data Picture {
   day_width: F64,
   zero: F64,
   cent_height: F64,
+  top: F64,
+  bottom: F64,
 }
 
 // Coordinates are written to a tenth of a pixel, and so are the ticks that the scales come from.
@@ -84,6 +86,8 @@ pub fn read(chart: Str) -> Picture {
   }
 
   day_width = width / F64(days)
+  mark = shapes.first_where(shape => shape.get("stroke-dasharray") == "2 3")
+    else panic("today is marked from the plot's top to its bottom")
   picture = Picture {
     shapes,
     left,
@@ -92,6 +96,8 @@ pub fn read(chart: Str) -> Picture {
     day_width,
     zero: low.1[0].y + low.0 * cent_height,
     cent_height,
+    top: mark.spots()[0].y,
+    bottom: mark.spots()[1].y,
   }
 
   expect cent_height > 0.0
@@ -109,6 +115,12 @@ pub fn Picture.middle_of(self, day: Int) -> F64 { @end_of(day) - @day_width / 2.
 pub fn Picture.is_at(self, spot: Spot, day: Int, cents: Int) -> Bool {
   is_near(spot.x, @end_of(day)) and is_near(spot.y, @y(cents))
 }
+
+pub fn Picture.is_inside(self, spot: Spot) -> Bool {
+  @left <= spot.x <= @end_of(@last_day()) + 0.05 and @top <= spot.y <= @bottom
+}
+
+pub fn Picture.says(self, words: Str) -> Bool { @shapes.any(shape => shape.words() == words) }
 
 // Returns the position of the one text that begins with `words`.
 pub fn Picture.find(self, words: Str) -> Int {
@@ -137,7 +149,7 @@ pub fn Picture.expect_curve(self, line: [Spot], last_day: Int, cents_on: fn(Int)
   expect @is_at(before, day, cents_on(day))
   for spot in line {
     reached = @first_day - 1 + rounded((spot.x - @left) / @day_width)
-    expect reached >= day and @is_at(spot, reached, cents_on(reached))
+    expect reached >= day and @is_inside(spot) and @is_at(spot, reached, cents_on(reached))
     for passed in day + 1..reached {
       y = before.y + (spot.y - before.y) * F64(passed - day) / F64(reached - day)
       expect is_near(y, @y(cents_on(passed)))
