@@ -121,3 +121,62 @@ test "an invoice that could count twice, or nowhere, is refused" {
   expect refusal(Files { ..valid(), invoices: "invoice,date,po,for,amount\n" })
     == `invoices.csv, line 1: there's no "order" column`
 }
+
+// Returns the valid files, with one of them changed.
+fn with_changed(file: Str, change: fn(Str) -> Text) -> Files {
+  var files = valid()
+  match file {
+    "scenes.csv" => files.scenes = change(files.scenes.replace(`"1,000"`, "1000"))
+    "schedule.csv" => files.schedule = change(files.schedule)
+    "filmed.csv" => files.filmed = change(files.filmed)
+    "rentals.csv" => files.rentals = change(files.rentals)
+    "orders.csv" => files.orders = change(files.orders)
+    else => files.invoices = change(files.invoices)
+  }
+
+  files
+}
+
+// Returns `text` with the cells of one line changed. Lines count from 1, as in a refusal.
+fn with_cells(text: Str, line: Int, change: fn(edit List<Text>)) -> Text {
+  var rows = text.lines().map(row => row.split(',').map(cell => "{cell}"))
+  change(edit rows[line - 1])
+  rows.map(cells => cells.join(",")).join("\n")
+}
+
+// Each file, with the positions of the columns that can't hold just any text.
+const checked_columns: List<(Text, List<Int>)> = [
+  ("scenes.csv", [2, 3]),
+  ("schedule.csv", [0, 1, 2]),
+  ("filmed.csv", [0, 1, 2, 3]),
+  ("rentals.csv", [1, 2]),
+  ("orders.csv", [1, 2, 3, 4]),
+  ("invoices.csv", [2, 3, 4, 5]),
+]
+
+test "nonsense in any cell is refused by file and line" {
+  (file, columns) = each(checked_columns)
+  (line, column) = (each(2, 3), each(columns))
+  files = with_changed(file, text => with_cells(text, line, (edit cells) => cells[column] = "n/a"))
+  expect refusal(files).starts_with("{file}, line {line}: ") and refusal(files).contains("n/a")
+}
+
+test "a row with a cell too many or too few is refused, as when 1,250 isn't quoted" {
+  (file, line, is_long) = (each(checked_columns).0, each(2, 3), each(true, false))
+  files = with_changed(file, text => with_cells(text, line, (edit cells) => {
+    if is_long { cells.push("250") } else { cells.truncate(cells.size - 1) }
+  }))
+
+  expect refusal(files)
+    == "{file}, line {line}: a row has a different number of cells than the header"
+}
+
+test "a row that's nearly blank is refused, and blank ones hide nothing after them" {
+  expect with_invoice("\n,,,,,\n,,,,,5") == `invoices.csv, line 6: "invoice" can't be blank`
+  expect with_filming(",,,\n2027-03-04,,,") == `filmed.csv, line 5: "scene" can't be blank`
+}
+
+test "a heading row that can't be understood is refused" {
+  expect refusal(Files { ..valid(), orders: "order,date,for,amount,{each("amount", " Amount")}\n" })
+    == "orders.csv, line 1: two columns have the same name"
+}

@@ -31,21 +31,21 @@ Options is cli.Cli {
 
 fn read_files(folder: Path, out: Path?) -> books.Files {
   books.Files {
-    scenes: read_input("{folder}/scenes.csv", out),
-    schedule: read_input("{folder}/schedule.csv", out),
-    filmed: read_input("{folder}/filmed.csv", out),
-    rentals: read_input("{folder}/rentals.csv", out),
-    orders: read_input("{folder}/orders.csv", out),
-    invoices: read_input("{folder}/invoices.csv", out),
+    scenes: read_input("scenes.csv", "{folder}/scenes.csv", out),
+    schedule: read_input("schedule.csv", "{folder}/schedule.csv", out),
+    filmed: read_input("filmed.csv", "{folder}/filmed.csv", out),
+    rentals: read_input("rentals.csv", "{folder}/rentals.csv", out),
+    orders: read_input("orders.csv", "{folder}/orders.csv", out),
+    invoices: read_input("invoices.csv", "{folder}/invoices.csv", out),
   }
 }
 
 type WouldOverwriteInput {}
 
-fn read_input(path: Path, out: Path?) -> Text {
-  text = io.read_text(path)
+fn read_input(name: Str, path: Path, out: Path?) -> Text {
+  contents = io.read(path)
   if out is some(target) and io.is_same_file(path, target) { fail WouldOverwriteInput {} }
-  text
+  sheet.decode(name, contents)
 }
 
 fn render(files: books.Files, options: Options) -> Text {

@@ -69,3 +69,26 @@ test "a run that's refused says why, and writes nothing" with scenarios {
     expect read_file("saved") is none
   })
 }
+
+test "a record that isn't UTF-8 is refused by file and line" with scenarios {
+  with_film(() => {
+    write_file("film/rentals.csv", concat([
+      "rental,budget,scenes\nBoat,100,1\nCaf",
+      [0xe9],
+      ",5,2",
+    ]))
+    stderr = "shootcost: rentals.csv, line 3: it isn't UTF-8 text\n"
+    expect run_command("film") == CommandResult { exit_code: 1, stderr }
+  })
+}
+
+test "a forecast that can't be counted is refused" with scenarios {
+  with_film(() => {
+    write_file(
+      "film/invoices.csv",
+      "invoice,date,order,for,amount\nA,2027-03-01,,1,9{"0".repeat(16)}",
+    )
+    stderr = "shootcost: the forecast is more than can be counted\n"
+    expect run_command("film") == CommandResult { exit_code: 1, stderr }
+  })
+}

@@ -11,6 +11,14 @@ Mistake is Shown {
   fn text(self) -> Text { "{@file}, line {@line}: {@message}" }
 }
 
+// A spreadsheet that isn't saved as UTF-8 may differ in just one accent, so this names its line.
+pub fn decode(file: Str, contents: [u8]) -> Text {
+  if contents.utf8() is some(text) { return text }
+  at = contents.split('\n').list().find_where(line => line.utf8() is none)
+    else panic("no character spans two lines")
+  fail Mistake { file, line: at + 1, message: "it isn't UTF-8 text" }
+}
+
 pub type Sheet { file: Text, reader: csv.Reader }
 
 // The sheet has to have each of `columns`, in any order or case. It may have others too.
