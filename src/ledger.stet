@@ -17,35 +17,68 @@ pub data Order {
 
 pub data Invoice { date: Date, amount: Money }
 
+// The rules, as the claims state them. They call none of the code below.
+spec fn billed(invoices: [Invoice], day: Date) -> Money {
+  invoices.filter(invoice => invoice.date <= day).sum(invoice => invoice.amount)
+}
+
+spec fn Order.stands(self, day: Date) -> Bool {
+  match @closed {
+    some(closed) => @date <= day < closed
+    none => @date <= day
+  }
+}
+
+// An open order costs its amount or its invoices, whichever is more, and never both.
+spec fn Order.counted_once(self, day: Date) -> Money {
+  if @stands(day) { max(@amount, billed(@invoices, day)) } else { billed(@invoices, day) }
+}
+
+pub spec fn Ledger.real_cost(self, day: Date) -> Money {
+  billed(@invoices, day) + @orders.sum(order => order.counted_once(day))
+}
+
+pub spec fn Ledger.invoiced(self, day: Date) -> Money {
+  billed(@invoices, day) + @orders.sum(order => billed(order.invoices, day))
+}
+
 fn total_by(invoices: [Invoice], day: Date) -> Money {
   invoices.sum(invoice => if invoice.date <= day { invoice.amount } else { 0 })
 }
 
 fn Order.is_open(self, day: Date) -> Bool {
+  claim result == @stands(day)
+
   @date <= day and not (@closed is some(closed) and closed <= day)
 }
 
 // Returns the part of the order that no invoice has replaced yet.
 fn Order.unsettled(self, day: Date) -> Allowance {
+  claim result == @counted_once(day) - billed(@invoices, day)
+
   if @is_open(day) { max(@amount - total_by(@invoices, day), 0) } else { 0 }
 }
 
 fn Order.cost(self, day: Date) -> Money {
-  spec billed = @invoices.filter(invoice => invoice.date <= day).sum(invoice => invoice.amount)
-
-  // An open order costs its amount or its invoices, whichever is more, and never both.
-  claim result == if @is_open(day) { max(@amount, billed) } else { billed }
+  claim result == @counted_once(day)
 
   total_by(@invoices, day) + @unsettled(day)
 }
 
 // Returns the real cost: every invoice, and what's still unsettled of the open orders.
 pub fn Ledger.cost(self, day: Date) -> Money {
+  claim result == @real_cost(day)
+
   total_by(@invoices, day) + @orders.sum(order => order.cost(day))
 }
 
 // Returns the part of the real cost that hasn't been invoiced yet.
-pub fn Ledger.on_order(self, day: Date) -> Money { @orders.sum(order => order.unsettled(day)) }
+pub fn Ledger.on_order(self, day: Date) -> Money {
+  claim result == @real_cost(day) - @invoiced(day)
+  claim result >= 0
+
+  @orders.sum(order => order.unsettled(day))
+}
 
 // Adds each day on which the ledger has an entry.
 pub fn Ledger.add_dates(self, edit dates: Set<Date>) {
@@ -68,4 +101,31 @@ pub proof fn an_invoice_within_its_order_costs_nothing_more(
   require after.invoices == before.invoices + [invoice]
   require before.is_open(day), 0 <= invoice.amount <= before.unsettled(day)
   claim after.cost(day) == before.cost(day)
+}
+
+// The same goes for a whole ledger, wherever the order and the invoice are listed. Only what's
+// billed beyond the order is new cost.
+pub proof fn an_invoice_replaces_what_it_settles(
+  before: Ledger,
+  after: Ledger,
+  at: Size,
+  row: Size,
+  day: Date,
+) {
+  require at < before.orders.size, after.orders.size == before.orders.size
+  require after.invoices == before.invoices
+  require after.orders == before.orders.with_item_at(at, after.orders[at])
+
+  spec (order, settled) = (before.orders[at], after.orders[at])
+
+  require settled.date == order.date, settled.amount == order.amount, settled.closed == order.closed
+  require row < settled.invoices.size, settled.invoices.without(row) == order.invoices
+
+  spec invoice = settled.invoices[row]
+
+  require order.stands(day), invoice.date <= day, invoice.amount >= 0
+
+  spec left = max(order.amount - billed(order.invoices, day), 0)
+  claim after.cost(day) == before.cost(day) + max(invoice.amount - left, 0)
+  claim after.on_order(day) == before.on_order(day) - min(invoice.amount, left)
 }
