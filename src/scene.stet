@@ -2,7 +2,7 @@
 import time { Date }
 import ./figures { Figures }
 import ./ledger { Ledger }
-import ./money { Allowance }
+import ./money { Allowance, Money }
 import ./pages { Eighths }
 
 pub data Scene {
@@ -21,8 +21,31 @@ pub data Slot { date: Date, pages: Eighths }
 // Pages that were completed on one day.
 pub data Filming { date: Date, pages: Eighths, is_reshoot: Bool = false }
 
+// The rules, as the claims state them. They call none of the code below.
+pub spec fn Scene.without_reshoots(self) -> [Filming] {
+  @filming.filter(each => not each.is_reshoot)
+}
+
+pub spec fn Scene.done_by(self, day: Date) -> Int {
+  claim 0 <= result <= @pages
+
+  min(@without_reshoots().sum(each => if each.date <= day { each.pages } else { 0 }), @pages)
+}
+
+pub spec fn Scene.due_by(self, day: Date) -> Int {
+  claim 0 <= result <= @pages
+
+  min(@schedule.filter(slot => slot.date <= day).sum(slot => slot.pages), @pages)
+}
+
+// Part of a scene is worth that part of a budget, rounded down to the cent.
+pub spec fn Scene.worth(self, eighths: Int, budget: Money) -> Money {
+  Money.units(budget.units * eighths / @pages)
+}
+
 pub fn Scene.pages_due(self, day: Date) -> Int {
   claim result >= 0
+  claim min(result, @pages) == @due_by(day)
 
   @schedule.sum(slot => if slot.date <= day { slot.pages } else { 0 })
 }
@@ -30,6 +53,7 @@ pub fn Scene.pages_due(self, day: Date) -> Int {
 // Pages that are logged beyond the scene's length don't count, and nor do reshoots.
 pub fn Scene.pages_filmed(self, day: Date) -> Int {
   claim 0 <= result <= @pages
+  claim result == @done_by(day)
 
   logged =
     @filming.sum(each => if each.date <= day and not each.is_reshoot { each.pages } else { 0 })
@@ -50,19 +74,28 @@ fn Scene.value_of(self, done: Int, budget: Allowance) -> Allowance {
     result.units * @pages <= budget.units * done < (result.units + 1) * @pages
   }
 
+  claim result == @worth(min(done, @pages), budget)
+
   budget.mul_div(min(done, @pages), @pages, :floor) else never
 }
 
 // Returns what's planned and earned of `budget`, which is the scene's own or a share of a rental's.
 pub fn Scene.work(self, budget: Allowance, day: Date) -> Figures {
-  claim result.budget == budget
+  claim result.budget == budget and result.cost == 0 and result.ahead == 0
+  claim result.planned == @worth(@due_by(day), budget)
+  claim result.earned == @worth(@done_by(day), budget)
 
   Figures.of_work(budget, @value_of(@pages_due(day), budget), @value_of(@pages_filmed(day), budget))
 }
 
 // Returns the scene's figures without its shares of the rentals.
 pub fn Scene.own_figures(self, day: Date) -> Figures {
-  claim result.budget == @budget and result.cost == @costs.cost(day)
+  claim result.budget == @budget and result.cost == @costs.real_cost(day)
+  claim result.planned == @worth(@due_by(day), @budget)
+  claim result.earned == @worth(@done_by(day), @budget)
+
+  // A saving is only ever what the filmed pages have cost less than their budget.
+  claim min(result.overspend(), 0) == min(result.cost - result.earned, 0)
 
   // A scene that hasn't begun never shows a saving, unless it was refunded more than it cost.
   claim if @pages_filmed(day) == 0 and result.cost >= 0 { result.overspend() >= 0 }
@@ -73,6 +106,9 @@ pub fn Scene.own_figures(self, day: Date) -> Figures {
   // Cost beyond the budget always shows, however little has been filmed.
   claim result.overspend() >= result.cost - @budget
 
+  // Once it has begun, invoices beyond what it has earned always show too.
+  claim if @done_by(day) > 0 { result.overspend() >= @costs.invoiced(day) - result.earned }
+
   work = @work(@budget, day)
   cost = @costs.cost(day)
 
@@ -82,14 +118,12 @@ pub fn Scene.own_figures(self, day: Date) -> Figures {
   work.with_cost(cost, (cost - used).clamp(0, work.budget - work.earned))
 }
 
-pub proof fn a_reshoot_earns_nothing(
-  before: Scene,
-  after: Scene,
-  reshoot: Filming,
-  budget: Allowance,
-  day: Date,
-) {
+// A reshoot may be logged on any row, and the rows may come in any order.
+pub proof fn a_reshoot_earns_nothing(before: Scene, after: Scene, reshoot: Filming, day: Date) {
   require reshoot.is_reshoot, after.pages == before.pages
-  require after.filming == before.filming + [reshoot]
-  claim after.work(budget, day).earned == before.work(budget, day).earned
+  require is_permutation(after.filming, before.filming + [reshoot])
+  claim after.done_by(day) == before.done_by(day)
+  claim every budget: Allowance {
+    after.work(budget, day).earned == before.work(budget, day).earned
+  }
 }
