@@ -5,9 +5,49 @@ import ./ledger { Ledger }
 import ./money { Allowance, Money }
 import ./scene { Scene }
 
-// `serves` has the positions of its scenes in the production's list.
+// `serves` has the positions of its scenes in the production's list, each once.
 pub data Rental { name: Text, budget: Allowance, serves: List<Size>, costs: Ledger = Ledger {} }
-  where not serves.is_empty()
+  where not serves.is_empty() and every at in 1..serves.size { serves[at - 1] < serves[at] }
+
+// `share` is less than a cent from the part of `amount` that `weight` is of `whole`.
+pub spec fn is_fair(share: Money, amount: Money, weight: Int, whole: Int) -> Bool {
+  if amount == 0 { return share == 0 }
+  -whole < share.units * whole - amount.units * weight < whole
+}
+
+pub spec fn Rental.lengths(self, scenes: [Scene]) -> [Int] {
+  @serves.map(at => if at < scenes.size { Int(scenes[at].pages) } else { 0 })
+}
+
+// Returns the scene's share of the budget, which depends on nothing but the scenes' lengths.
+pub spec fn Rental.budget_for(self, scenes: [Scene], at: Int) -> Money {
+  index = @serves.find_where(each => each == at) else return 0
+  budgets = @budget.split_by_weights(@lengths(scenes)) else return 0
+  budgets[index]
+}
+
+// What a share has to cost, when the rental has cost and earned these amounts, and the scene has
+// `pages` of the `whole` that are served.
+spec fn is_fair_cost(
+  share: Figures,
+  cost: Money,
+  earned: Money,
+  budget: Money,
+  pages: Int,
+  whole: Int,
+) -> Bool {
+  unearned = share.budget - share.earned
+  if cost < 0 {
+    share.ahead == 0 and is_fair(share.cost, cost, pages, whole)
+  } else if cost <= earned {
+    share.ahead == 0 and is_fair(share.cost, cost, share.earned.units, earned.units)
+  } else if cost <= budget {
+    share.cost == share.earned + share.ahead
+      and is_fair(share.ahead, cost - earned, unearned.units, (budget - earned).units)
+  } else {
+    share.ahead == unearned and is_fair(share.cost - share.budget, cost - budget, pages, whole)
+  }
+}
 
 // Returns the rental's figures for each scene that it serves, in the order of `serves`.
 pub fn Rental.shares(self, scenes: [Scene], day: Date) -> List<Figures> {
@@ -15,13 +55,48 @@ pub fn Rental.shares(self, scenes: [Scene], day: Date) -> List<Figures> {
 
   // No cent of the budget or of the cost is lost or made up.
   claim result.sum(share => share.budget) == @budget
-  claim result.sum(share => share.cost) == @costs.cost(day)
+  claim result.sum(share => share.cost) == @costs.real_cost(day)
+
+  // The budget goes by pages, and each scene earns its share as it does its own budget.
+  spec whole = @lengths(scenes).sum()
+  claim every index, at in @serves {
+    at < scenes.size and result[index].budget == @budget_for(scenes, at)
+  }
+
+  claim every index, at in @serves {
+    is_fair(result[index].budget, @budget, scenes[at].pages, whole)
+  }
+
+  claim every index, at in @serves {
+    scene = scenes[at]
+    result[index].planned == scene.worth(scene.due_by(day), result[index].budget)
+      and result[index].earned == scene.worth(scene.done_by(day), result[index].budget)
+  }
+
+  claim every index, at in @serves {
+    is_fair_cost(
+      result[index],
+      @costs.real_cost(day),
+      result.sum(share => share.earned),
+      @budget,
+      scenes[at].pages,
+      whole,
+    )
+  }
 
   pages = @serves.map(at => Int(scenes[at].pages))
+  prove pages == @lengths(scenes)
   budgets = divide(@budget, pages)
+  prove every index, at in @serves { budgets[index] == @budget_for(scenes, at) }
   var work = List<Figures>()
   for index, at in @serves {
     invariant work.size == index and work.sum(share => share.budget) == budgets[..index].sum()
+    invariant every done in 0..index {
+      scene = scenes[@serves[done]]
+      work[done].budget == budgets[done]
+        and work[done].planned == scene.worth(scene.due_by(day), budgets[done])
+        and work[done].earned == scene.worth(scene.done_by(day), budgets[done])
+    }
 
     work.push(scenes[at].work(Allowance(budgets[index]), day))
   }
@@ -40,9 +115,28 @@ fn spread_cost(cost: Money, work: [Figures], pages: [Int]) -> List<Figures> {
   claim result.size == work.size
   claim result.sum(share => share.budget) == work.sum(share => share.budget)
   claim result.sum(share => share.cost) == cost
+  claim result.sum(share => share.earned) == work.sum(share => share.earned)
+  claim every at, share in work {
+    result[at].budget == share.budget
+      and result[at].planned == share.planned
+      and result[at].earned == share.earned
+  }
+
+  claim every at, share in result {
+    is_fair_cost(
+      share,
+      cost,
+      work.sum(each => each.earned),
+      work.sum(each => each.budget),
+      pages[at],
+      pages.sum(),
+    )
+  }
 
   earned = work.map(share => share.earned.units)
   unearned = work.map(share => (share.budget - share.earned).units)
+  prove earned.sum() == work.sum(share => share.earned).units
+  prove earned.sum() + unearned.sum() == work.sum(share => share.budget).units
   used = cost.clamp(0, Money.units(earned.sum()))
   ahead = (cost - used).clamp(0, Money.units(unearned.sum()))
 
@@ -56,6 +150,14 @@ fn spread_cost(cost: Money, work: [Figures], pages: [Int]) -> List<Figures> {
     invariant shares.sum(each => each.budget) == work[..at].sum(each => each.budget)
     invariant shares.sum(each => each.cost)
       == used_shares[..at].sum() + ahead_shares[..at].sum() + left_shares[..at].sum()
+    invariant shares.sum(each => each.earned) == work[..at].sum(each => each.earned)
+    invariant every done in 0..at {
+      shares[done].budget == work[done].budget
+        and shares[done].planned == work[done].planned
+        and shares[done].earned == work[done].earned
+        and shares[done].ahead == ahead_shares[done]
+        and shares[done].cost == used_shares[done] + ahead_shares[done] + left_shares[done]
+    }
 
     share_cost = used_shares[at] + ahead_shares[at] + left_shares[at]
     shares.push(share.with_cost(share_cost, ahead_shares[at]))
@@ -70,6 +172,17 @@ fn divide(amount: Money, weights: [Int]) -> List<Money> {
   claim result.size == weights.size and result.sum() == amount
   claim if 0 <= amount.units <= weights.sum() {
     every at in 0..weights.size { 0 <= result[at].units <= weights[at] }
+  }
+
+  claim every at, weight in weights { is_fair(result[at], amount, weight, weights.sum()) }
+  claim if amount.units == weights.sum() {
+    every at, weight in weights { result[at].units == weight }
+  }
+
+  claim if amount.split_by_weights(weights) is some(shares) {
+    result == shares
+  } else {
+    amount == 0
   }
 
   if amount == 0 { return List.filled(weights.size, Money(0)) }
