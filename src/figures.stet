@@ -26,6 +26,14 @@ pub fn Figures.with_cost(self, cost: Money, ahead: Money) -> Figures {
   Figures { ..self, cost, ahead }
 }
 
+pub spec fn Figures.is_sum_of(self, a: Figures, b: Figures) -> Bool {
+  @budget == a.budget + b.budget
+    and @planned == a.planned + b.planned
+    and @earned == a.earned + b.earned
+    and @cost == a.cost + b.cost
+    and @ahead == a.ahead + b.ahead
+}
+
 pub fn Figures.plus(self, other: Figures) -> Figures {
   Figures {
     budget: @budget + other.budget,

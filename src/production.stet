@@ -5,21 +5,91 @@ import ./money { Money }
 import ./rental { Rental }
 import ./scene { Scene }
 
+part proofs/production
+
 pub data Production { scenes: List<Scene>, rentals: List<Rental> = [] }
+
+// The rules, as the claims state them. They call none of the code below.
+pub spec fn Production.real_cost(self, day: Date) -> Money {
+  @scenes.sum(scene => scene.costs.real_cost(day))
+    + @rentals.sum(rental => rental.costs.real_cost(day))
+}
+
+pub spec fn Production.invoiced(self, day: Date) -> Money {
+  @scenes.sum(scene => scene.costs.invoiced(day))
+    + @rentals.sum(rental => rental.costs.invoiced(day))
+}
+
+// Returns what `eighths` of a scene are worth, at its own budget and its shares of `rentals`.
+pub spec fn Production.worth(self, at: Int, eighths: Int, rentals: [Rental]) -> Money {
+  scene = @scenes.get(at) else return 0
+  scene.worth(eighths, scene.budget)
+    + rentals.sum(rental => scene.worth(eighths, rental.budget_for(@scenes, at)))
+}
 
 // Returns each scene's figures on `day`, with its shares of the rentals.
 pub fn Production.by_scene(self, day: Date) -> List<Figures> {
   claim result.size == @scenes.size
 
+  // What's planned comes from the pages due, and what's earned from the pages filmed.
+  claim every at, scene in @scenes { result[at].budget == @worth(at, scene.pages, @rentals) }
+  claim every at, scene in @scenes {
+    result[at].planned == @worth(at, scene.due_by(day), @rentals)
+  }
+
+  claim every at, scene in @scenes {
+    result[at].earned == @worth(at, scene.done_by(day), @rentals)
+  }
+
   // The scenes carry every budget and every cost exactly once.
   claim result.sum(each => each.budget)
     == @scenes.sum(scene => scene.budget) + @rentals.sum(rental => rental.budget)
-  claim result.sum(each => each.cost)
-    == @scenes.sum(scene => scene.costs.cost(day)) + @rentals.sum(rental => rental.costs.cost(day))
+  claim result.sum(each => each.cost) == @real_cost(day)
+
+  // A scene pays its own costs, and its shares of only those rentals that serve it.
+  claim every at, scene in @scenes {
+    result[at].cost
+      == scene.costs.real_cost(day) + @rentals.sum(rental => {
+        if rental.serves.find(at) is some(index) {
+          rental.shares(@scenes, day)[index].cost
+        } else {
+          0
+        }
+      })
+  }
 
   var totals = List<Figures>()
   for scene in @scenes { totals.push(scene.own_figures(day)) }
-  for rental in @rentals {
+  for done, rental in @rentals {
+    invariant totals.size == @scenes.size
+    invariant every at, scene in @scenes {
+      totals[at].budget == @worth(at, scene.pages, @rentals[..done])
+    }
+
+    invariant every at, scene in @scenes {
+      totals[at].planned == @worth(at, scene.due_by(day), @rentals[..done])
+    }
+
+    invariant every at, scene in @scenes {
+      totals[at].earned == @worth(at, scene.done_by(day), @rentals[..done])
+    }
+
+    invariant totals.sum(each => each.budget)
+      == @scenes.sum(scene => scene.budget) + @rentals[..done].sum(each => each.budget)
+    invariant totals.sum(each => each.cost)
+      == @scenes.sum(scene => scene.costs.real_cost(day))
+        + @rentals[..done].sum(each => each.costs.real_cost(day))
+    invariant every at, scene in @scenes {
+      totals[at].cost
+        == scene.costs.real_cost(day) + @rentals[..done].sum(each => {
+          if each.serves.find(at) is some(index) {
+            each.shares(@scenes, day)[index].cost
+          } else {
+            0
+          }
+        })
+    }
+
     add_shares(edit totals, rental.serves, rental.shares(@scenes, day))
   }
 
@@ -28,6 +98,7 @@ pub fn Production.by_scene(self, day: Date) -> List<Figures> {
 
 fn add_shares(edit totals: List<Figures>, serves: [Size], shares: [Figures]) {
   require shares.size == serves.size
+  proved require every at in 1..serves.size { serves[at - 1] < serves[at] }
   claim totals.size == old totals.size
   claim totals.sum(each => each.budget)
     == (old totals).sum(each => each.budget) + shares.sum(each => each.budget)
@@ -36,12 +107,29 @@ fn add_shares(edit totals: List<Figures>, serves: [Size], shares: [Figures]) {
 
   // A scene that a rental doesn't serve pays nothing for it.
   claim every at in 0..totals.size { serves.has(at) or totals[at] == (old totals)[at] }
+  claim every index, at in serves {
+    at < totals.size and totals[at].is_sum_of((old totals)[at], shares[index])
+  }
 
-  for index, at in serves { totals[at] = totals[at].plus(shares[index]) }
+  for index, at in serves {
+    invariant every done in 0..index {
+      serves[done] < totals.size
+        and totals[serves[done]].is_sum_of((old totals)[serves[done]], shares[done])
+    }
+
+    invariant every other in 0..totals.size {
+      serves[..index].has(other) or totals[other] == (old totals)[other]
+    }
+
+    prove every done in 0..index { serves[done] < at }
+    totals[at] = totals[at].plus(shares[index])
+  }
 }
 
 // Returns the part of the whole real cost that hasn't been invoiced by `day`.
 pub fn Production.on_order(self, day: Date) -> Money {
+  claim result == @real_cost(day) - @invoiced(day)
+
   @scenes.sum(scene => scene.costs.on_order(day))
     + @rentals.sum(rental => rental.costs.on_order(day))
 }
