@@ -12,6 +12,9 @@ pub type Figures {
   claim 0 <= @planned <= @budget
   claim @earned >= 0 and @ahead >= 0 and @earned + @ahead <= @budget
 
+// What `overspend` has to return, for claims, whose arithmetic can't overflow.
+pub spec fn Figures.excess(self) -> Money { @cost - (@earned + @ahead) }
+
 pub fn Figures.zero() -> Figures { Figures {} }
 
 pub fn Figures.of_work(budget: Allowance, planned: Allowance, earned: Allowance) -> Figures {
@@ -50,6 +53,7 @@ pub fn total(parts: [Figures]) -> Figures {
   claim result.earned == parts.sum(part => part.earned)
   claim result.cost == parts.sum(part => part.cost)
   claim result.ahead == parts.sum(part => part.ahead)
+  claim result.excess() == parts.sum(part => part.excess())
 
   var sum = Figures.zero()
   for part in parts { sum = sum.plus(part) }
@@ -60,4 +64,8 @@ pub fn total(parts: [Figures]) -> Figures {
 pub fn Figures.behind(self) -> Money { @planned - @earned }
 
 // Returns the cost that neither finished nor coming work accounts for. It's negative for a saving.
-pub fn Figures.overspend(self) -> Money { @cost - @ahead - @earned }
+pub fn Figures.overspend(self) -> Money {
+  claim result == @excess()
+
+  @cost - @ahead - @earned
+}

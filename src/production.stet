@@ -20,6 +20,26 @@ pub spec fn Production.invoiced(self, day: Date) -> Money {
     + @rentals.sum(rental => rental.costs.invoiced(day))
 }
 
+pub spec fn Production.overspent(self, day: Date) -> Money {
+  @scenes.sum(scene => scene.overspent(day))
+    + @rentals.sum(rental => rental.overspent(@scenes, day))
+}
+
+// Returns whether a scene, or a rental that serves it, was refunded more than it has cost.
+pub spec fn Production.has_net_refund(self, at: Int, day: Date) -> Bool {
+  scene = @scenes.get(at) else return false
+  scene.costs.real_cost(day) < 0
+    or any rental in @rentals { rental.serves.has(at) and rental.costs.real_cost(day) < 0 }
+}
+
+// Returns whether a scene, or a rental that serves it, has cost more than its whole budget.
+pub spec fn Production.has_overrun(self, at: Int, day: Date) -> Bool {
+  scene = @scenes.get(at) else return false
+  scene.costs.real_cost(day) > scene.budget or any rental in @rentals {
+    rental.serves.has(at) and rental.costs.real_cost(day) > rental.budget
+  }
+}
+
 // Returns what `eighths` of a scene are worth, at its own budget and its shares of `rentals`.
 pub spec fn Production.worth(self, at: Int, eighths: Int, rentals: [Rental]) -> Money {
   scene = @scenes.get(at) else return 0
@@ -58,6 +78,17 @@ pub fn Production.by_scene(self, day: Date) -> List<Figures> {
       })
   }
 
+  claim result.sum(each => each.excess()) == @overspent(day)
+
+  // A postponed scene never shows a saving, and isn't over budget just for being late.
+  claim every at, scene in @scenes {
+    if scene.done_by(day) == 0 and result[at].excess() < 0 { @has_net_refund(at, day) }
+  }
+
+  claim every at, scene in @scenes {
+    if scene.done_by(day) == 0 and result[at].excess() > 0 { @has_overrun(at, day) }
+  }
+
   var totals = List<Figures>()
   for scene in @scenes { totals.push(scene.own_figures(day)) }
   for done, rental in @rentals {
@@ -90,6 +121,17 @@ pub fn Production.by_scene(self, day: Date) -> List<Figures> {
         })
     }
 
+    invariant totals.sum(each => each.excess())
+      == @scenes.sum(scene => scene.overspent(day))
+        + @rentals[..done].sum(each => each.overspent(@scenes, day))
+    invariant every at, scene in @scenes {
+      if scene.done_by(day) == 0 and totals[at].excess() < 0 { @has_net_refund(at, day) }
+    }
+
+    invariant every at, scene in @scenes {
+      if scene.done_by(day) == 0 and totals[at].excess() > 0 { @has_overrun(at, day) }
+    }
+
     add_shares(edit totals, rental.serves, rental.shares(@scenes, day))
   }
 
@@ -104,6 +146,8 @@ fn add_shares(edit totals: List<Figures>, serves: [Size], shares: [Figures]) {
     == (old totals).sum(each => each.budget) + shares.sum(each => each.budget)
   claim totals.sum(each => each.cost)
     == (old totals).sum(each => each.cost) + shares.sum(each => each.cost)
+  claim totals.sum(each => each.excess())
+    == (old totals).sum(each => each.excess()) + shares.sum(each => each.excess())
 
   // A scene that a rental doesn't serve pays nothing for it.
   claim every at in 0..totals.size { serves.has(at) or totals[at] == (old totals)[at] }

@@ -21,9 +21,28 @@ pub spec fn Rental.lengths(self, scenes: [Scene]) -> [Int] {
 
 // Returns the scene's share of the budget, which depends on nothing but the scenes' lengths.
 pub spec fn Rental.budget_for(self, scenes: [Scene], at: Int) -> Money {
+  claim result >= 0
+
   index = @serves.find_where(each => each == at) else return 0
   budgets = @budget.split_by_weights(@lengths(scenes)) else return 0
   budgets[index]
+}
+
+pub spec fn Rental.earned(self, scenes: [Scene], day: Date) -> Money {
+  @serves.sum(at => {
+    if scenes.get(at) is some(scene) {
+      scene.worth(scene.done_by(day), @budget_for(scenes, at))
+    } else {
+      0
+    }
+  })
+}
+
+// A rental has saved only what it has cost less than it has earned, and overspent only what it has
+// cost beyond its whole budget.
+pub spec fn Rental.overspent(self, scenes: [Scene], day: Date) -> Money {
+  cost = @costs.real_cost(day)
+  min(cost - @earned(scenes, day), 0) + max(cost - @budget, 0)
 }
 
 // What a share has to cost, when the rental has cost and earned these amounts, and the scene has
@@ -84,6 +103,23 @@ pub fn Rental.shares(self, scenes: [Scene], day: Date) -> List<Figures> {
     )
   }
 
+  claim result.sum(share => share.earned) == @earned(scenes, day)
+  claim result.sum(share => share.excess()) == @overspent(scenes, day)
+
+  // A scene that hasn't begun saves nothing on the rental, unless that has a net refund.
+  claim every index, at in @serves {
+    if scenes[at].done_by(day) == 0 and @costs.real_cost(day) >= 0 { result[index].excess() >= 0 }
+  }
+
+  // No scene overspends on a rental that's within its budget, or saves on one that hasn't saved.
+  claim if @costs.real_cost(day) <= @budget {
+    every share in result { share.excess() <= 0 }
+  }
+
+  claim if @costs.real_cost(day) >= @earned(scenes, day) {
+    every share in result { share.excess() >= 0 }
+  }
+
   pages = @serves.map(at => Int(scenes[at].pages))
   prove pages == @lengths(scenes)
   budgets = divide(@budget, pages)
@@ -116,6 +152,13 @@ fn spread_cost(cost: Money, work: [Figures], pages: [Int]) -> List<Figures> {
   claim result.sum(share => share.budget) == work.sum(share => share.budget)
   claim result.sum(share => share.cost) == cost
   claim result.sum(share => share.earned) == work.sum(share => share.earned)
+  claim result.sum(share => share.excess())
+    == min(cost - work.sum(share => share.earned), 0)
+      + max(cost - work.sum(share => share.budget), 0)
+  claim if cost >= work.sum(share => share.earned) {
+    every share in result { share.excess() >= 0 }
+  }
+
   claim every at, share in work {
     result[at].budget == share.budget
       and result[at].planned == share.planned
@@ -151,6 +194,8 @@ fn spread_cost(cost: Money, work: [Figures], pages: [Int]) -> List<Figures> {
     invariant shares.sum(each => each.cost)
       == used_shares[..at].sum() + ahead_shares[..at].sum() + left_shares[..at].sum()
     invariant shares.sum(each => each.earned) == work[..at].sum(each => each.earned)
+    invariant shares.sum(each => each.excess())
+      == used_shares[..at].sum() + left_shares[..at].sum() - work[..at].sum(each => each.earned)
     invariant every done in 0..at {
       shares[done].budget == work[done].budget
         and shares[done].planned == work[done].planned

@@ -43,6 +43,14 @@ pub spec fn Scene.worth(self, eighths: Int, budget: Money) -> Money {
   Money.units(budget.units * eighths / @pages)
 }
 
+// Returns what's overspent of the scene's own budget, in which its schedule has no part.
+pub spec fn Scene.overspent(self, day: Date) -> Money {
+  (cost, earned) = (@costs.real_cost(day), @worth(@done_by(day), @budget))
+  if cost < earned { return cost - earned }
+  billed_over = if @done_by(day) > 0 { @costs.invoiced(day) - earned } else { 0 }
+  max(max(cost - @budget, billed_over), 0)
+}
+
 pub fn Scene.pages_due(self, day: Date) -> Int {
   claim result >= 0
   claim min(result, @pages) == @due_by(day)
@@ -93,6 +101,7 @@ pub fn Scene.own_figures(self, day: Date) -> Figures {
   claim result.budget == @budget and result.cost == @costs.real_cost(day)
   claim result.planned == @worth(@due_by(day), @budget)
   claim result.earned == @worth(@done_by(day), @budget)
+  claim result.excess() == @overspent(day)
 
   // A saving is only ever what the filmed pages have cost less than their budget.
   claim min(result.overspend(), 0) == min(result.cost - result.earned, 0)

@@ -52,3 +52,74 @@ proof fn same_work_same_worth(before: Production, after: Production, at: Int, ei
     prove after.rentals[index].lengths(after.scenes) == rental.lengths(before.scenes)
   }
 }
+
+// Returns whether this is `other` with no more filmed of any scene, on whatever schedule.
+spec fn Production.has_postponed(self, other: Production, day: Date) -> Bool {
+  @scenes.size == other.scenes.size and @rentals == other.rentals and every at, scene in @scenes {
+    twin = other.scenes[at]
+    scene.pages == twin.pages
+      and scene.budget == twin.budget
+      and scene.costs == twin.costs
+      and scene.done_by(day) <= twin.done_by(day)
+  }
+}
+
+// Returns what's saved on those scenes and rentals that have a saving.
+spec fn Production.savings(self, day: Date) -> Money {
+  @scenes.sum(scene => max(-scene.overspent(day), 0))
+    + @rentals.sum(rental => max(-rental.overspent(@scenes, day), 0))
+}
+
+// Whichever pages are put off, the film shows no more saving than the work had really made.
+pub proof fn postponing_makes_no_saving(before: Production, after: Production, day: Date) {
+  require after.has_postponed(before, day)
+  claim after.savings(day) <= before.savings(day)
+  claim if after.by_scene(day) returns now {
+    -now.sum(each => each.excess()) <= before.savings(day)
+  }
+
+  prove every at, scene in before.scenes {
+    max(-after.scenes[at].overspent(day), 0) <= max(-scene.overspent(day), 0)
+  } by {
+    fewer_pages_are_worth_no_more(scene, after.scenes[at], scene.budget, day)
+  }
+
+  prove every rental in before.rentals {
+    max(-rental.overspent(after.scenes, day), 0) <= max(-rental.overspent(before.scenes, day), 0)
+  } by {
+    postponing_earns_no_more(before, after, rental, day)
+  }
+
+  prove after.scenes.sum(scene => max(-scene.overspent(day), 0))
+    <= before.scenes.sum(scene => max(-scene.overspent(day), 0))
+  prove -after.overspent(day) <= after.savings(day)
+}
+
+proof fn postponing_earns_no_more(
+  before: Production,
+  after: Production,
+  rental: Rental,
+  day: Date,
+) {
+  require after.has_postponed(before, day)
+  claim rental.earned(after.scenes, day) <= rental.earned(before.scenes, day)
+
+  prove rental.lengths(after.scenes) == rental.lengths(before.scenes)
+  prove every at, scene in before.scenes {
+    after.scenes[at].worth(after.scenes[at].done_by(day), rental.budget_for(after.scenes, at))
+      <= scene.worth(scene.done_by(day), rental.budget_for(before.scenes, at))
+  } by {
+    prove rental.budget_for(after.scenes, at) == rental.budget_for(before.scenes, at)
+    fewer_pages_are_worth_no_more(
+      scene,
+      after.scenes[at],
+      rental.budget_for(before.scenes, at),
+      day,
+    )
+  }
+}
+
+proof fn fewer_pages_are_worth_no_more(before: Scene, after: Scene, budget: Money, day: Date) {
+  require after.pages == before.pages, after.done_by(day) <= before.done_by(day), budget >= 0
+  claim after.worth(after.done_by(day), budget) <= before.worth(before.done_by(day), budget)
+}
