@@ -14,6 +14,10 @@ pub data Point { date: Date, figures: Figures }
 
 // Whatever is recorded after `as_of` is left out, so an earlier report can be made again.
 pub fn of(production: Production, as_of: Date) -> Curves {
+  claim every point in result.history { production.comes_to(point.figures, point.date) }
+  claim every milestone in result.plan { milestone.planned == production.planned(milestone.date) }
+  claim result.history[result.history.size - 1].date == as_of
+
   scheduled = production.scheduled_dates()
   plan =
     scheduled.map(date => Milestone { date, planned: point_on(production, date).figures.planned })
@@ -25,6 +29,8 @@ pub fn of(production: Production, as_of: Date) -> Curves {
 }
 
 fn point_on(production: Production, date: Date) -> Point {
+  claim result.date == date and production.comes_to(result.figures, date)
+
   Point { date, figures: figures.total(production.by_scene(date)) }
 }
 

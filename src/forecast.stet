@@ -18,7 +18,12 @@ pub data Rate { cost: Money, earned: Money } where cost > 0 and earned > 0
 // A final cost would be more than a Money holds.
 pub data TooLarge {}
 
-pub fn Forecast.low(self) -> Money { min(@on_budget, min(@at_rate, @with_delay)) }
+pub fn Forecast.low(self) -> Money {
+  claim every cost in [@on_budget, @at_rate, @with_delay] { result <= cost }
+
+  min(@on_budget, min(@at_rate, @with_delay))
+}
+
 pub fn Forecast.high(self) -> Money { max(@on_budget, max(@at_rate, @with_delay)) }
 
 // There's no rate until something has been both filmed and charged for. Overruns on scenes that
@@ -36,7 +41,16 @@ pub fn of(now: Figures, rate: Rate?, pace: Pace) -> Forecast {
   claim if succeeds { now.cost <= result.low() }
 
   // Postponed work stays in the forecast, so only a true saving brings this case under budget.
-  claim if succeeds { result.on_budget == now.budget + now.overspend() }
+  claim if succeeds { result.on_budget == now.budget + now.excess() }
+
+  // Only days behind are charged as delay, and being ahead is never counted as a saving.
+  claim if succeeds { result.at_rate <= result.with_delay }
+  claim if succeeds and pace.done.units >= pace.elapsed * 10 { result.with_delay == result.at_rate }
+
+  // It's refused only for a rate or a delay that takes it beyond what can be counted.
+  claim if rate is none and pace.done.units >= pace.elapsed * 10 {
+    succeeds == ((now.budget + now.excess()).units <= Int.max_value())
+  }
 
   to_go = now.budget - now.earned - now.ahead
   to_go_at_rate = match rate {

@@ -22,6 +22,7 @@ pub fn Pace.days_behind(self) -> Days { Days(@elapsed) - @done }
 // been lived through already, and paid for.
 pub fn Pace.days_to_make_up(self) -> Days {
   claim result >= 0
+  claim result.units == max(min(@elapsed, @scheduled) * 10 - @done.units, 0)
 
   max(min(@days_behind(), Days(@scheduled) - @done), 0)
 }

@@ -47,6 +47,23 @@ pub spec fn Production.worth(self, at: Int, eighths: Int, rentals: [Rental]) -> 
     + rentals.sum(rental => scene.worth(eighths, rental.budget_for(@scenes, at)))
 }
 
+pub spec fn Production.planned(self, day: Date) -> Money {
+  range_list(0, @scenes.size).sum(at => @worth(at, @scenes[at].due_by(day), @rentals))
+}
+
+pub spec fn Production.earned(self, day: Date) -> Money {
+  range_list(0, @scenes.size).sum(at => @worth(at, @scenes[at].done_by(day), @rentals))
+}
+
+// Returns whether these are the whole film's figures on `day`.
+pub spec fn Production.comes_to(self, totals: Figures, day: Date) -> Bool {
+  totals.budget == @scenes.sum(scene => scene.budget) + @rentals.sum(rental => rental.budget)
+    and totals.planned == @planned(day)
+    and totals.earned == @earned(day)
+    and totals.cost == @real_cost(day)
+    and totals.excess() == @overspent(day)
+}
+
 // Returns each scene's figures on `day`, with its shares of the rentals.
 pub fn Production.by_scene(self, day: Date) -> List<Figures> {
   claim result.size == @scenes.size

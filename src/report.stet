@@ -26,6 +26,22 @@ pub data Report {
 pub data SceneLine { name: Text, title: Text, pages: Int, pages_filmed: Int, figures: Figures }
 
 pub fn of(production: Production, as_of: Date, title: Str = "", currency: Str = "$") -> Report {
+  claim if succeeds { production.comes_to(result.now, as_of) }
+  claim if succeeds {
+    result.on_order == production.real_cost(as_of) - production.invoiced(as_of)
+  }
+
+  claim if succeeds {
+    every point in result.curves.history { production.comes_to(point.figures, point.date) }
+  }
+
+  claim if succeeds {
+    every step in result.curves.plan { step.planned == production.planned(step.date) }
+  }
+
+  // No final cost is below what's already invoiced or on order.
+  claim if succeeds { production.real_cost(as_of) <= result.forecast.low() }
+
   history = curves.of(production, as_of)
   days = calendar.of(production, as_of)
   progress = pace.of(production, history, days)
