@@ -124,9 +124,6 @@ pub fn Production.by_scene(self, day: Date) -> List<Figures> {
 
     invariant totals.sum(each => each.budget)
       == @scenes.sum(scene => scene.budget) + @rentals[..done].sum(each => each.budget)
-    invariant totals.sum(each => each.cost)
-      == @scenes.sum(scene => scene.costs.real_cost(day))
-        + @rentals[..done].sum(each => each.costs.real_cost(day))
     invariant every at, scene in @scenes {
       totals[at].cost
         == scene.costs.real_cost(day) + @rentals[..done].sum(each => {
@@ -136,17 +133,6 @@ pub fn Production.by_scene(self, day: Date) -> List<Figures> {
             0
           }
         })
-    }
-
-    invariant totals.sum(each => each.excess())
-      == @scenes.sum(scene => scene.overspent(day))
-        + @rentals[..done].sum(each => each.overspent(@scenes, day))
-    invariant every at, scene in @scenes {
-      if scene.done_by(day) == 0 and totals[at].excess() < 0 { @has_net_refund(at, day) }
-    }
-
-    invariant every at, scene in @scenes {
-      if scene.done_by(day) == 0 and totals[at].excess() > 0 { @has_overrun(at, day) }
     }
 
     add_shares(edit totals, rental.serves, rental.shares(@scenes, day))

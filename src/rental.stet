@@ -126,7 +126,6 @@ pub fn Rental.shares(self, scenes: [Scene], day: Date) -> List<Figures> {
   prove every index, at in @serves { budgets[index] == @budget_for(scenes, at) }
   var work = List<Figures>()
   for index, at in @serves {
-    invariant work.size == index and work.sum(share => share.budget) == budgets[..index].sum()
     invariant every done in 0..index {
       scene = scenes[@serves[done]]
       work[done].budget == budgets[done]

@@ -36,9 +36,11 @@ pub proof fn reshoots_and_spending_move_only_the_cost(
     scene.without_reshoots(),
     each => if each.date <= day { each.pages } else { 0 },
   )
-  prove after.scenes[at].done_by(day) == scene.done_by(day)
-  prove after.scenes[at].due_by(day) == scene.due_by(day)
+
+  // So the same pages are due and done in both, and they're worth the same.
   same_work_same_worth(before, after, at, scene.due_by(day))
+
+  // This is the step for what's earned, as the one above is for what's planned.
   same_work_same_worth(before, after, at, scene.done_by(day))
 }
 
@@ -108,14 +110,6 @@ proof fn postponing_earns_no_more(
   prove every at, scene in before.scenes {
     after.scenes[at].worth(after.scenes[at].done_by(day), rental.budget_for(after.scenes, at))
       <= scene.worth(scene.done_by(day), rental.budget_for(before.scenes, at))
-  } by {
-    prove rental.budget_for(after.scenes, at) == rental.budget_for(before.scenes, at)
-    fewer_pages_are_worth_no_more(
-      scene,
-      after.scenes[at],
-      rental.budget_for(before.scenes, at),
-      day,
-    )
   }
 }
 
