@@ -44,16 +44,36 @@ Dates are written as 2026-10-05, pages as `2 3/8` or `2.375`, and amounts as `12
   to be made up also costs an average day's budget.
 
 ## What's proved
-- An open order costs its amount or its invoices, whichever is more, so an invoice within the order
-  adds nothing. Matching invoices to orders, and telling when an order is open, are only tested.
-- A scene never earns more than its budget, and logging a reshoot doesn't change what it has earned.
-- A rental's shares of budget and of cost add up to the cent, and the scenes together carry every
-  budget and cost once. Which scene gets how much is only tested.
-- Leaving rentals aside, a scene that hasn't begun shows no saving (unless it has a net refund), and
-  is over budget only if its cost is above its whole budget. The same for rentals is only tested.
-- No forecast is below the real cost so far.
+The proofs start from the records once they've been read, and end at the figures that are handed to
+the drawing: each scene's, today's totals and every point of the curves.
 
-Everything else is only tested: reading the files, the days and the wrap date, the size of each
-forecast, the tables and the drawing. The three curves are compared with an independent model on
-generated productions. That the amounts fit in 64 bits of cents is checked at run time, as they're
-read.
+- **Nothing counts twice.** The real cost is the invoices that have no order, plus each open order's
+  amount or its invoices, whichever is more, plus the invoices of the other orders. An order is open
+  from its date until the day it's closed. What's on order is the real cost less all the invoices.
+- **A scene never earns more than its budget.** It earns the part of its own budget, and of each of
+  its shares, that its filmed pages are of its length, rounded down. The plan is valued likewise.
+- **A reshoot earns nothing,** wherever it's logged, and no reshoot, order or invoice changes what
+  any scene has planned or earned. That they leave the gap in days alone is only tested.
+- **Rentals are divided to the cent.** The shares of budget and of cost add up exactly, and each is
+  less than a cent from its exact part, by the rule in NOTES.md. A scene pays nothing for a rental
+  that doesn't serve it. Which scene gets an odd cent is only tested.
+- **Postponing isn't a saving,** with rentals included. A scene that hasn't begun shows a saving
+  only if it, or a rental that serves it, has a net refund. It's over budget only if one of those
+  has cost more than its whole budget. What the film has overspent doesn't depend on the schedule.
+  With the same costs and fewer pages filmed, it never shows more saving than its scenes and rentals
+  had made.
+- **No forecast is below the real cost so far.** The first is the budget plus what's overspent, and
+  the third adds to the second only when there are days behind. Their other sizes are only tested.
+
+## What's only tested
+- These are compared with an independent model, on generated productions of three scenes: all the
+  figures above, the days that the curves have points for, the days behind, the wrap date and the
+  three forecasts.
+- The finished SVG is read back by its own axes and legend, and compared with the same model: the
+  curves, the band, the fan, the brackets, the marked days and the headline figures.
+- Examples cover reading the files (which includes matching invoices to orders, and refusing a bad
+  record by file and line), the CSV tables, the lists of scenes, the other wording and where labels
+  go.
+
+That the amounts fit in 64 bits of cents, and that a rental lists each scene once, are checked at
+run time, as they're read. The proofs are about runs that finish, and don't rule out a crash.
