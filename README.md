@@ -63,7 +63,8 @@ the drawing: each scene's, today's totals and every point of the curves.
   With the same costs and fewer pages filmed, it never shows more saving than its scenes and rentals
   had made.
 - **No forecast is below the real cost so far.** The first is the budget plus what's overspent, and
-  the third adds to the second only when there are days behind. Their other sizes are only tested.
+  the third adds to the second only when there are days behind. How large those two are is only
+  tested.
 
 ## What's only tested
 - These are compared with an independent model, on generated productions of three scenes: all the

@@ -28,6 +28,10 @@ pub data SceneLine { name: Text, title: Text, pages: Int, pages_filmed: Int, fig
 pub fn of(production: Production, as_of: Date, title: Str = "", currency: Str = "$") -> Report {
   claim if succeeds { production.comes_to(result.now, as_of) }
   claim if succeeds {
+    result.scenes.map(line => line.figures) == production.by_scene(as_of)
+  }
+
+  claim if succeeds {
     result.on_order == production.real_cost(as_of) - production.invoiced(as_of)
   }
 
