@@ -34,6 +34,12 @@ test "a production that looks dear may only be early" {
     == "Real cost is $4,400 above the plan only because work was filmed or committed early."
 }
 
+test "the invoice for a part-filmed scene's order isn't overspending" {
+  invoices = "A,2027-03-01,,1,1000\n{each("", "B,2027-03-02,P,,5000")}"
+  film = short_film("2027-03-01,1,1,\n2027-03-02,2,1/8,", invoices, orders: "P,2027-02-20,2,5000")
+  expect headlines(film, 2) == ["0.9 shooting days behind", "On budget", "$8,000 to $9,800"]
+}
+
 test "before the shoot and after the wrap, the final cost is one exact figure" {
   expect headlines(short_film("", ""), 0) == ["On schedule", "On budget", "$8,000"]
 
