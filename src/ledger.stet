@@ -42,6 +42,18 @@ pub spec fn Ledger.invoiced(self, day: Date) -> Money {
   billed(@invoices, day) + @orders.sum(order => billed(order.invoices, day))
 }
 
+// Returns whether the two differ only in how much of their open orders has been invoiced.
+pub spec fn Ledger.differs_only_in_settling(self, other: Ledger, day: Date) -> Bool {
+  @invoices == other.invoices and @orders.size == other.orders.size and every at, order in @orders {
+    twin = other.orders[at]
+    is_within = max(billed(order.invoices, day), billed(twin.invoices, day)) <= order.amount
+    order.date == twin.date
+      and order.amount == twin.amount
+      and order.closed == twin.closed
+      and (order.invoices == twin.invoices or (order.stands(day) and is_within))
+  }
+}
+
 fn total_by(invoices: [Invoice], day: Date) -> Money {
   invoices.sum(invoice => if invoice.date <= day { invoice.amount } else { 0 })
 }

@@ -80,6 +80,49 @@ test "no invoice changes the gap in days" (world: World, today: Day) {
   expect unbilled.report(today).pace == world.report(today).pace
 }
 
+// Returns `world` with these invoices for its orders, in place of those that it had.
+fn with_settling(world: World, invoices: [Entry]) -> World {
+  others = world.entries.filter(entry => entry is not :settled(_, _, _) | :credited(_, _, _))
+  World { ..world, entries: others + invoices }
+}
+
+fn expect_same_findings(before: Report, after: Report) {
+  expect (after.now, after.scenes) == (before.now, before.scenes)
+  expect (after.forecast, after.pace) == (before.forecast, before.pace)
+}
+
+test "settling an order changes only what's on order" (world: World, today: Day, cents: Cents) {
+  var invoices = List<Entry>(), settled = 0
+  for at, order in world.orders {
+    if order.day <= today < order.day + (order.days_open else 99) {
+      amount = min(cents, order.amount)
+      invoices.push(:settled(today, Which(at), amount))
+      settled += amount
+    }
+  }
+
+  before = with_settling(world, []).report(today)
+  after = with_settling(world, invoices).report(today)
+  expect_same_findings(before, after)
+  expect after.on_order.units == before.on_order.units - settled
+}
+
+test "closing an order that's invoiced in full changes no finding" (world: World, today: Day) {
+  var open = with_settling(world, [])
+  for edit order in open.orders { order.days_open = none }
+  for scene in 0..3 { open.entries.push(:filmed(0, Which(scene), 1)) }  // Each has begun.
+
+  var closed = copy open
+  for at, order in world.orders {
+    if order.days_open is some(days) and order.day + days <= today {
+      closed.orders[at].days_open = days
+      closed.entries.push(:settled(order.day, Which(at), order.amount))
+    }
+  }
+
+  expect_same_findings(open.report(today), closed.report(today))
+}
+
 test "moving the schedule doesn't change what's overspent" (world: World, today: Day, to: DueDay) {
   var moved = copy world
   moved.scenes[0].first.0 = to

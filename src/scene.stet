@@ -136,3 +136,11 @@ pub proof fn a_reshoot_earns_nothing(before: Scene, after: Scene, reshoot: Filmi
     after.work(budget, day).earned == before.work(budget, day).earned
   }
 }
+
+// The harm to rule out is that a scene goes over budget just because the paperwork arrived.
+pub proof fn settling_orders_moves_no_figure(before: Scene, after: Scene, day: Date) {
+  require after.pages == before.pages, after.budget == before.budget
+  require after.schedule == before.schedule, after.filming == before.filming
+  require after.costs.differs_only_in_settling(before.costs, day)
+  claim after.own_figures(day) == before.own_figures(day)
+}
