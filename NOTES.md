@@ -5,8 +5,10 @@ SPEC.md is a brief, so these were decided here. The owner may want them otherwis
 
 - **Is money spent on pages that aren't filmed yet overspending?** Not while the budget for those
   pages covers it. It's in the real cost, but is shown apart as "committed ahead". Before a scene
-  begins, that goes for all its costs. Once it has begun, its invoices are set against what it has
-  earned, so a half-filmed scene that was invoiced in full reads as over budget until it's finished.
+  begins, that goes for all its costs. Once it has begun, it goes only for what was ordered, whether
+  or not that's been invoiced. The rest is set against what it has earned. So a deposit with no
+  order reads as over budget, and raises every forecast, from the scene's first page until filming
+  catches up with it. Entering an order for the deposit avoids that.
 - **How are shared rentals divided?** The budget goes by the pages of the scenes served. The cost
   fills the filmed pages' shares first and then the others', and an overrun goes by pages. Nothing
   says which days an invoice covers, so a rental that's billed weekly above its rate reads as
@@ -18,7 +20,8 @@ SPEC.md is a brief, so these were decided here. The owner may want them otherwis
   A cut scene stays "not filmed" until it's taken off both lists.
 
 ## Rules that must always hold
-1. Nothing counts twice: an invoice replaces the part of the purchase order that it settles.
+1. Nothing counts twice: an invoice replaces the part of the purchase order that it settles. So one
+   that's within its order changes neither what's overspent nor any forecast.
 2. A scene never earns more than its budget.
 3. A reshoot adds only cost.
 4. Shared costs are divided to the cent, among only the scenes that they serve.

@@ -34,12 +34,22 @@ spec fn Order.counted_once(self, day: Date) -> Money {
   if @stands(day) { max(@amount, billed(@invoices, day)) } else { billed(@invoices, day) }
 }
 
+// The part of an order's cost that's within its amount, whether or not it has been invoiced.
+spec fn Order.agreed(self, day: Date) -> Money {
+  if @date <= day { max(min(@counted_once(day), @amount), 0) } else { 0 }
+}
+
 pub spec fn Ledger.real_cost(self, day: Date) -> Money {
   billed(@invoices, day) + @orders.sum(order => order.counted_once(day))
 }
 
 pub spec fn Ledger.invoiced(self, day: Date) -> Money {
   billed(@invoices, day) + @orders.sum(order => billed(order.invoices, day))
+}
+
+// Returns what's been invoiced without an order, or beyond one.
+pub spec fn Ledger.unordered(self, day: Date) -> Money {
+  @real_cost(day) - @orders.sum(order => order.agreed(day))
 }
 
 // Returns whether the two differ only in how much of their open orders has been invoiced.
@@ -90,6 +100,14 @@ pub fn Ledger.on_order(self, day: Date) -> Money {
   claim result >= 0
 
   @orders.sum(order => order.unsettled(day))
+}
+
+// Returns the part of the real cost that orders cover, invoiced or not.
+pub fn Ledger.ordered(self, day: Date) -> Money {
+  claim result == @real_cost(day) - @unordered(day)
+  claim result >= 0
+
+  @orders.sum(order => if order.date <= day { order.cost(day).clamp(0, order.amount) } else { 0 })
 }
 
 // Adds each day on which the ledger has an entry.

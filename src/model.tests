@@ -141,9 +141,11 @@ fn divided(cents: Int, weights: [Int]) -> List<Int> {
   shares
 }
 
-// Returns what's been invoiced to an account, and what's still on order.
-fn World.charges(self, account: Int, today: Int) -> (Int, Int) {
-  var invoiced = [0; 5], on_order = [0; 5], balances = @orders.map(order => Int(order.amount))
+// Returns what's been invoiced to an account, what's still on order, and how much of the two its
+// orders cover.
+fn World.charges(self, account: Int, today: Int) -> (Int, Int, Int) {
+  var invoiced = [0; 5], on_order = [0; 5], covered = [0; 5]
+  var balances = @orders.map(order => Int(order.amount))
   for entry in @entries {
     match entry {
       :billed(day, to, cents) if day <= today => invoiced[to] += cents
@@ -163,9 +165,12 @@ fn World.charges(self, account: Int, today: Int) -> (Int, Int) {
   for at, order in @orders {
     is_open = order.day <= today < order.day + (order.days_open else 99)
     if is_open and balances[at] > 0 { on_order[order.account] += balances[at] }
+
+    released = if is_open { 0 } else { balances[at].clamp(0, order.amount) }
+    if order.day <= today { covered[order.account] += order.amount - released }
   }
 
-  (invoiced[account], on_order[account])
+  (invoiced[account], on_order[account], covered[account])
 }
 
 pub fn World.on_order(self, today: Int) -> Int {
@@ -198,14 +203,15 @@ fn World.part(
   Standing { budget, planned, earned, cost, ahead, overspend: cost - ahead - earned }
 }
 
-// Once a scene has begun, its orders first make up what its invoices lack of its earnings.
+// Once a scene has begun, its orders first make up what its other costs lack of its earnings.
 fn World.own_part(self, scene: Int, today: Int) -> Standing {
   budget = @scenes[scene].budget
   earned = @part(scene, today, budget).earned
-  (invoiced, on_order) = @charges(scene, today)
+  (invoiced, on_order, covered) = @charges(scene, today)
+  cost = invoiced + on_order
   has_begun = @eighths_filmed(scene, today) > 0
-  to_come = if has_begun { on_order - max(earned - invoiced, 0) } else { invoiced + on_order }
-  @part(scene, today, budget, invoiced + on_order, min(max(to_come, 0), budget - earned))
+  to_come = if has_begun { covered - max(earned - (cost - covered), 0) } else { cost }
+  @part(scene, today, budget, cost, min(max(to_come, 0), budget - earned))
 }
 
 // Returns a rental's part in each of the three scenes.
@@ -215,7 +221,7 @@ fn World.rental_parts(self, rental: Int, today: Int) -> List<Standing> {
   budgets = divided(row.budget, pages)
   earned = scene_numbers.map(at => @part(at, today, budgets[at]).earned)
   unearned = scene_numbers.map(at => budgets[at] - earned[at])
-  (invoiced, on_order) = @charges(rental + 3, today)
+  (invoiced, on_order, _) = @charges(rental + 3, today)
   cost = invoiced + on_order
   nothing: List<Int> = [0, 0, 0]
   (used, ahead, by_pages) = if cost < 0 {

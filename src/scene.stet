@@ -47,7 +47,7 @@ pub spec fn Scene.worth(self, eighths: Int, budget: Money) -> Money {
 pub spec fn Scene.overspent(self, day: Date) -> Money {
   (cost, earned) = (@costs.real_cost(day), @worth(@done_by(day), @budget))
   if cost < earned { return cost - earned }
-  billed_over = if @done_by(day) > 0 { @costs.invoiced(day) - earned } else { 0 }
+  billed_over = if @done_by(day) > 0 { @costs.unordered(day) - earned } else { 0 }
   max(max(cost - @budget, billed_over), 0)
 }
 
@@ -115,15 +115,16 @@ pub fn Scene.own_figures(self, day: Date) -> Figures {
   // Cost beyond the budget always shows, however little has been filmed.
   claim result.overspend() >= result.cost - @budget
 
-  // Once it has begun, invoices beyond what it has earned always show too.
-  claim if @done_by(day) > 0 { result.overspend() >= @costs.invoiced(day) - result.earned }
+  // Once it has begun, what no order covers always shows too, if it's more than was earned.
+  claim if @done_by(day) > 0 { result.overspend() >= @costs.unordered(day) - result.earned }
 
   work = @work(@budget, day)
   cost = @costs.cost(day)
 
-  // Until filming begins, an invoice is a deposit. After that, only open orders are still to come.
-  invoiced = cost - @costs.on_order(day)
-  used = if @pages_filmed(day) > 0 { max(invoiced, work.earned) } else { work.earned }
+  // Until filming begins, an invoice is a deposit. After that, only what was ordered can be for
+  // the pages still to come, and its invoice doesn't change that.
+  unordered = cost - @costs.ordered(day)
+  used = if @pages_filmed(day) > 0 { max(unordered, work.earned) } else { work.earned }
   work.with_cost(cost, (cost - used).clamp(0, work.budget - work.earned))
 }
 

@@ -48,11 +48,21 @@ test "cost on a postponed scene is committed ahead, as far as its budget goes" {
   expect gaps(filmed: 0, invoiced: 200, on_order: 800) == (900, 100)
 }
 
-test "once a scene has begun, its invoices are set against what it has earned" {
+test "once a scene has begun, invoices with no order are set against what it has earned" {
   expect gaps(filmed: 8, invoiced: 500, on_order: 0) == (0, 200)
   expect gaps(filmed: 8, invoiced: 500, on_order: 400) == (400, 200)
   expect gaps(filmed: 8, invoiced: 0, on_order: 900) == (600, 0)
   expect gaps(filmed: 8, invoiced: 100, on_order: 0) == (0, -200)
+}
+
+test "what's invoiced beyond an order is set against what's earned, and the rest isn't" {
+  var scene = chase()
+  scene.budget = 900
+  scene.filming = [Filming { date: march(1), pages: 8 }]
+  invoices: List<Invoice> = [Invoice { date: march(1), amount: 750 }]
+  scene.costs.orders = [Order { date: march(1), amount: 400, invoices }]
+  figures = scene.own_figures(march(5))
+  expect figures.ahead == 400 and figures.overspend() == 50
 }
 
 test "a finished scene has nothing committed ahead" {
