@@ -10,12 +10,12 @@ pub fn march(day: Int) -> Date {
 
 // Four one-page scenes with budgets of 1,000, 5,000, 1,000 and 1,000, due on the 1st to the 4th.
 // Each argument has rows of the file of that name.
-pub fn short_film(filmed: Str, invoices: Str, orders: Str = "") -> Production {
+pub fn short_film(filmed: Str, invoices: Str, orders: Str = "", rentals: Str = "") -> Production {
   books.read(books.Files {
     scenes: "scene,title,pages,budget\n1,Pier,1,1000\n2,Storm,1,5000\n3,Inn,1,1000\n4,Lane,1,1000",
     schedule: "date,scene\n2027-03-01,1\n2027-03-02,2\n2027-03-03,3\n2027-03-04,4",
     filmed: "date,scene,pages,reshoot\n{filmed}",
-    rentals: "rental,budget,scenes",
+    rentals: "rental,budget,scenes\n{rentals}",
     orders: "order,date,for,amount\n{orders}",
     invoices: "invoice,date,order,for,amount\n{invoices}",
   }) catch mistake {
