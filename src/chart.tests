@@ -1,4 +1,4 @@
-import ./model { Day, World, shown }
+import ./model { Account, Day, World, shown }
 import ./picture
 import ./samples { march, postponed_storm }
 
@@ -48,4 +48,16 @@ test "the three cards give the model's findings" (world: World, today: Day) {
   rounded_up = costs.map(cents => shown(cents + (-cents).floor_mod(100)))
   expect headlines[2]
     == if costs[0] == costs[2] { shown(costs[0]) } else { "{rounded_up[0]} to {rounded_up[2]}" }
+}
+
+test "the chart warns just when filmed work seems free" (world: World, today: Day, left: Account) {
+  // All but one account are billed, so that a warning about another can't stand in for its own.
+  var billed = copy world
+  for account in 0..5 {
+    if account != left { billed.entries.push(:billed(0, Account(account), 1)) }
+  }
+
+  for film in [world, billed] {
+    expect draw(film.report(today)).contains("may be understated") == film.has_free_work(today)
+  }
 }

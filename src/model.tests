@@ -239,6 +239,20 @@ fn World.rental_parts(self, rental: Int, today: Int) -> List<Standing> {
   })
 }
 
+// Returns whether pages have been filmed on any budget that has nothing charged to it.
+pub fn World.has_free_work(self, today: Int) -> Bool {
+  var budgets = List<(Int, List<Int>)>()
+  for at, scene in @scenes { budgets.push((scene.budget, [at])) }
+  for rental in @rentals { budgets.push((rental.budget, rental.served())) }
+  for account, (budget, scenes) in budgets {
+    (invoiced, on_order, _) = @charges(account, today)
+    is_used = scenes.any(at => @eighths_filmed(at, today) > 0)
+    if is_used and budget > 0 and invoiced + on_order == 0 { return true }
+  }
+
+  false
+}
+
 pub fn World.by_scene(self, today: Int) -> List<Standing> {
   (first, second) = (@rental_parts(0, today), @rental_parts(1, today))
   scene_numbers.map(at => added([@own_part(at, today), first[at], second[at]]))
