@@ -45,6 +45,7 @@ SPEC.md is a brief, so these were decided here. The owner may want them otherwis
   A range's figures are rounded up to whole units of currency.
 - The date that a report defaults to is the latest on which anything was filmed, ordered, invoiced
   or closed. If there's none, it's the eve of the shoot.
-- The chart warns when filmed scenes have a budget but no cost of their own yet.
+- The chart warns when a scene that has begun, or a rental that serves one, has a budget but no cost
+  of its own yet.
 - A file that isn't UTF-8 is a mistake in the records, and is refused by its first such line.
 - `--out` is refused if it names one of the input files.

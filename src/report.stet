@@ -21,6 +21,8 @@ pub data Report {
   scenes: List<SceneLine>,
   reshoot_dates: List<Date>,
   unbilled_scenes: Size,  // Those that have begun and have a budget, but no cost of their own yet.
+  // Those that serve a scene that has begun, and have a budget but no cost.
+  unbilled_rentals: Size,
 }
 
 pub data SceneLine { name: Text, title: Text, pages: Int, pages_filmed: Int, figures: Figures }
@@ -81,6 +83,10 @@ pub fn of(production: Production, as_of: Date, title: Str = "", currency: Str = 
     reshoot_dates: reshoots.keys().sorted(),
     unbilled_scenes: production.scenes.count(scene => {
       scene.pages_filmed(as_of) > 0 and scene.budget > 0 and scene.costs.cost(as_of) == 0
+    }),
+    unbilled_rentals: production.rentals.count(rental => {
+      is_in_use = rental.serves.any(at => production.scenes[at].pages_filmed(as_of) > 0)
+      is_in_use and rental.budget > 0 and rental.costs.cost(as_of) == 0
     }),
   }
 }

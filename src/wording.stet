@@ -93,12 +93,24 @@ pub fn estimate(report: Report, amount: Money) -> Text {
 pub fn cautions(report: Report) -> List<Text> {
   var sentences = List<Text>()
   if against_plan(report) is some(sentence) { sentences.push(sentence) }
-  if report.unbilled_scenes > 0 {
-    scenes = report.unbilled_scenes.with_noun("filmed scene has", "filmed scenes have")
-    sentences.push("{scenes} no order or invoice yet, so costs may be understated.")
+  if missing_paperwork(report) is some(sentence) { sentences.push(sentence) }
+  sentences
+}
+
+fn missing_paperwork(report: Report) -> Text? {
+  (scenes, rentals) = (report.unbilled_scenes, report.unbilled_rentals)
+  var subjects = List<Text>()
+  if scenes > 0 {
+    subjects.push(scenes.with_noun("filmed scene", "filmed scenes"))
   }
 
-  sentences
+  if rentals > 0 {
+    subjects.push(rentals.with_noun("rental in use", "rentals in use"))
+  }
+
+  if subjects.is_empty() { return none }
+  verb = if scenes + rentals == 1 { "has" } else { "have" }
+  "{subjects.join(" and ")} {verb} no order or invoice yet, so costs may be understated."
 }
 
 // Explains the comparison that a reader makes first, of real cost with the plan, when it misleads.

@@ -55,9 +55,13 @@ test "a saving that may only be missing paperwork comes with a warning" {
   expect not cautions(report.of(unbilled, march(2))).join(" ").contains("understated")
 }
 
-test "so does one on a rental that hasn't been billed yet" {
+test "a rental that's in use but isn't billed yet comes with a warning too" {
   film = short_film("2027-03-01,1,1,", "A,2027-03-01,,1,1000", rentals: "Boat,8000,1;2")
   expect headlines(film, 1) == ["On schedule", "$4,000 under budget", "$3,200 to $12,000"]
   expect cautions(report.of(film, march(1)))
     == ["1 rental in use has no order or invoice yet, so costs may be understated."]
+
+  both = short_film("2027-03-01,1,1,", "", rentals: "Boat,8000,1;2")
+  expect cautions(report.of(both, march(1)))[0]
+    .starts_with("1 filmed scene and 1 rental in use have")
 }
