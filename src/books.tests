@@ -62,6 +62,11 @@ test "mistakes in the scenes" {
     == "scenes.csv, line 1: there are no scenes"
 }
 
+test "an amount with a point for its thousands is refused" {
+  expect with_invoice("8,Ace,2027-03-09,,1,25.000")
+    == `invoices.csv, line 4: "amount" should be an amount such as 1250.50, not "25.000"`
+}
+
 test "the schedule has to hold each scene exactly" {
   expect with_scene("3,,2,5")
     == "scenes.csv, line 4: scene 3 has 2 pages that aren't in schedule.csv"
