@@ -16,3 +16,17 @@ expect show(-1250.50, "£") == "−£1,250.50"
 test "an amount reads back from how it's shown" (amount: Allowance) {
   expect read(show(amount, "")) == amount
 }
+
+type Thousands = Int where 0 <= it <= 2000
+type Tens = Int where 0 <= it <= 99
+
+test "however it's punctuated, an amount is read rightly or not at all" (
+  high: Thousands,
+  low: Tens,
+) {
+  whole = high * 1000 + low * 10
+  (separator, cents) = each((",", ".50"), (".", ",50"), (" ", ",50"), ("'", ".50"), ("", ",50"))
+  digits = whole.with_commas().replace(",", separator)
+  if read(digits) is some(amount) { expect amount.units == whole * 100 }
+  if read(digits + cents) is some(amount) { expect amount.units == whole * 100 + 50 }
+}
