@@ -30,7 +30,7 @@ row. Columns in brackets may be left out, and others are ignored.
 | invoices.csv | invoice, [vendor], date, order, for, amount | Fill in the `order` that it settles, or else `for`. A negative amount is a credit note. |
 
 Dates are written as 2026-10-05, pages as `2 3/8` or `2.375`, and amounts as `1250.50`, `1,250.50`,
-`-80` or `(80.00)`.
+`-80` or `(80.00)`. `12,50` and `25.000` could be misread, and are refused.
 
 ## Reading the chart
 - **Planned** and **filmed** (`earned` in the tables) value each scene's pages at its budget, with

@@ -15,11 +15,13 @@ pub fn read(text: Str) -> Money? {
   read_unsigned(text)
 }
 
-// Commas have to mark thousands, so that 12,50 is refused and isn't taken for 1250.
+// Commas have to mark thousands, so that 12,50 is refused and isn't taken for 1250. A point
+// mustn't seem to, or 25.000 would be taken for 25.
 fn read_unsigned(text: Str) -> Money? {
   (whole, fraction) = text.cut('.')
   groups = whole.split(',').list()
   if not groups.all(group => is_digits(group)) or not is_digits(fraction else "0") { return none }
+  if fraction is some(digits) and digits.size == 3 { return none }
   if groups.size > 1 {
     if groups[0].size > 3 or groups[0].starts_with("0") { return none }
     if groups[1..].any(group => group.size != 3) { return none }
