@@ -48,6 +48,12 @@ test "a spreadsheet's habits are accepted" {
     == [Filming { date: march(2), pages: 4 }]
 }
 
+test "a heading is found whatever space is around it" {
+  space = each(" ", "\t", "\u{a0}", "\u{3000}")
+  orders = valid().orders.replace("closed", "{space}Closed{space}")
+  expect read(Files { ..valid(), orders }).scenes[0].costs.orders[0].closed == march(4)
+}
+
 test "mistakes in the scenes" {
   expect with_scene("2a,,1,5") == `scenes.csv, line 4: the name "2a" is already used`
   expect with_scene(",,1,5") == `scenes.csv, line 4: "scene" can't be blank`
