@@ -24,7 +24,7 @@ pub type Sheet { file: Text, reader: csv.Reader }
 // The sheet has to have each of `columns`, in any order or case. It may have others too.
 pub fn Sheet.open(file: Str, text: Str, columns: [Str]) -> Sheet {
   var reader = csv.named_reader(text, ',') catch e { fail not_csv(file, e) }
-  reader.rename_columns(name => name.trim().lower_ascii()) catch e { fail not_csv(file, e) }
+  reader.rename_columns(name => unicode.name_key(name)) catch e { fail not_csv(file, e) }
   for column in columns {
     if not reader.names.any(name => name == column) {
       fail Mistake { file, line: 1, message: "there's no \"{column}\" column" }
