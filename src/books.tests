@@ -54,6 +54,11 @@ test "a heading is found whatever space is around it" {
   expect read(Files { ..valid(), orders }).scenes[0].costs.orders[0].closed == march(4)
 }
 
+test "two columns that aren't used may have the same heading" {
+  filmed = "date,scene,pages,reshoot,Notes,Notes\n2027-03-02,1,1,,rain,late\n"
+  expect refusal(Files { ..valid(), filmed }) == "accepted"
+}
+
 test "mistakes in the scenes" {
   expect with_scene("2a,,1,5") == `scenes.csv, line 4: the name "2a" is already used`
   expect with_scene(",,1,5") == `scenes.csv, line 4: "scene" can't be blank`
