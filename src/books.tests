@@ -196,3 +196,30 @@ test "a heading row that can't be understood is refused" {
   expect refusal(Files { ..valid(), orders: "order,date,for,amount,{each("amount", " Amount")}\n" })
     == "orders.csv, line 1: two columns have the same name"
 }
+
+// Returns `text` with a column put in front for each of `headings`.
+fn with_columns(text: Str, headings: [Str]) -> Text {
+  var rows = List<Text>()
+  for at, row in text.lines() {
+    rows.push(headings.map(heading => if at == 0 { "{heading}," } else { "9," }).join("") + row)
+  }
+
+  rows.join("\n")
+}
+
+test "columns that aren't used change nothing, whatever they're called" {
+  file = each(checked_columns).0
+  headings = [each("", "notes", " Notes", "code"), each("", "notes", " Notes", "code")]
+  expect read(with_changed(file, text => with_columns(text, headings))) == read(valid())
+}
+
+test "a column that's used can't be there twice, even if it's optional" {
+  file = each(checked_columns).0
+  column = each(0..6)  // The widest file has six, and a narrower one goes round again.
+  files = with_changed(file, text => {
+    headings = text.lines()[0].split(',').list()
+    with_columns(text, [headings[column % headings.size]])
+  })
+
+  expect refusal(files) == "{file}, line 1: two columns have the same name"
+}
