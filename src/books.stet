@@ -43,7 +43,7 @@ type Books {
 }
 
 fn Books.read_scenes(edit self, text: Str) {
-  var sheet = Sheet.open("scenes.csv", text, ["scene", "pages", "budget"])
+  var sheet = Sheet.open("scenes.csv", text, ["scene", "pages", "budget"], ["title"])
   while sheet.next() {
     name = sheet.name("scene")
     @add_account(sheet, name, :scene(@production.scenes.size))
@@ -62,7 +62,7 @@ fn Books.read_scenes(edit self, text: Str) {
 }
 
 fn Books.read_schedule(edit self, text: Str) {
-  var sheet = Sheet.open("schedule.csv", text, ["date", "scene"])
+  var sheet = Sheet.open("schedule.csv", text, ["date", "scene"], ["pages"])
   var unscheduled = @production.scenes.map(scene => Int(scene.pages))
   while sheet.next() {
     at = @find_scene(sheet, sheet.name("scene"))
@@ -132,7 +132,7 @@ fn Books.read_served(self, sheet: Sheet) -> List<Size> {
 }
 
 fn Books.read_orders(edit self, text: Str) {
-  var sheet = Sheet.open("orders.csv", text, ["order", "date", "for", "amount"])
+  var sheet = Sheet.open("orders.csv", text, ["order", "date", "for", "amount"], ["closed"])
   while sheet.next() {
     number = sheet.name("order")
     if @orders.has(name_key(number)) { fail sheet.mistake("order {number} is listed twice") }
@@ -150,7 +150,8 @@ fn Books.read_orders(edit self, text: Str) {
 }
 
 fn Books.read_invoices(edit self, text: Str) {
-  var sheet = Sheet.open("invoices.csv", text, ["invoice", "date", "order", "for", "amount"])
+  var sheet =
+    Sheet.open("invoices.csv", text, ["invoice", "date", "order", "for", "amount"], ["vendor"])
   var seen = Set<(Text, Text)>()
   while sheet.next() {
     number = sheet.name("invoice")

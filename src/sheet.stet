@@ -19,20 +19,27 @@ pub fn decode(file: Str, contents: [u8]) -> Text {
   fail Mistake { file, line: at + 1, message: "it isn't UTF-8 text" }
 }
 
-pub type Sheet { file: Text, reader: csv.Reader }
+pub type Sheet { file: Text, reader: csv.Reader, headings: List<Text> }
 
-// The sheet has to have each of `columns`, in any order or case. It may have others too.
-pub fn Sheet.open(file: Str, text: Str, columns: [Str]) -> Sheet {
-  var reader = csv.named_reader(text, ',') catch e { fail not_csv(file, e) }
-  reader.rename_columns(name => unicode.name_key(name)) catch e { fail not_csv(file, e) }
+// The sheet has to have each of `columns` once, in any order or case, and may have each of
+// `optional` once. Any others are ignored, so they may share a heading.
+pub fn Sheet.open(file: Str, text: Str, columns: [Str], optional: [Str] = []) -> Sheet {
+  var reader = csv.reader(text, ',')
+  _ = reader.next() catch e { fail not_csv(file, e) }
+  headings = reader.row.map(cell => unicode.name_key(cell))
+  sheet = Sheet { file, reader, headings }
   for column in columns {
-    if not reader.names.any(name => name == column) {
-      fail Mistake { file, line: 1, message: "there's no \"{column}\" column" }
-    }
+    if sheet.count(column) == 0 { fail sheet.mistake("there's no \"{column}\" column") }
   }
 
-  Sheet { file, reader }
+  if (columns + optional).any(column => sheet.count(column) > 1) {
+    fail sheet.mistake("two columns have the same name")
+  }
+
+  sheet
 }
+
+fn Sheet.count(self, column: Str) -> Size { @headings.count(heading => heading == column) }
 
 fn not_csv(file: Str, error: csv.ParseError) -> Mistake {
   Mistake { file, line: error.line, message: "{error.kind.message()}" }
@@ -42,7 +49,12 @@ fn not_csv(file: Str, error: csv.ParseError) -> Mistake {
 pub fn Sheet.next(edit self) -> Bool {
   loop {
     has_row = @reader.next() catch e { fail not_csv(@file, e) }
-    if not has_row or @reader.row.any(cell => not cell.is_blank()) { return has_row }
+    if not has_row { return false }
+    if @reader.row.size != @headings.size {
+      fail @mistake("a row has a different number of cells than the header")
+    }
+
+    if @reader.row.any(cell => not cell.is_blank()) { return true }
   }
 }
 
@@ -53,7 +65,10 @@ pub fn Sheet.mistake(self, message: Str) -> Mistake {
 }
 
 // An optional column that the sheet doesn't have reads as blank.
-pub fn Sheet.cell(self, column: Str) -> Str { unicode.trim(@reader.get(column) else "") }
+pub fn Sheet.cell(self, column: Str) -> Str {
+  at = @headings.find_where(heading => heading == column) else return ""
+  unicode.trim(@reader.row[at])
+}
 
 pub fn Sheet.is_blank(self, column: Str) -> Bool { @cell(column).is_empty() }
 
