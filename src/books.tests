@@ -119,6 +119,29 @@ test "mistakes in the rentals" {
   expect with_rental("Boat,5,\"1, 1\"") == "rentals.csv, line 4: scene 1 is listed twice"
 }
 
+// Returns files with scenes 1, 2 and `name`, and one rental that serves those `listed`.
+fn with_third_scene(name: Str, listed: Str) -> Files {
+  Files {
+    scenes: "scene,pages,budget\n1,1,0\n2,1,0\n\"{name}\",1,0",
+    schedule: "date,scene\n2027-03-01,1\n2027-03-01,2\n2027-03-01,\"{name}\"",
+    filmed: "date,scene,pages,reshoot",
+    rentals: "rental,budget,scenes\nVan,400,\"{listed}\"",
+    orders: "order,date,for,amount",
+    invoices: "invoice,date,order,for,amount",
+  }
+}
+
+test "a rental can list a scene that has a comma in its name" {
+  name = each("1,2", "23, 24")
+  expect read(with_third_scene(name, name)).rentals[0].serves == [2]
+}
+
+test "a scene's name is refused if a rental's list would take it for other scenes" {
+  name = each("All", "1;2")
+  expect refusal(with_third_scene(name, name))
+    == `scenes.csv, line 4: a scene can't be called "all", or have ";" in its name`
+}
+
 test "mistakes in the orders" {
   expect with_order("p2,2027-03-01,1,5,") == "orders.csv, line 4: order p2 is listed twice"
   expect with_order("P3,2027-03-01,Boat,5,")
