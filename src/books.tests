@@ -142,6 +142,14 @@ test "a scene's name is refused if a rental's list would take it for other scene
     == `scenes.csv, line 4: a scene can't be called "all", or have ";" in its name`
 }
 
+test "a rental serves just the scenes that it lists, whatever they're called" {
+  pieces = ["", "1", "2", ",", ";", " ", "all", "-"]
+  name = "{each(pieces)}{each(pieces)}{each(pieces)}"
+  if refusal(with_third_scene(name, "1")) != "accepted" { return }
+  expect read(with_third_scene(name, name)).rentals[0].serves == [2]
+  expect read(with_third_scene(name, "{name}; 1")).rentals[0].serves == [0, 2]
+}
+
 test "mistakes in the orders" {
   expect with_order("p2,2027-03-01,1,5,") == "orders.csv, line 4: order p2 is listed twice"
   expect with_order("P3,2027-03-01,Boat,5,")
