@@ -33,6 +33,8 @@ SPEC.md is a brief, so these were decided here. The owner may want them otherwis
 - Part of a scene earns in proportion to its pages, rounded down to the cent. Pages logged beyond
   its length earn nothing. Of two equal shares of a rental, the earlier scene gets the odd cent.
 - Names and numbers are matched without regard to case. A scene and a rental can't share a name.
+- A scene can't be called `all`, or have a semicolon in its name. A rental's list may use commas for
+  semicolons, but an entry that's a scene's whole name, such as `23, 24`, means that scene.
 - A vendor's invoice number may appear once, so an invoice that's split needs a suffix on each line.
 - An invoice counts from its own date, even if that's before its order's or after the order closed.
 - Shooting days are those of the original schedule. After its end they go on, except on weekdays

@@ -46,6 +46,10 @@ fn Books.read_scenes(edit self, text: Str) {
   var sheet = Sheet.open("scenes.csv", text, ["scene", "pages", "budget"], ["title"])
   while sheet.next() {
     name = sheet.name("scene")
+    if name_key(name) == "all" or name.has(';') {  // A rental's list would take it for others.
+      fail sheet.mistake(`a scene can't be called "all", or have ";" in its name`)
+    }
+
     @add_account(sheet, name, :scene(@production.scenes.size))
     scene = Scene {
       name,
@@ -122,9 +126,14 @@ fn Books.read_served(self, sheet: Sheet) -> List<Size> {
   }
 
   var served = Set<Size>()
-  for name in listed.replace(",", ";").split(';') {
-    if not served.add(@find_scene(sheet, name.trim())) {
-      fail sheet.mistake("scene {name.trim()} is listed twice")
+  for entry in listed.split(';') {
+    // Commas separate scenes too, unless they're part of a name.
+    is_one_scene = @accounts.get(name_key(entry)) is some(:scene(_))
+    names: List<Str> = if is_one_scene { [entry] } else { entry.split(',').list() }
+    for name in names {
+      if not served.add(@find_scene(sheet, name.trim())) {
+        fail sheet.mistake("scene {name.trim()} is listed twice")
+      }
     }
   }
 
