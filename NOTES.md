@@ -8,20 +8,29 @@ SPEC.md is a brief, so these were decided here. The owner may want them otherwis
   begins, that goes for all its costs. Once it has begun, it goes only for what was ordered, whether
   or not that's been invoiced. The rest is set against what it has earned. So a deposit with no
   order reads as over budget, and raises every forecast, from the scene's first page until filming
-  catches up with it. Entering an order for the deposit avoids that.
+  catches up with it. Entering an order for the deposit avoids that. On the other hand, an order
+  for a reshoot of an unfinished scene reads as committed ahead, as far as the scene's budget goes.
 - **How are shared rentals divided?** The budget goes by the pages of the scenes served. The cost
   fills the filmed pages' shares first and then the others', and an overrun goes by pages. Nothing
   says which days an invoice covers, so a rental that's billed weekly above its rate reads as
   "committed ahead" until it passes its budget. Listing it as a rental for each week shows it sooner.
 - **Does a credit note reopen its purchase order?** Yes, since it undoes part of an invoice. A
-  refund that won't be billed again needs the order closed, or no order on the credit.
+  refund that won't be billed again needs the order closed, or no order on the credit. If the order
+  has no invoice to undo, more is shown as on order than was ordered.
 - **What about scenes that are added or cut during the shoot?** The plan is the original one, so
   every scene has to be on the schedule. An added scene can go on its last day with a budget of 0.
-  A cut scene stays "not filmed" until it's taken off both lists.
+  It then takes a share of each rental for `all`, which moves the plan and the days behind. A cut
+  scene stays "not filmed", and the days behind keep growing, until it's taken off both lists.
+  Anything that was spent on it then has to be charged to another scene.
+- **Should a date that's still to come set the report's date?** It does, since the command never
+  reads the clock. An order whose `closed` date is entered months ahead makes the shoot look months
+  behind, unless `--as-of` is given.
+- **Should a column that isn't known bring a warning?** It doesn't. So under a heading such as
+  `date closed`, the dates are ignored and the orders stay open.
 
 ## Rules that must always hold
 1. Nothing counts twice: an invoice replaces the part of the purchase order that it settles. So one
-   that's within its order changes neither what's overspent nor any forecast.
+   that's within its open order changes neither what's overspent nor any forecast.
 2. A scene never earns more than its budget.
 3. A reshoot adds only cost.
 4. Shared costs are divided to the cent, among only the scenes that they serve.
@@ -37,6 +46,7 @@ SPEC.md is a brief, so these were decided here. The owner may want them otherwis
   semicolons, but an entry that's a scene's whole name, such as `23, 24`, means that scene.
 - A vendor's invoice number may appear once, so an invoice that's split needs a suffix on each line.
 - An invoice counts from its own date, even if that's before its order's or after the order closed.
+  From its date on, an order covers its invoices up to its amount, even once it's closed.
 - Shooting days are those of the original schedule. After its end they go on, except on weekdays
   that it passed over and on a weekend it didn't use, unless something other than a reshoot was
   filmed that day. Other days are shaded. The count stops when the last page is filmed.

@@ -37,7 +37,8 @@ Dates are written as 2026-10-05, pages as `2 3/8` or `2.375`, and amounts as `12
   its shares of the rentals. The gap between them is delay.
 - **Real cost** is every invoice, plus the unsettled part of each open order. The part that's for
   pages still to be filmed, within their budget, is **committed ahead**. The rest is **used**, and
-  its gap from the filmed curve is overspending.
+  its gap from the filmed curve is overspending. Once a scene has begun, its own costs count as
+  committed ahead only if they have an order, so enter one for any deposit.
 - **Days behind** is how many shooting days ago the plan had reached the value that's now filmed.
 - **Final cost** has three cases for the budget that's neither earned nor committed. It costs what
   was budgeted; it runs over or under as the scenes begun so far have; or it does that, and each day
@@ -50,6 +51,8 @@ the drawing: each scene's, today's totals and every point of the curves.
 - **Nothing counts twice.** The real cost is the invoices that have no order, plus each open order's
   amount or its invoices, whichever is more, plus the invoices of the other orders. An order is open
   from its date until the day it's closed. What's on order is the real cost less all the invoices.
+  An invoice within its open order changes neither the real cost nor what a scene has overspent of
+  its own budget. That it leaves the forecasts alone is only tested.
 - **A scene never earns more than its budget.** It earns the part of its own budget, and of each of
   its shares, that its filmed pages are of its length, rounded down. The plan is valued likewise.
 - **A reshoot earns nothing,** wherever it's logged, and no reshoot, order or invoice changes what
@@ -60,18 +63,20 @@ the drawing: each scene's, today's totals and every point of the curves.
 - **Postponing isn't a saving,** with rentals included. A scene that hasn't begun shows a saving
   only if it, or a rental that serves it, has a net refund. It's over budget only if one of those
   has cost more than its whole budget. What the film has overspent doesn't depend on the schedule.
-  With the same costs and fewer pages filmed, it never shows more saving than its scenes and rentals
-  had made.
+  Filming fewer pages for the same costs never adds to the savings on scenes and rentals, though it
+  can hide an overrun that's still within a scene's budget. None of this covers the second and third
+  forecasts, which assume that a postponed scene will run as the others have.
 - **No forecast is below the real cost so far.** The first is the budget plus what's overspent, and
-  the third adds to the second only when there are days behind. How large those two are is only
-  tested.
+  the third adds to the second only when there are days behind. The sizes of the second and third
+  are only tested.
 
 ## What's only tested
 - These are compared with an independent model, on generated productions of three scenes: all the
   figures above, the days that the curves have points for, the days behind, the wrap date and the
   three forecasts.
 - The finished SVG is read back by its own axes and legend, and compared with the same model: the
-  curves, the band, the fan, the brackets, the marked days and the headline figures.
+  curves, the band, the fan, the brackets, the marked days, the headline figures and the warning
+  about missing costs.
 - Examples cover reading the files (which includes matching invoices to orders, and refusing a bad
   record by file and line), the CSV tables, the lists of scenes, the other wording and where labels
   go.
