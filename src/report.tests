@@ -123,6 +123,28 @@ test "closing an order that's invoiced in full changes no finding" (world: World
   expect_same_findings(open.report(today), closed.report(today))
 }
 
+test "filming makes no overspending of what was paid before it" (world: World, today: Day) {
+  // The invoices that have no order all come on the eve of the shoot, and each scene begins after.
+  var unfilmed = World { ..world, entries: [], finished: [none, none, none] }
+  var filming = List<Entry>()
+  for entry in world.entries {
+    match entry {
+      :billed(_, account, cents) => unfilmed.entries.push(:billed(0, account, cents))
+      :refunded(_, account, cents) => unfilmed.entries.push(:refunded(0, account, cents))
+      :filmed(day, scene, length) => filming.push(:filmed(Day(max(day, 1)), scene, length))
+      else => {}
+    }
+  }
+
+  for at, scene in world.scenes { filming.push(:filmed(Day(scene.first.0), Which(at), 1)) }
+
+  before = unfilmed.report(today)
+  after = World { ..unfilmed, entries: unfilmed.entries + filming }.report(today)
+  for at, line in after.scenes {
+    expect line.figures.overspend() <= before.scenes[at].figures.overspend()
+  }
+}
+
 test "moving the schedule doesn't change what's overspent" (world: World, today: Day, to: DueDay) {
   var moved = copy world
   moved.scenes[0].first.0 = to

@@ -43,6 +43,11 @@ pub spec fn Scene.worth(self, eighths: Int, budget: Money) -> Money {
   Money.units(budget.units * eighths / @pages)
 }
 
+// Returns whether all that's charged to the scene was invoiced, with no order, before it began.
+spec fn Scene.has_only_deposit(self) -> Bool {
+  @costs.orders.is_empty() and every invoice in @costs.invoices { @done_by(invoice.date) == 0 }
+}
+
 // Returns what's overspent of the scene's own budget, in which its schedule has no part.
 pub spec fn Scene.overspent(self, day: Date) -> Money {
   (cost, earned) = (@costs.real_cost(day), @worth(@done_by(day), @budget))
@@ -112,8 +117,14 @@ pub fn Scene.own_figures(self, day: Date) -> Figures {
   // Nor is it over budget just for being late.
   claim if @pages_filmed(day) == 0 and result.cost <= @budget { result.overspend() <= 0 }
 
+  // Filming never turns a deposit that's within the budget into overspending.
+  claim if @has_only_deposit() and result.cost <= @budget { result.overspend() <= 0 }
+
   // Cost beyond the budget always shows, however little has been filmed.
   claim result.overspend() >= result.cost - @budget
+
+  // Once it's finished, nothing is excused as committed ahead.
+  claim if @done_by(day) == @pages { result.overspend() == result.cost - @budget }
 
   // Once it has begun, what no order covers always shows too, if it's more than was earned.
   claim if @done_by(day) > 0 { result.overspend() >= @costs.unordered(day) - result.earned }
