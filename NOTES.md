@@ -3,13 +3,6 @@
 ## Open questions
 SPEC.md is a brief, so these were decided here. The owner may want them otherwise.
 
-- **Is money spent on pages that aren't filmed yet overspending?** Not while the budget for those
-  pages covers it. It's in the real cost, but is shown apart as "committed ahead". Before a scene
-  begins, that goes for all its costs. Once it has begun, it goes only for what was ordered, whether
-  or not that's been invoiced. The rest is set against what it has earned. So a deposit with no
-  order reads as over budget, and raises every forecast, from the scene's first page until filming
-  catches up with it. Entering an order for the deposit avoids that. On the other hand, an order
-  for a reshoot of an unfinished scene reads as committed ahead, as far as the scene's budget goes.
 - **How are shared rentals divided?** The budget goes by the pages of the scenes served. The cost
   fills the filmed pages' shares first and then the others', and an overrun goes by pages. Nothing
   says which days an invoice covers, so a rental that's billed weekly above its rate reads as
@@ -37,10 +30,18 @@ SPEC.md is a brief, so these were decided here. The owner may want them otherwis
 5. Postponing a scene never looks like a saving, and overspending never looks like a delay.
 6. No final cost is forecast below what's already invoiced or on order.
 7. A record that can't be understood is refused by file and line, and never skipped.
+8. If a scene's only cost is a deposit within its budget, filming its pages never shows it as
+   overspending.
+9. Cost beyond a scene's whole budget always shows, and a deposit never hides anything once its
+   scene is finished.
 
 ## Other rules
 - Part of a scene earns in proportion to its pages, rounded down to the cent. Pages logged beyond
   its length earn nothing. Of two equal shares of a rental, the earlier scene gets the odd cent.
+- Before a scene begins, all its costs are committed ahead, as far as its budget goes. Once it has
+  begun, its deposit and its ordered money are, as far as its unearned budget goes. That includes an
+  order for a reshoot. Invoices with no order from the first page's day on, and whatever is billed
+  beyond an order, are set against what it has earned.
 - Names and numbers are matched without regard to case. A scene and a rental can't share a name.
 - A scene can't be called `all`, or have a semicolon in its name. A rental's list may use commas for
   semicolons, but an entry that's a scene's whole name, such as `23, 24`, means that scene.

@@ -38,7 +38,10 @@ Dates are written as 2026-10-05, pages as `2 3/8` or `2.375`, and amounts as `12
 - **Real cost** is every invoice, plus the unsettled part of each open order. The part that's for
   pages still to be filmed, within their budget, is **committed ahead**. The rest is **used**, and
   its gap from the filmed curve is overspending. Once a scene has begun, its own costs count as
-  committed ahead only if they have an order, so enter one for any deposit.
+  committed ahead only if an order covers them or they're its deposit.
+- A scene's **deposit** is the sum of its invoices that have no order and are dated before the day
+  of its first page. Credit notes count in that sum, and a sum below zero is no deposit. A reshoot
+  isn't a first page.
 - **Days behind** is how many shooting days ago the plan had reached the value that's now filmed.
 - **Final cost** has three cases for the budget that's neither earned nor committed. It costs what
   was budgeted; it runs over or under as the scenes begun so far have; or it does that, and each day
@@ -57,6 +60,10 @@ the drawing: each scene's, today's totals and every point of the curves.
   its shares, that its filmed pages are of its length, rounded down. The plan is valued likewise.
 - **A reshoot earns nothing,** wherever it's logged, and no reshoot, order or invoice changes what
   any scene has planned or earned. That they leave the gap in days alone is only tested.
+- **A deposit isn't overspending.** If a scene's only cost is a deposit within its budget, no filming
+  puts it over that budget. Cost beyond a scene's own budget always shows, and once the scene is
+  finished, what it has overspent of that budget is exactly its cost less the budget. Its shares of
+  the rentals are added to this, and may be over or under.
 - **Rentals are divided to the cent.** The shares of budget and of cost add up exactly, and each is
   less than a cent from its exact part, by the rule in NOTES.md. A scene pays nothing for a rental
   that doesn't serve it. Which scene gets an odd cent is only tested.

@@ -203,12 +203,28 @@ fn World.part(
   Standing { budget, planned, earned, cost, ahead, overspend: cost - ahead - earned }
 }
 
-// Once a scene has begun, its orders first make up what its other costs lack of its earnings.
+// Returns the sum of a scene's invoices that have no order and come before its first page's day.
+fn World.deposit(self, scene: Int) -> Int {
+  var paid = 0
+  for day in 0..=16 {
+    if @eighths_filmed(scene, day) > 0 { break }
+    paid += @entries.sum(entry => match entry {
+      :billed(on, to, cents) if on == day and to == scene => Int(cents)
+      :refunded(on, to, cents) if on == day and to == scene => -cents
+      else => 0
+    })
+  }
+
+  max(paid, 0)
+}
+
+// Once a scene has begun, its orders and its deposit first make up what its other costs lack of its
+// earnings.
 fn World.own_part(self, scene: Int, today: Int) -> Standing {
   budget = @scenes[scene].budget
   earned = @part(scene, today, budget).earned
-  (invoiced, on_order, covered) = @charges(scene, today)
-  cost = invoiced + on_order
+  (invoiced, on_order, ordered) = @charges(scene, today)
+  (cost, covered) = (invoiced + on_order, ordered + @deposit(scene))
   has_begun = @eighths_filmed(scene, today) > 0
   to_come = if has_begun { covered - max(earned - (cost - covered), 0) } else { cost }
   @part(scene, today, budget, cost, min(max(to_come, 0), budget - earned))

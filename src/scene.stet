@@ -43,6 +43,14 @@ pub spec fn Scene.worth(self, eighths: Int, budget: Money) -> Money {
   Money.units(budget.units * eighths / @pages)
 }
 
+// Returns what was invoiced with no order before any page was filmed, net of credit notes.
+pub spec fn Scene.paid_down(self) -> Money {
+  max(
+    @costs.invoices.sum(invoice => if @done_by(invoice.date) == 0 { invoice.amount } else { 0 }),
+    0,
+  )
+}
+
 // Returns whether all that's charged to the scene was invoiced, with no order, before it began.
 spec fn Scene.has_only_deposit(self) -> Bool {
   @costs.orders.is_empty() and every invoice in @costs.invoices { @done_by(invoice.date) == 0 }
@@ -52,7 +60,7 @@ spec fn Scene.has_only_deposit(self) -> Bool {
 pub spec fn Scene.overspent(self, day: Date) -> Money {
   (cost, earned) = (@costs.real_cost(day), @worth(@done_by(day), @budget))
   if cost < earned { return cost - earned }
-  billed_over = if @done_by(day) > 0 { @costs.unordered(day) - earned } else { 0 }
+  billed_over = if @done_by(day) > 0 { @costs.unordered(day) - @paid_down() - earned } else { 0 }
   max(max(cost - @budget, billed_over), 0)
 }
 
@@ -71,6 +79,27 @@ pub fn Scene.pages_filmed(self, day: Date) -> Int {
   logged =
     @filming.sum(each => if each.date <= day and not each.is_reshoot { each.pages } else { 0 })
   min(logged, @pages)
+}
+
+// Returns the day of the scene's first page, which a reshoot never is.
+fn Scene.first_page(self) -> Date? {
+  claim every day: Date {
+    (@done_by(day) > 0) == (result is some(first) and first <= day)
+  }
+
+  @filming.filter(each => not each.is_reshoot).map(each => each.date).min()
+}
+
+// Returns what the invoices with no order came to before the day of the scene's first page.
+fn Scene.deposit(self) -> Allowance {
+  claim result == @paid_down()
+
+  first_page = @first_page()
+  paid = @costs.invoices.sum(invoice => {
+    if first_page is some(begun) and begun <= invoice.date { 0 } else { invoice.amount }
+  })
+
+  max(paid, 0)
 }
 
 // Returns the part of `budget` that `done` eighths of this scene are worth. The plan and the
@@ -126,16 +155,26 @@ pub fn Scene.own_figures(self, day: Date) -> Figures {
   // Once it's finished, nothing is excused as committed ahead.
   claim if @done_by(day) == @pages { result.overspend() == result.cost - @budget }
 
-  // Once it has begun, what no order covers always shows too, if it's more than was earned.
-  claim if @done_by(day) > 0 { result.overspend() >= @costs.unordered(day) - result.earned }
+  // Once it has begun, what no order or deposit covers shows too, if it's more than was earned.
+  claim if @done_by(day) > 0 {
+    result.overspend() >= @costs.unordered(day) - @paid_down() - result.earned
+  }
+
+  prove if @has_only_deposit() and @done_by(day) > 0 { @costs.real_cost(day) <= @paid_down() } by {
+    prove every invoice in @costs.invoices { invoice.date <= day }
+  }
 
   work = @work(@budget, day)
   cost = @costs.cost(day)
 
-  // Until filming begins, an invoice is a deposit. After that, only what was ordered can be for
-  // the pages still to come, and its invoice doesn't change that.
-  unordered = cost - @costs.ordered(day)
-  used = if @pages_filmed(day) > 0 { max(unordered, work.earned) } else { work.earned }
+  // Until filming begins, any cost can be for the pages still to come. After that, only the deposit
+  // and what was ordered can, and an order's invoice doesn't change that.
+  used = if @pages_filmed(day) > 0 {
+    max(cost - @costs.ordered(day) - @deposit(), work.earned)
+  } else {
+    work.earned
+  }
+
   work.with_cost(cost, (cost - used).clamp(0, work.budget - work.earned))
 }
 

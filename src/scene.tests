@@ -48,7 +48,7 @@ test "cost on a postponed scene is committed ahead, as far as its budget goes" {
   expect gaps(filmed: 0, invoiced: 200, on_order: 800) == (900, 100)
 }
 
-test "once a scene has begun, invoices with no order are set against what it has earned" {
+test "from the first page's day, invoices with no order are set against what's earned" {
   expect gaps(filmed: 8, invoiced: 500, on_order: 0) == (0, 200)
   expect gaps(filmed: 8, invoiced: 500, on_order: 400) == (400, 200)
   expect gaps(filmed: 8, invoiced: 0, on_order: 900) == (600, 0)
@@ -63,6 +63,13 @@ test "what's invoiced beyond an order is set against what's earned, and the rest
   scene.costs.orders = [Order { date: march(1), amount: 400, invoices }]
   figures = scene.own_figures(march(5))
   expect figures.ahead == 400 and figures.overspend() == 50
+}
+
+test "the first page is the earliest, in whatever order the pages are listed" {
+  var scene = chase()
+  scene.filming = [Filming { date: march(4), pages: 8 }, Filming { date: march(2), pages: 8 }]
+  scene.costs.invoices = [3, 1, 2].map(day => Invoice { date: march(day), amount: Money(day) })
+  expect scene.deposit() == 1
 }
 
 test "a finished scene has nothing committed ahead" {
