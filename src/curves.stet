@@ -38,6 +38,14 @@ pub fn Curves.latest(self) -> read Point { @history[@history.size - 1] }
 
 // Returns the date of the latest record. If there's none yet, it's the eve of the shoot.
 pub fn default_date(production: Production) -> Date {
+  // Nothing that was filmed, ordered or invoiced is left out of the report.
+  claim every day: Date { if production.has_entry_on(day) { day <= result } }
+
+  // While pages are left to film, it never runs on past those entries.
+  claim if any scene in production.scenes { scene.done_by(result) < scene.pages } {
+    every day: Date { if production.has_entry_on(day) { production.has_entry_on(result) } }
+  }
+
   if production.recorded_dates().last() is some(latest) { return latest }
   first = production.scheduled_dates().first() else panic("a production has a schedule")
   first.plus_days(-1) else first

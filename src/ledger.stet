@@ -52,6 +52,12 @@ pub spec fn Ledger.unordered(self, day: Date) -> Money {
   @real_cost(day) - @orders.sum(order => order.agreed(day))
 }
 
+// Returns whether anything was ordered or invoiced on `day`.
+pub spec fn Ledger.has_entry_on(self, day: Date) -> Bool {
+  @invoices.any(invoice => invoice.date == day)
+    or @orders.any(order => order.date == day or order.invoices.any(invoice => invoice.date == day))
+}
+
 // Returns whether the two differ only in how much of their open orders has been invoiced.
 pub spec fn Ledger.differs_only_in_settling(self, other: Ledger, day: Date) -> Bool {
   @invoices == other.invoices and @orders.size == other.orders.size and every at, order in @orders {

@@ -25,6 +25,12 @@ pub spec fn Production.overspent(self, day: Date) -> Money {
     + @rentals.sum(rental => rental.overspent(@scenes, day))
 }
 
+// Returns whether anything was filmed, ordered or invoiced on `day`.
+pub spec fn Production.has_entry_on(self, day: Date) -> Bool {
+  @scenes.any(scene => scene.costs.has_entry_on(day) or scene.filming.any(each => each.date == day))
+    or @rentals.any(rental => rental.costs.has_entry_on(day))
+}
+
 // Returns whether a scene, or a rental that serves it, was refunded more than it has cost.
 pub spec fn Production.has_net_refund(self, at: Int, day: Date) -> Bool {
   scene = @scenes.get(at) else return false

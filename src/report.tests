@@ -50,6 +50,22 @@ test "the default date is that of the latest record" (world: World) {
   expect curves.default_date(books.read(world.files())) == march(days.max() else never)
 }
 
+test "while pages are left, no closing date moves the date or the days behind" (
+  world: World,
+  left: Which,
+) {
+  var closing = copy world
+  closing.finished[left] = none
+  if closing.progress(16).is_wrapped { return }
+
+  var open = copy closing
+  for edit order in open.orders { order.days_open = none }
+
+  (before, after) = (books.read(open.files()), books.read(closing.files()))
+  (was, now) = (of(before, curves.default_date(before)), of(after, curves.default_date(after)))
+  expect (now.as_of, now.pace) == (was.as_of, was.pace)
+}
+
 test "with no records, the default date is the eve of the shoot" {
   expect curves.default_date(short_film("", "")) == march(0)
 }
