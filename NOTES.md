@@ -15,9 +15,6 @@ SPEC.md is a brief, so these were decided here. The owner may want them otherwis
   It then takes a share of each rental for `all`, which moves the plan and the days behind. A cut
   scene stays "not filmed", and the days behind keep growing, until it's taken off both lists.
   Anything that was spent on it then has to be charged to another scene.
-- **Should a date that's still to come set the report's date?** It does, since the command never
-  reads the clock. An order whose `closed` date is entered months ahead makes the shoot look months
-  behind, unless `--as-of` is given.
 - **Should a column that isn't known bring a warning?** It doesn't. So under a heading such as
   `date closed`, the dates are ignored and the orders stay open.
 
@@ -34,6 +31,8 @@ SPEC.md is a brief, so these were decided here. The owner may want them otherwis
    overspending.
 9. Cost beyond a scene's whole budget always shows, and a deposit never hides anything once its
    scene is finished.
+10. While pages are left to film, no closing date changes the report's default date or its days
+    behind.
 
 ## Other rules
 - Part of a scene earns in proportion to its pages, rounded down to the cent. Pages logged beyond
@@ -56,8 +55,7 @@ SPEC.md is a brief, so these were decided here. The owner may want them otherwis
 - Until the scenes begun have both earned and cost something, the middle forecast equals the first.
   A scene that has earned nothing, such as an added one with no budget, has no part in its rate.
   A range's figures are rounded up to whole units of currency.
-- The date that a report defaults to is the latest on which anything was filmed, ordered, invoiced
-  or closed. If there's none, it's the eve of the shoot.
+- If nothing has been filmed, ordered or invoiced, the report's default date is the eve of the shoot.
 - The chart warns when a scene that has begun, or a rental that serves one, has a budget but no cost
   of its own yet.
 - A file that isn't UTF-8 is a mistake in the records, and is refused by its first such line.

@@ -12,9 +12,13 @@ shooting days and in money, a fan extends the range of final costs, and two list
 The example has cost $136,022.82 less than planned, but only because its storm, fire and regatta
 were postponed. It's 5.5 shooting days behind, and $65,385.60 over budget.
 
-The report is as of the latest record, unless `--as-of` names a day. `--format days` and
-`--format scenes` give the figures as CSV. The exit code is 1 for a mistake in the records, 2 for a
-wrong option or an unreadable file, and 3 if the output can't be written.
+The report is as of the latest day on which anything was filmed, ordered or invoiced, unless
+`--as-of` names one. Once every page is filmed, closing dates count too, so that the last report
+releases what wasn't spent. The command never reads the clock, so an order or an invoice that's dated
+in the future still sets the date.
+
+`--format days` and `--format scenes` give the figures as CSV. The exit code is 1 for a mistake in
+the records, 2 for a wrong option or an unreadable file, and 3 if the output can't be written.
 
 ## What the accountant supplies
 A folder of six UTF-8 CSV files, as in example/. One with nothing to list needs only its heading
@@ -73,6 +77,9 @@ the drawing: each scene's, today's totals and every point of the curves.
   Filming fewer pages for the same costs never adds to the savings on scenes and rentals, though it
   can hide an overrun that's still within a scene's budget. None of this covers the second and third
   forecasts, which assume that a postponed scene will run as the others have.
+- **A closing date doesn't set the report's date while pages are left.** Until then, the default is
+  the latest day on which anything was filmed, ordered or invoiced, if there is one. That closing
+  dates leave the days behind alone, and that they count after the wrap, are only tested.
 - **No forecast is below the real cost so far.** The first is the budget plus what's overspent, and
   the third adds to the second only when there are days behind. The sizes of the second and third
   are only tested.

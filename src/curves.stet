@@ -22,7 +22,8 @@ pub fn of(production: Production, as_of: Date) -> Curves {
   plan =
     scheduled.map(date => Milestone { date, planned: point_on(production, date).figures.planned })
 
-  var dates = (scheduled + production.recorded_dates()).filter(date => date < as_of).sorted()
+  recorded = production.entry_dates() + production.closing_dates()
+  var dates = (scheduled + recorded).filter(date => date < as_of).sorted()
   dates.dedup()
   dates.push(as_of)
   Curves { plan, history: dates.map(date => point_on(production, date)) }
@@ -36,17 +37,27 @@ fn point_on(production: Production, date: Date) -> Point {
 
 pub fn Curves.latest(self) -> read Point { @history[@history.size - 1] }
 
-// Returns the date of the latest record. If there's none yet, it's the eve of the shoot.
+// Returns the latest day on which anything was filmed, ordered or invoiced, or the eve of the shoot
+// if there's none. Once every page is filmed, closing dates count too, so that the last report
+// releases what wasn't spent.
 pub fn default_date(production: Production) -> Date {
   // Nothing that was filmed, ordered or invoiced is left out of the report.
-  claim every day: Date { if production.has_entry_on(day) { day <= result } }
+  claim every day: Date {
+    if production.has_entry_on(day) { day <= result }
+  }
 
   // While pages are left to film, it never runs on past those entries.
   claim if any scene in production.scenes { scene.done_by(result) < scene.pages } {
-    every day: Date { if production.has_entry_on(day) { production.has_entry_on(result) } }
+    every day: Date {
+      if production.has_entry_on(day) { production.has_entry_on(result) }
+    }
   }
 
-  if production.recorded_dates().last() is some(latest) { return latest }
+  if production.entry_dates().max() is some(latest) {
+    if not production.is_all_filmed(latest) { return latest }
+    return max(latest, production.closing_dates().max() else latest)
+  }
+
   first = production.scheduled_dates().first() else panic("a production has a schedule")
   first.plus_days(-1) else first
 }

@@ -116,15 +116,16 @@ pub fn Ledger.ordered(self, day: Date) -> Money {
   @orders.sum(order => if order.date <= day { order.cost(day).clamp(0, order.amount) } else { 0 })
 }
 
-// Adds each day on which the ledger has an entry.
-pub fn Ledger.add_dates(self, edit dates: Set<Date>) {
-  for invoice in @invoices { dates.add(invoice.date) }
-  for order in @orders {
-    dates.add(order.date)
-    if order.closed is some(closed) { dates.add(closed) }
-    for invoice in order.invoices { dates.add(invoice.date) }
-  }
+// Returns the date of each order and each invoice.
+pub fn Ledger.entry_dates(self) -> List<Date> {
+  claim every day: Date { result.has(day) == @has_entry_on(day) }
+
+  @invoices.map(invoice => invoice.date)
+    + @orders.map(order => order.date)
+    + @orders.flat_map(order => order.invoices.map(invoice => invoice.date))
 }
+
+pub fn Ledger.closing_dates(self) -> List<Date> { @orders.filter_map(order => order.closed) }
 
 // The harm to rule out is that the cost rises just because the paperwork arrived.
 pub proof fn an_invoice_within_its_order_costs_nothing_more(

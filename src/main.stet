@@ -17,10 +17,12 @@ import ./tables
 data Options {
   folder: cli.File,
   out: cli.File?,  // save to FILE, in place of printing
-  as_of: Date?,  // report as of the end of DATE (default: the latest record's)
-  format: Format = :chart,  // the SVG chart, or a CSV table by day or by scene
+  // report as of the end of DATE (default: the latest record's, where closing dates count only
+  // once every page is filmed)
+  as_of: Date?,
+  format: Format = :chart,                 // the SVG chart, or a CSV table by day or by scene
   title: Text = "Shooting cost progress",  // the chart's heading
-  currency: Text = "$",  // what the chart writes before an amount
+  currency: Text = "$",                    // what the chart writes before an amount
 }
 
 type Format = chart | days | scenes

@@ -192,16 +192,19 @@ pub fn Production.scheduled_dates(self) -> List<Date> {
   Set.of(@scenes.flat_map(scene => scene.schedule.map(slot => slot.date))).keys().sorted()
 }
 
-// Returns the days on which anything was filmed, ordered, invoiced or closed, in order.
-pub fn Production.recorded_dates(self) -> List<Date> {
-  var dates = Set<Date>()
-  for rental in @rentals { rental.costs.add_dates(edit dates) }
-  for scene in @scenes {
-    scene.costs.add_dates(edit dates)
-    for each in scene.filming { dates.add(each.date) }
-  }
+// Returns the date of everything that was filmed, ordered or invoiced, in no order.
+pub fn Production.entry_dates(self) -> List<Date> {
+  claim every day: Date { result.has(day) == @has_entry_on(day) }
 
-  dates.keys().sorted()
+  @scenes.flat_map(scene => scene.filming.map(each => each.date))
+    + @scenes.flat_map(scene => scene.costs.entry_dates())
+    + @rentals.flat_map(rental => rental.costs.entry_dates())
+}
+
+// Returns the dates on which orders close, which may have been entered ahead of time.
+pub fn Production.closing_dates(self) -> List<Date> {
+  @scenes.flat_map(scene => scene.costs.closing_dates())
+    + @rentals.flat_map(rental => rental.costs.closing_dates())
 }
 
 pub fn Production.is_all_filmed(self, day: Date) -> Bool {

@@ -40,9 +40,16 @@ test "the final costs match the model" (world: World, today: Day) {
   expect range.low().units == wanted.min() and range.high().units == wanted.max()
 }
 
-test "the default date is that of the latest record" (world: World) {
+test "the default date is the latest record's, with closing dates only after the wrap" (
+  world: World,
+) {
   var days = world.entries.map(entry => Int(entry.day()))
-  days.append(world.orders.map(order => order.day + (order.days_open else 0)))
+  is_wrapped = world.progress(16).is_wrapped
+  for order in world.orders {
+    days.push(order.day)
+    if is_wrapped and order.days_open is some(open) { days.push(order.day + open) }
+  }
+
   for finished in world.finished {
     if finished is some(day) { days.push(day) }
   }
