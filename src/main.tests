@@ -259,3 +259,20 @@ test "once every page is filmed, the last report releases what wasn't spent" wit
     expect run_command("film --format days") == CommandResult { stdout }
   })
 }
+
+test "a misnamed column is reported as ignored" with scenarios {
+  var film = half_shot(closed: "")
+  film.orders =
+    "order,date,for,amount,Date closed,notes,Notes,\nPO-1,2027-03-01,2,5000.00,2027-03-02,crane,,\n"
+  stdout = scenes_table([
+    "1,,4000.00,4000.00,4000.00,4000.00,0.00,0.00",
+    "2,,4000.00,4000.00,4000.00,5000.00,0.00,1000.00",
+    "3,,4000.00,0.00,0.00,0.00,0.00,0.00",
+    "4,,4000.00,0.00,0.00,0.00,0.00,0.00",
+  ])
+
+  stderr = "shootcost: orders.csv: ignored columns: \"Date closed\", \"notes\"\n"
+  with_books(film, () => {
+    expect run_command("film --format scenes") == CommandResult { stdout, stderr }
+  })
+}
