@@ -276,3 +276,96 @@ test "a misnamed column is reported as ignored" with scenarios {
     expect run_command("film --format scenes") == CommandResult { stdout, stderr }
   })
 }
+
+// Adds a column to one of the files for each of `headings`, in front of those that it has.
+fn add_columns(file: Str, headings: [Str]) {
+  text = read_file("film/{file}") else panic("the film has every file")
+  var rows = List<Text>()
+  for at, row in text.lines() {
+    cells = headings.map(heading => if at == 0 { "\"{heading}\"," } else { "9," })
+    rows.push(cells.join("") + row)
+  }
+
+  write_file("film/{file}", rows.join("\n"))
+}
+
+// In the order of README.md.
+const file_names: List<Text> = [
+  "scenes.csv", "schedule.csv", "filmed.csv", "rentals.csv", "orders.csv", "invoices.csv",
+]
+
+// Headings that no file uses. Those of one `group` match each other.
+table Extra   | written: Str       | shown: Str         | group: Int {
+  empty       | ""                 | ""                 | 0
+  spaces      | " \u{a0}"          | ""                 | 0
+  notes       | "notes"            | "notes"            | 1
+  loud_notes  | "\u{a0}NOTES "     | "NOTES"            | 1
+  date_closed | " Date closed"     | "Date closed"      | 2
+  cafe        | "Caf\u{e9}, bar"   | "Caf\u{e9}, bar"   | 3
+  split_cafe  | "cafe\u{301}, bar" | "cafe\u{301}, bar" | 3
+}
+
+type Extras = List<Extra> where it.size <= 5
+
+test "each column that isn't used is named once, and changes nothing else" (
+  extras: [Extras; 6],
+  format: Format,
+) with scenarios {
+  with_film(() => {
+    var wanted = run_command("film --format {format.name}")
+    expect wanted.exit_code == 0 and wanted.stderr == ""
+    for at, file in file_names {
+      add_columns(file, extras[at].map(extra => extra.written))
+
+      var groups = Set.of([0]), names = List<Text>()
+      for extra in extras[at] {
+        if groups.add(extra.group) { names.push("\"{extra.shown}\"") }
+      }
+
+      if not names.is_empty() {
+        wanted.stderr += "shootcost: {file}: ignored columns: {names.join(", ")}\n"
+      }
+    }
+
+    expect run_command("film --format {format.name}") == wanted
+  })
+}
+
+test "a column that only another file uses is ignored too" with scenarios {
+  with_film(() => {
+    add_columns("scenes.csv", ["Vendor"])
+    add_columns("invoices.csv", ["Vendor", "closed"])
+    expect run_command("film -o saved").stderr.lines() == [
+      `shootcost: scenes.csv: ignored columns: "Vendor"`,
+      `shootcost: invoices.csv: ignored columns: "closed"`,
+    ]
+  })
+}
+
+test "a file's ignored columns take one whole line, whatever their headings" with scenarios {
+  with_film(() => {
+    many = List.filled_by(200, at => "Cost code {at}")
+    add_columns("orders.csv", many.map(heading => heading[..]) + ["Date\nclosed", "\u{1b}[31mred"])
+    listed = many.map(heading => "\"{heading}\", ").join("")
+    expect run_command("film").stderr
+      == "shootcost: orders.csv: ignored columns: {listed}\"Date\\nclosed\", \"\\x1b[31mred\"\n"
+  })
+}
+
+test "a run that's refused says nothing of ignored columns" with scenarios {
+  huge = "invoice,date,order,for,amount\nA,2027-03-01,,1,9{"0".repeat(16)}"
+  (arguments, invoices) = each(
+    ("film -o film/orders.csv", "invoice,date,order,for,amount"),
+    ("film --as-of tomorrow", "invoice,date,order,for,amount"),
+    ("film --as-of 9999-12-31", "invoice,date,order,for,amount"),
+    ("film", "invoice,date,po,for,amount"),
+    ("film", huge[..]),
+  )
+
+  with_film(() => {
+    write_file("film/invoices.csv", invoices)
+    refusal = run_command(arguments)
+    add_columns("scenes.csv", ["notes"])
+    expect refusal.exit_code != 0 and run_command(arguments) == refusal
+  })
+}
