@@ -15,8 +15,6 @@ SPEC.md is a brief, so these were decided here. The owner may want them otherwis
   It then takes a share of each rental for `all`, which moves the plan and the days behind. A cut
   scene stays "not filmed", and the days behind keep growing, until it's taken off both lists.
   Anything that was spent on it then has to be charged to another scene.
-- **Should a column that isn't known bring a warning?** It doesn't. So under a heading such as
-  `date closed`, the dates are ignored and the orders stay open.
 
 ## Rules that must always hold
 1. Nothing counts twice: an invoice replaces the part of the purchase order that it settles. So one
@@ -58,5 +56,8 @@ SPEC.md is a brief, so these were decided here. The owner may want them otherwis
 - If nothing has been filmed, ordered or invoiced, the report's default date is the eve of the shoot.
 - The chart warns when a scene that has begun, or a rental that serves one, has a budget but no cost
   of its own yet.
+- Ignored headings are given in the file's order, as written but trimmed. Blank ones are left out,
+  and so is one that matches an earlier one. A line break or a terminal's code in one is escaped, as
+  in `\x0a`. They're named before the output is written, so also when it can't be.
 - A file that isn't UTF-8 is a mistake in the records, and is refused by its first such line.
 - `--out` is refused if it names one of the input files.

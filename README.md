@@ -22,7 +22,11 @@ the records, 2 for a wrong option or an unreadable file, and 3 if the output can
 
 ## What the accountant supplies
 A folder of six UTF-8 CSV files, as in example/. One with nothing to list needs only its heading
-row. Columns in brackets may be left out, and others are ignored.
+row. Columns in brackets may be left out. Any that aren't listed here are ignored, and named on
+standard error, with a line for each file, in the order below. A run that's refused prints only its
+refusal.
+
+    shootcost: orders.csv: ignored columns: "Date closed", "notes"
 
 | File | Columns | |
 |-|-|-|
@@ -91,6 +95,7 @@ the drawing: each scene's, today's totals and every point of the curves.
 - The finished SVG is read back by its own axes and legend, and compared with the same model: the
   curves, the band, the fan, the brackets, the marked days, the headline figures and the warning
   about missing costs.
+- The lines about ignored columns are checked on generated headings, in every file and format.
 - Examples cover reading the files (which includes matching invoices to orders, and refusing a bad
   record by file and line), the CSV tables, the lists of scenes, the other wording and where labels
   go.

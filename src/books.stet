@@ -18,7 +18,18 @@ pub data Files {
   invoices: Text,
 }
 
-pub fn read(files: Files) -> Production {
+// What the files came to, and what was passed over in them, in the order of `Files`.
+pub data Reading { production: Production, ignored: List<IgnoredColumns> }
+
+pub data IgnoredColumns { file: Text, headings: List<Text> }
+
+IgnoredColumns is Shown {
+  fn text(self) -> Text {
+    "{@file}: ignored columns: {@headings.map(heading => "\"{heading}\"").join(", ")}"
+  }
+}
+
+pub fn read(files: Files) -> Reading {
   var books = Books {}
   books.read_scenes(files.scenes)
   books.read_schedule(files.schedule)
@@ -26,7 +37,7 @@ pub fn read(files: Files) -> Production {
   books.read_rentals(files.rentals)
   books.read_orders(files.orders)
   books.read_invoices(files.invoices)
-  books.production
+  Reading { production: books.production, ignored: books.ignored }
 }
 
 // What a cost is charged to, by its position in the production.
@@ -37,13 +48,24 @@ type Books {
   accounts: Map<Text, Account> = Map(),
   orders: Map<Text, (Account, Size)> = Map(),  // Each order's position in its account's ledger.
   scene_lines: List<Int> = [],
+  ignored: List<IgnoredColumns> = [],
   // Every later sum is of some of the numbers that were read. So if these totals fit, they all do.
   money_read: Money = 0,
   eighths_read: Int = 0,
 }
 
+// Opens a sheet as `Sheet.open` does, and notes the columns that it ignores.
+fn Books.open(edit self, file: Str, text: Str, columns: [Str], optional: [Str] = []) -> Sheet {
+  sheet = Sheet.open(file, text, columns, optional)
+  if not sheet.ignored.is_empty() {
+    @ignored.push(IgnoredColumns { file, headings: sheet.ignored })
+  }
+
+  sheet
+}
+
 fn Books.read_scenes(edit self, text: Str) {
-  var sheet = Sheet.open("scenes.csv", text, ["scene", "pages", "budget"], ["title"])
+  var sheet = @open("scenes.csv", text, ["scene", "pages", "budget"], ["title"])
   while sheet.next() {
     name = sheet.name("scene")
     if name_key(name) == "all" or name.has(';') {  // A rental's list would take it for others.
@@ -66,7 +88,7 @@ fn Books.read_scenes(edit self, text: Str) {
 }
 
 fn Books.read_schedule(edit self, text: Str) {
-  var sheet = Sheet.open("schedule.csv", text, ["date", "scene"], ["pages"])
+  var sheet = @open("schedule.csv", text, ["date", "scene"], ["pages"])
   var unscheduled = @production.scenes.map(scene => Int(scene.pages))
   while sheet.next() {
     at = @find_scene(sheet, sheet.name("scene"))
@@ -95,7 +117,7 @@ fn Books.read_schedule(edit self, text: Str) {
 }
 
 fn Books.read_filmed(edit self, text: Str) {
-  var sheet = Sheet.open("filmed.csv", text, ["date", "scene", "pages", "reshoot"])
+  var sheet = @open("filmed.csv", text, ["date", "scene", "pages", "reshoot"])
   while sheet.next() {
     at = @find_scene(sheet, sheet.name("scene"))
     filming = Filming {
@@ -109,7 +131,7 @@ fn Books.read_filmed(edit self, text: Str) {
 }
 
 fn Books.read_rentals(edit self, text: Str) {
-  var sheet = Sheet.open("rentals.csv", text, ["rental", "budget", "scenes"])
+  var sheet = @open("rentals.csv", text, ["rental", "budget", "scenes"])
   while sheet.next() {
     name = sheet.name("rental")
     @add_account(sheet, name, :rental(@production.rentals.size))
@@ -141,7 +163,7 @@ fn Books.read_served(self, sheet: Sheet) -> List<Size> {
 }
 
 fn Books.read_orders(edit self, text: Str) {
-  var sheet = Sheet.open("orders.csv", text, ["order", "date", "for", "amount"], ["closed"])
+  var sheet = @open("orders.csv", text, ["order", "date", "for", "amount"], ["closed"])
   while sheet.next() {
     number = sheet.name("order")
     if @orders.has(name_key(number)) { fail sheet.mistake("order {number} is listed twice") }
@@ -159,8 +181,7 @@ fn Books.read_orders(edit self, text: Str) {
 }
 
 fn Books.read_invoices(edit self, text: Str) {
-  var sheet =
-    Sheet.open("invoices.csv", text, ["invoice", "date", "order", "for", "amount"], ["vendor"])
+  var sheet = @open("invoices.csv", text, ["invoice", "date", "order", "for", "amount"], ["vendor"])
   var seen = Set<(Text, Text)>()
   while sheet.next() {
     number = sheet.name("invoice")

@@ -32,7 +32,7 @@ fn with_invoice(row: Str) -> Text {
 }
 
 test "a scene gets its budget, its schedule and its filming" {
-  scene = read(valid()).scenes[0]
+  scene = read(valid()).production.scenes[0]
   expect (scene.name, scene.title, scene.pages) == ("1", "Harbor", 12)
   expect scene.budget == 1000
   expect scene.schedule == [Slot { date: march(1), pages: 12 }]
@@ -44,14 +44,14 @@ test "a scene gets its budget, its schedule and its filming" {
 
 test "a spreadsheet's habits are accepted" {
   filmed = "\u{feff}Reshoot, Scene ,PAGES,Date,Notes\r\n,,,,\r\nNo, 2a ,0.5,2027-03-02,rain\r\n"
-  expect read(Files { ..valid(), filmed }).scenes[1].filming
+  expect read(Files { ..valid(), filmed }).production.scenes[1].filming
     == [Filming { date: march(2), pages: 4 }]
 }
 
 test "a heading is found whatever space is around it" {
   space = each(" ", "\t", "\u{a0}", "\u{3000}")
   orders = valid().orders.replace("closed", "{space}Closed{space}")
-  expect read(Files { ..valid(), orders }).scenes[0].costs.orders[0].closed == march(4)
+  expect read(Files { ..valid(), orders }).production.scenes[0].costs.orders[0].closed == march(4)
 }
 
 test "two columns that aren't used may have the same heading" {
@@ -102,7 +102,7 @@ test "a misspelled column can't turn a reshoot into new work" {
 }
 
 test "each cost goes to its scene or rental, and each invoice to its order" {
-  production = read(valid())
+  production = read(valid()).production
   settled = Invoice { date: march(2), amount: 120 }
   expect production.rentals.map(rental => rental.serves) == [[0, 1], [0, 1]]
   expect production.rentals[0].costs
@@ -133,7 +133,7 @@ fn with_third_scene(name: Str, listed: Str) -> Files {
 
 test "a rental can list a scene that has a comma in its name" {
   name = each("1,2", "23, 24")
-  expect read(with_third_scene(name, name)).rentals[0].serves == [2]
+  expect read(with_third_scene(name, name)).production.rentals[0].serves == [2]
 }
 
 test "a scene's name is refused if a rental's list would take it for other scenes" {
@@ -146,8 +146,8 @@ test "a rental serves just the scenes that it lists, whatever they're called" {
   pieces = ["", "1", "2", ",", ";", " ", "all", "-"]
   name = "{each(pieces)}{each(pieces)}{each(pieces)}"
   if refusal(with_third_scene(name, "1")) != "accepted" { return }
-  expect read(with_third_scene(name, name)).rentals[0].serves == [2]
-  expect read(with_third_scene(name, "{name}; 1")).rentals[0].serves == [0, 2]
+  expect read(with_third_scene(name, name)).production.rentals[0].serves == [2]
+  expect read(with_third_scene(name, "{name}; 1")).production.rentals[0].serves == [0, 2]
 }
 
 test "mistakes in the orders" {
@@ -241,7 +241,8 @@ fn with_columns(text: Str, headings: [Str]) -> Text {
 test "columns that aren't used change nothing, whatever they're called" {
   file = each(checked_columns).0
   headings = [each("", "notes", " Notes", "code"), each("", "notes", " Notes", "code")]
-  expect read(with_changed(file, text => with_columns(text, headings))) == read(valid())
+  expect read(with_changed(file, text => with_columns(text, headings))).production
+    == read(valid()).production
 }
 
 test "a column that's used can't be there twice, even if it's optional" {

@@ -8,6 +8,7 @@ import ./calendar { OutOfDates }
 import ./chart
 import ./curves
 import ./forecast { TooLarge }
+import ./production { Production }
 import ./report
 import ./sheet { Mistake }
 import ./tables
@@ -50,8 +51,7 @@ fn read_input(name: Str, path: Path, out: Path?) -> Text {
   sheet.decode(name, contents)
 }
 
-fn render(files: books.Files, options: Options) -> Text {
-  production = books.read(files)
+fn render(production: Production, options: Options) -> Text {
   as_of = options.as_of else curves.default_date(production)
   match options.format {
     :chart => chart.draw(report.of(production, as_of, options.title, options.currency))
@@ -66,7 +66,10 @@ fn complain(exit_code: u8, message: Str) -> u8 {
 
 fn main() -> u8 {
   options = cli.read<Options>("shootcost") catch e { return cli.report(e) }
-  output = render(read_files(options.folder.path(), options.out?.path()), options) catch e {
+  (output, ignored) = {
+    reading = books.read(read_files(options.folder.path(), options.out?.path()))
+    (render(reading.production, options), reading.ignored)
+  } catch e {
     return match e {
       Mistake(mistake) => complain(1, mistake.text())
       TooLarge(_) => complain(1, "the forecast is more than can be counted")
@@ -74,6 +77,10 @@ fn main() -> u8 {
       WouldOverwriteInput(_) => complain(2, "--out is one of the input files")
       io.Error(error) => complain(2, "{error}")
     }
+  }
+
+  for columns in ignored {
+    Log.line("shootcost: {system.unquoted_line(columns.text())}")
   }
 
   io.save_or_print(options.out?.path(), add => add(output)) catch e {

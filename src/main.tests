@@ -348,7 +348,18 @@ test "a file's ignored columns take one whole line, whatever their headings" wit
     add_columns("orders.csv", many.map(heading => heading[..]) + ["Date\nclosed", "\u{1b}[31mred"])
     listed = many.map(heading => "\"{heading}\", ").join("")
     expect run_command("film").stderr
-      == "shootcost: orders.csv: ignored columns: {listed}\"Date\\nclosed\", \"\\x1b[31mred\"\n"
+      == "shootcost: orders.csv: ignored columns: {listed}\"Date\\x0aclosed\", \"\\x1b[31mred\"\n"
+  })
+}
+
+test "ignored columns are named even if the output can't be written" with scenarios {
+  with_film(() => {
+    add_columns("filmed.csv", ["notes"])
+    failed = run_command("film -o nowhere/saved")
+    expect failed.exit_code == 3
+    expect failed.stderr.starts_with(
+      "shootcost: filmed.csv: ignored columns: \"notes\"\nshootcost: the output wasn't written"
+    )
   })
 }
 

@@ -101,7 +101,9 @@ pub fn World.files(self) -> books.Files {
   files
 }
 
-pub fn World.report(self, today: Int) -> Report { report.of(books.read(@files()), march(today)) }
+pub fn World.report(self, today: Int) -> Report {
+  report.of(books.read(@files()).production, march(today))
+}
 
 // Where a budget stands at the end of a day.
 pub data Standing { budget: Int, planned: Int, earned: Int, cost: Int, ahead: Int, overspend: Int }

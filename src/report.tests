@@ -54,7 +54,7 @@ test "the default date is the latest record's, with closing dates only after the
     if finished is some(day) { days.push(day) }
   }
 
-  expect curves.default_date(books.read(world.files())) == march(days.max() else never)
+  expect curves.default_date(books.read(world.files()).production) == march(days.max() else never)
 }
 
 test "while pages are left, no closing date moves the date or the days behind" (
@@ -68,7 +68,7 @@ test "while pages are left, no closing date moves the date or the days behind" (
   var open = copy closing
   for edit order in open.orders { order.days_open = none }
 
-  (before, after) = (books.read(open.files()), books.read(closing.files()))
+  (before, after) = (books.read(open.files()).production, books.read(closing.files()).production)
   (was, now) = (of(before, curves.default_date(before)), of(after, curves.default_date(after)))
   expect (now.as_of, now.pace) == (was.as_of, was.pace)
 }

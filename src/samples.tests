@@ -18,7 +18,7 @@ pub fn short_film(filmed: Str, invoices: Str, orders: Str = "", rentals: Str = "
     rentals: "rental,budget,scenes\n{rentals}",
     orders: "order,date,for,amount\n{orders}",
     invoices: "invoice,date,order,for,amount\n{invoices}",
-  }) catch mistake {
+  }).production catch mistake {
     panic("{mistake.text()}")
   }
 }

@@ -19,7 +19,12 @@ pub fn decode(file: Str, contents: [u8]) -> Text {
   fail Mistake { file, line: at + 1, message: "it isn't UTF-8 text" }
 }
 
-pub type Sheet { file: Text, reader: csv.Reader, headings: List<Text> }
+pub type Sheet {
+  file: Text,
+  reader: csv.Reader,
+  headings: List<Text>,
+  pub readonly ignored: List<Text>,  // The headings of the columns that aren't used.
+}
 
 // The sheet has to have each of `columns` once, in any order or case, and may have each of
 // `optional` once. Any others are ignored, so they may share a heading.
@@ -27,7 +32,8 @@ pub fn Sheet.open(file: Str, text: Str, columns: [Str], optional: [Str] = []) ->
   var reader = csv.reader(text, ',')
   _ = reader.next() catch e { fail not_csv(file, e) }
   headings = reader.row.map(cell => unicode.name_key(cell))
-  sheet = Sheet { file, reader, headings }
+  ignored = other_headings(reader.row, columns + optional)
+  sheet = Sheet { file, reader, headings, ignored }
   for column in columns {
     if sheet.count(column) == 0 { fail sheet.mistake("there's no \"{column}\" column") }
   }
@@ -37,6 +43,17 @@ pub fn Sheet.open(file: Str, text: Str, columns: [Str], optional: [Str] = []) ->
   }
 
   sheet
+}
+
+// Returns each heading as it was first written, unless it's blank or one of `used`.
+fn other_headings(row: [Text], used: [Str]) -> List<Text> {
+  var seen = Set.of(used.map(column => "{column}")), others = List<Text>()
+  for cell in row {
+    heading = unicode.trim(cell)
+    if not heading.is_empty() and seen.add(unicode.name_key(heading)) { others.push(heading) }
+  }
+
+  others
 }
 
 fn Sheet.count(self, column: Str) -> Size { @headings.count(heading => heading == column) }
