@@ -1,20 +1,7 @@
 # Notes
 
 ## Open questions
-SPEC.md is a brief, so these were decided here. The owner may want them otherwise.
-
-- **How are shared rentals divided?** The budget goes by the pages of the scenes served. The cost
-  fills the filmed pages' shares first and then the others', and an overrun goes by pages. Nothing
-  says which days an invoice covers, so a rental that's billed weekly above its rate reads as
-  "committed ahead" until it passes its budget. Listing it as a rental for each week shows it sooner.
-- **Does a credit note reopen its purchase order?** Yes, since it undoes part of an invoice. A
-  refund that won't be billed again needs the order closed, or no order on the credit. If the order
-  has no invoice to undo, more is shown as on order than was ordered.
-- **What about scenes that are added or cut during the shoot?** The plan is the original one, so
-  every scene has to be on the schedule. An added scene can go on its last day with a budget of 0.
-  It then takes a share of each rental for `all`, which moves the plan and the days behind. A cut
-  scene stays "not filmed", and the days behind keep growing, until it's taken off both lists.
-  Anything that was spent on it then has to be charged to another scene.
+There are none.
 
 ## Rules that must always hold
 1. Nothing counts twice: an invoice replaces the part of the purchase order that it settles. So one
@@ -38,7 +25,21 @@ SPEC.md is a brief, so these were decided here. The owner may want them otherwis
 - Before a scene begins, all its costs are committed ahead, as far as its budget goes. Once it has
   begun, its deposit and its ordered money are, as far as its unearned budget goes. That includes an
   order for a reshoot. Invoices with no order from the first page's day on, and whatever is billed
-  beyond an order, are set against what it has earned.
+  beyond an order, are set against what it has earned. So a credit note from that day on offsets
+  those, and doesn't lower the deposit.
+- An invoice within its order is treated as the order was. So overspending within an order or a
+  deposit shows only once the scene passes its budget or is finished.
+- A rental's budget is divided by the pages of the scenes served. Its cost fills the filmed pages'
+  shares first and then the others', and an overrun goes by pages. Nothing says which days an invoice
+  covers, so a rental that's billed above its rate shows only once it passes its budget. Listing it
+  as a rental for each week shows it sooner.
+- A credit note reopens its order, since it undoes part of an invoice. A refund that won't be billed
+  again needs the order closed, or no order on the credit. If the order has no invoice to undo, more
+  is shown as on order than was ordered.
+- The plan is the original one, so every scene has to be on the schedule. An added scene can go on
+  its last day with a budget of 0. It then takes a share of each rental for `all`, which moves the
+  plan and the days behind. A cut scene stays "not filmed", and the days behind keep growing, until
+  it's taken off both lists. Anything that was spent on it then has to be charged to another scene.
 - Names and numbers are matched without regard to case. A scene and a rental can't share a name.
 - A scene can't be called `all`, or have a semicolon in its name. A rental's list may use commas for
   semicolons, but an entry that's a scene's whole name, such as `23, 24`, means that scene.
