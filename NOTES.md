@@ -30,9 +30,9 @@ There are none.
 - An invoice within its order is treated as the order was. So overspending within an order or a
   deposit shows only once the scene passes its budget or is finished.
 - A rental's budget is divided by the pages of the scenes served. Its cost fills the filmed pages'
-  shares first and then the others', and an overrun goes by pages. Nothing says which days an invoice
-  covers, so a rental that's billed above its rate shows only once it passes its budget. Listing it
-  as a rental for each week shows it sooner.
+  shares first and then the others', and an overrun goes by pages. Nothing says which days an
+  invoice covers, so a rental that's billed above its rate shows only once it passes its budget.
+  Listing it as a rental for each week shows it sooner.
 - A credit note reopens its order, since it undoes part of an invoice. A refund that won't be billed
   again needs the order closed, or no order on the credit. If the order has no invoice to undo, more
   is shown as on order than was ordered.
@@ -54,7 +54,7 @@ There are none.
 - Until the scenes begun have both earned and cost something, the middle forecast equals the first.
   A scene that has earned nothing, such as an added one with no budget, has no part in its rate.
   A range's figures are rounded up to whole units of currency.
-- If nothing has been filmed, ordered or invoiced, the report's default date is the eve of the shoot.
+- If nothing has been filmed, ordered or invoiced, the default date is the eve of the shoot.
 - The chart warns when a scene that has begun, or a rental that serves one, has a budget but no cost
   of its own yet.
 - Ignored headings are given in the file's order, as written but trimmed. Blank ones are left out,

@@ -14,8 +14,8 @@ were postponed. It's 5.5 shooting days behind, and $65,385.60 over budget.
 
 The report is as of the latest day on which anything was filmed, ordered or invoiced, unless
 `--as-of` names one. Once every page is filmed, closing dates count too, so that the last report
-releases what wasn't spent. The command never reads the clock, so an order or an invoice that's dated
-in the future still sets the date.
+releases what wasn't spent. The command never reads the clock, so an order or an invoice that's
+dated in the future still sets the date.
 
 `--format days` and `--format scenes` give the figures as CSV. The exit code is 1 for a mistake in
 the records, 2 for a wrong option or an unreadable file, and 3 if the output can't be written.
@@ -68,10 +68,10 @@ the drawing: each scene's, today's totals and every point of the curves.
   its shares, that its filmed pages are of its length, rounded down. The plan is valued likewise.
 - **A reshoot earns nothing,** wherever it's logged, and no reshoot, order or invoice changes what
   any scene has planned or earned. That they leave the gap in days alone is only tested.
-- **A deposit isn't overspending.** If a scene's only cost is a deposit within its budget, no filming
-  puts it over that budget. Cost beyond a scene's own budget always shows, and once the scene is
-  finished, what it has overspent of that budget is exactly its cost less the budget. Its shares of
-  the rentals are added to this, and may be over or under.
+- **A deposit isn't overspending.** If a scene's only cost is a deposit within its budget, no
+  filming puts it over that budget. Cost beyond a scene's own budget always shows, and once the
+  scene is finished, what it has overspent of that budget is exactly its cost less the budget. Its
+  shares of the rentals are added to this, and may be over or under.
 - **Rentals are divided to the cent.** The shares of budget and of cost add up exactly, and each is
   less than a cent from its exact part, by the rule in NOTES.md. A scene pays nothing for a rental
   that doesn't serve it. Which scene gets an odd cent is only tested.

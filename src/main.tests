@@ -130,7 +130,8 @@ fn days_table(rows: [Str]) -> Text {
 }
 
 fn scenes_table(rows: [Str]) -> Text {
-  "\u{feff}scene,title,budget,planned,earned,real_cost,committed_ahead,overspend\n{rows.join("\n")}\n"
+  heading = "scene,title,budget,planned,earned,real_cost,committed_ahead,overspend"
+  "\u{feff}{heading}\n{rows.join("\n")}\n"
 }
 
 test "a deposit is still committed ahead once its scene has begun" with scenarios {
