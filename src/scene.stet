@@ -161,9 +161,7 @@ pub fn Scene.own_figures(self, day: Date) -> Figures {
   }
 
   // Once it has begun, every invoice from before then is in the past, and is in the deposit.
-  prove if @has_only_deposit() and @done_by(day) > 0 { @costs.real_cost(day) <= @paid_down() } by {
-    prove every invoice in @costs.invoices { invoice.date <= day }
-  }
+  prove if @has_only_deposit() and @done_by(day) > 0 { @costs.real_cost(day) <= @paid_down() }
 
   work = @work(@budget, day)
   cost = @costs.cost(day)
