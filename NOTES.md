@@ -5,11 +5,13 @@ There are none.
 
 ## Rules that must always hold
 1. Nothing counts twice: an invoice replaces the part of the purchase order that it settles. So one
-   that's within its open order changes neither what's overspent nor any forecast.
+   that's within its open order changes neither what's overspent nor any forecast, unless it gives
+   days.
 2. A scene never earns more than its budget.
 3. A reshoot adds only cost.
 4. Shared costs are divided to the cent, among only the scenes that they serve.
-5. Postponing a scene never looks like a saving, and overspending never looks like a delay.
+5. Postponing a scene never looks like a saving, and overspending never looks like a delay. But on a
+   rental with days, a day used is a cost, so using fewer may save money.
 6. No final cost is forecast below what's already invoiced or on order.
 7. A record that can't be understood is refused by file and line, and never skipped.
 8. If a scene's only cost is a deposit within its budget, filming its pages never shows it as
@@ -18,6 +20,10 @@ There are none.
    scene is finished.
 10. While pages are left to film, no closing date changes the report's default date or its days
     behind.
+11. While a rental with days has pages left to film, unbilled days never read as a saving, and
+    whatever invoices with days charge above the worth of the days billed shows, net of credit notes.
+12. An invoice replaces the accrual for the days that it bills. Once a rental's scenes are finished
+    and every day used is billed, nothing is accrued.
 
 ## Other rules
 - Part of a scene earns in proportion to its pages, rounded down to the cent. Pages logged beyond
@@ -29,10 +35,30 @@ There are none.
   those, and doesn't lower the deposit.
 - An invoice within its order is treated as the order was. So overspending within an order or a
   deposit shows only once the scene passes its budget or is finished.
-- A rental's budget is divided by the pages of the scenes served. Its cost fills the filmed pages'
-  shares first and then the others', and an overrun goes by pages. Nothing says which days an
-  invoice covers, so a rental that's billed above its rate shows only once it passes its budget.
-  Listing it as a rental for each week shows it sooner.
+- A rental's budget is divided by the pages of the scenes served, and what's committed ahead by
+  what each has still to earn of it. Of the remaining cost, real cost's excess over the budget goes
+  by pages, and the rest by what each scene has earned of it. If nothing is earned, or the remaining
+  cost is negative, it all goes by pages. So a high rate may put unbegun scenes over budget while a
+  rental with days has earned nothing.
+- On a rental without days, cost beyond what's earned is committed ahead, as far as the budget goes.
+  So if it's billed above its rate, that shows only once it passes its budget.
+- On a rental with days, as of any date:
+  - Days used are the dates on which any scene that it serves was filmed, reshoots and pages beyond
+    a scene's length included. Days billed are its invoices' net days, or 0 if that's negative.
+  - Days needed are the days used once all its scenes are finished. Until then they're those or its
+    `days`, whichever is more.
+  - The worth of n days is budget × n / `days`, rounded down to the cent. It can exceed the budget.
+  - Booked is its invoices plus what's on order. Cover is booked less the invoices that give days
+    (0 included), or 0 if that's negative.
+  - The cost of n days is booked + max(0, worth of n − worth of days billed − cover).
+  - Its overspend is the cost of the days needed less its budget. But a saving is limited to what it
+    has earned beyond the cost of the days used, if anything.
+  - Its real cost is the cost of the days used, or earned plus overspend if that's more. The part
+    above booked is accrued. Committed ahead is real cost less earned and overspend.
+- An advance stays as cover until it's credited. So an invoice that deducts one is entered in full,
+  with its days, beside a credit note for the advance, with none.
+- `days` is written in digits alone, so `2.0`, `+2` and `1,000` are refused, and so is `-1` on a
+  credit note. Even 0 is refused on an invoice that isn't for a rental with days.
 - A credit note reopens its order, since it undoes part of an invoice. A refund that won't be billed
   again needs the order closed, or no order on the credit. If the order has no invoice to undo, more
   is shown as on order than was ordered.
@@ -55,8 +81,8 @@ There are none.
   A scene that has earned nothing, such as an added one with no budget, has no part in its rate.
   A range's figures are rounded up to whole units of currency.
 - If nothing has been filmed, ordered or invoiced, the default date is the eve of the shoot.
-- The chart warns when a scene that has begun, or a rental that serves one, has a budget but no cost
-  of its own yet.
+- The chart warns when a scene that has begun, or a rental without days that serves one, has a
+  budget but no cost of its own yet.
 - Ignored headings are given in the file's order, as written but trimmed. Blank ones are left out,
   and so is one that matches an earlier one. A line break or a terminal's code in one is escaped, as
   in `\x0a`. They're named before the output is written, so also when it can't be.
