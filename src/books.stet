@@ -1,10 +1,10 @@
 // Builds a production from the accountant's files, and checks that they agree with each other.
 import unicode { name_key }
-import ./ledger { Invoice, Ledger, Order }
+import ./ledger { BilledDays, Invoice, Ledger, Order }
 import ./money { Allowance, Money }
 import ./pages { Eighths }
 import ./production { Production }
-import ./rental { Rental }
+import ./rental { PaidDays, Rental }
 import ./scene { Filming, Scene, Slot }
 import ./sheet { Mistake, Sheet }
 
@@ -52,6 +52,7 @@ type Books {
   // Every later sum is of some of the numbers that were read. So if these totals fit, they all do.
   money_read: Money = 0,
   eighths_read: Int = 0,
+  days_read: Int = 0,
 }
 
 // Opens a sheet as `Sheet.open` does, and notes the columns that it ignores.
@@ -131,11 +132,17 @@ fn Books.read_filmed(edit self, text: Str) {
 }
 
 fn Books.read_rentals(edit self, text: Str) {
-  var sheet = @open("rentals.csv", text, ["rental", "budget", "scenes"])
+  var sheet = @open("rentals.csv", text, ["rental", "budget", "scenes"], ["days"])
   while sheet.next() {
     name = sheet.name("rental")
     @add_account(sheet, name, :rental(@production.rentals.size))
-    rental = Rental { name, budget: @read_allowance(sheet, "budget"), serves: @read_served(sheet) }
+    rental = Rental {
+      name,
+      budget: @read_allowance(sheet, "budget"),
+      serves: @read_served(sheet),
+      days: sheet.whole_number("days", least: 1).map(days => PaidDays(days)),
+    }
+
     @production.rentals.push(rental)
   }
 }
@@ -181,7 +188,8 @@ fn Books.read_orders(edit self, text: Str) {
 }
 
 fn Books.read_invoices(edit self, text: Str) {
-  var sheet = @open("invoices.csv", text, ["invoice", "date", "order", "for", "amount"], ["vendor"])
+  columns = ["invoice", "date", "order", "for", "amount"]
+  var sheet = @open("invoices.csv", text, columns, ["vendor", "days"])
   var seen = Set<(Text, Text)>()
   while sheet.next() {
     number = sheet.name("invoice")
@@ -189,15 +197,29 @@ fn Books.read_invoices(edit self, text: Str) {
       fail sheet.mistake("invoice {number} is listed twice")
     }
 
-    invoice = Invoice { date: sheet.date("date"), amount: sheet.amount("amount") }
-    @count_money(sheet, invoice.amount)
+    (date, amount) = (sheet.date("date"), sheet.amount("amount"))
+    @count_money(sheet, amount)
     if sheet.is_blank("order") {
-      @ledger(@find_account(sheet)).invoices.push(invoice)
+      account = @find_account(sheet)
+      days = @read_billed_days(sheet, account)
+      @ledger(account).invoices.push(Invoice { date, amount, days })
     } else {
       (account, at) = @find_order(sheet)
-      @ledger(account).orders[at].invoices.push(invoice)
+      days = @read_billed_days(sheet, account)
+      @ledger(account).orders[at].invoices.push(Invoice { date, amount, days })
     }
   }
+}
+
+fn Books.read_billed_days(edit self, sheet: Sheet, account: Account) -> BilledDays? {
+  days = try sheet.whole_number("days", least: 0)
+  if not (account is :rental(at) and @production.rentals[at].days is not none) {
+    fail sheet.mistake(`"days" has to be blank, unless the invoice is for a rental with days`)
+  }
+
+  @days_read = @days_read.checked_add(days)
+    else fail sheet.mistake("the days add up to more than can be counted")
+  BilledDays(days)
 }
 
 fn Books.add_account(edit self, sheet: Sheet, name: Str, account: Account) {

@@ -255,3 +255,56 @@ test "a column that's used can't be there twice, even if it's optional" {
 
   expect refusal(files) == "{file}, line 1: two columns have the same name"
 }
+
+// Returns the valid files, with days on the crane and none on the van, and these further rows.
+fn with_days(rentals: Str = "", invoices: Str = "") -> Files {
+  Files {
+    ..valid(),
+    rentals: "rental,budget,scenes,days\nCrane,300,2a; 1,3\nVan,70,ALL,\n{rentals}",
+    orders: valid().orders + "P3,2027-03-01,Van,70,\n",
+    invoices: "invoice,date,order,for,amount,days\n{invoices}",
+  }
+}
+
+test "a rental and its invoices may give days" {
+  invoices = """
+    A,2027-03-02,,Crane,200, 2
+    B,2027-03-02,,Crane,(100),1
+    C,2027-03-02,P1,,50,0
+    D,2027-03-02,P1,,50,
+    """
+
+  reading = read(with_days(invoices: invoices))
+  crane = reading.production.rentals[0]
+  expect reading.ignored.is_empty()
+  expect reading.production.rentals.map(rental => rental.days) == [some(3), none]
+  expect crane.costs.invoices.map(invoice => invoice.days) == [some(2), some(1)]
+  expect crane.costs.orders[0].invoices.map(invoice => invoice.days) == [some(0), none]
+}
+
+const not_whole_numbers = ["-1", "(1)", "1.5", "2.0", "+2", "1,000", "two", "9223372036854775808"]
+
+test "a rental's days are a whole number from 1" {
+  days = each(not_whole_numbers[..] + ["0"])
+  expect refusal(with_days(rentals: "Boat,5,1,\"{days}\""))
+    == "rentals.csv, line 4: \"days\" should be a whole number, 1 or more, not \"{days}\""
+}
+
+test "an invoice's days are a whole number from 0, even on a credit note" {
+  (amount, days) = (each(5, -5), each(not_whole_numbers))
+  expect refusal(with_days(invoices: "A,2027-03-02,{each("P1,", ",Crane")},{amount},\"{days}\""))
+    == "invoices.csv, line 2: \"days\" should be a whole number, 0 or more, not \"{days}\""
+}
+
+test "days are refused on an invoice that isn't for a rental with days" {
+  row = "A,2027-03-02,{each(",1", "P2,", ",Van", "P3,")},5,"
+  expect refusal(with_days(invoices: row)) == "accepted"
+  expect refusal(with_days(invoices: "{row}{each(0, 1)}"))
+    == `invoices.csv, line 2: "days" has to be blank, unless the invoice is for a rental with days`
+}
+
+test "days that can't be added up are refused" {
+  invoices = "A,2027-03-02,,Crane,5,{Int.max_value()}\nB,2027-03-02,,Crane,5,1"
+  expect refusal(with_days(invoices: invoices))
+    == "invoices.csv, line 3: the days add up to more than can be counted"
+}

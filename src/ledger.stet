@@ -15,7 +15,14 @@ pub data Order {
   invoices: List<Invoice> = [],
 }
 
-pub data Invoice { date: Date, amount: Money }
+pub data Invoice {
+  date: Date,
+  amount: Money,
+  days: BilledDays? = none,  // Those that it bills, or that a credit note takes back.
+}
+
+// An extra, such as overtime, bills 0 days. An advance doesn't give any.
+pub type BilledDays = Int where it >= 0
 
 // The rules, as the claims state them. They call none of the code below.
 spec fn billed(invoices: [Invoice], day: Date) -> Money {

@@ -6,8 +6,15 @@ import ./money { Allowance, Money }
 import ./scene { Scene }
 
 // `serves` has the positions of its scenes in the production's list, each once.
-pub data Rental { name: Text, budget: Allowance, serves: List<Size>, costs: Ledger = Ledger {} }
-  where not serves.is_empty() and every at in 1..serves.size { serves[at - 1] < serves[at] }
+pub data Rental {
+  name: Text,
+  budget: Allowance,
+  serves: List<Size>,
+  days: PaidDays? = none,  // Those that its budget pays for, if it's paid by the day.
+  costs: Ledger = Ledger {},
+} where not serves.is_empty() and every at in 1..serves.size { serves[at - 1] < serves[at] }
+
+pub type PaidDays = Int where it >= 1
 
 // `share` is less than a cent from the part of `amount` that `weight` is of `whole`.
 pub spec fn is_fair(share: Money, amount: Money, weight: Int, whole: Int) -> Bool {

@@ -114,6 +114,16 @@ pub fn Sheet.pages(self, column: Str) -> Eighths {
   pages.read(@cell(column)) else fail @wrong(column, "a length in eighths such as 2 3/8")
 }
 
+// Returns none if the cell is blank.
+pub fn Sheet.whole_number(self, column: Str, least: Int) -> Int? {
+  if @is_blank(column) { return none }
+  if @cell(column).to_u64() is some(digits) and Int.of(digits) is some(number) and number >= least {
+    return number
+  }
+
+  fail @wrong(column, "a whole number, {least} or more")
+}
+
 pub fn Sheet.is_yes(self, column: Str) -> Bool {
   match @cell(column).lower_ascii() {
     "yes" | "y" | "true" => true
