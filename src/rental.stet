@@ -52,26 +52,27 @@ pub spec fn Rental.overspent(self, scenes: [Scene], day: Date) -> Money {
   min(cost - @earned(scenes, day), 0) + max(cost - @budget, 0)
 }
 
-// What a share has to cost, when the rental has cost and earned these amounts, and the scene has
+// What a share has to cost, when the whole rental stands at these amounts, and the scene has
 // `pages` of the `whole` that are served.
 spec fn is_fair_cost(
   share: Figures,
   cost: Money,
+  ahead: Money,
   earned: Money,
   budget: Money,
   pages: Int,
   whole: Int,
 ) -> Bool {
   unearned = share.budget - share.earned
-  if cost < 0 {
-    share.ahead == 0 and is_fair(share.cost, cost, pages, whole)
-  } else if cost <= earned {
-    share.ahead == 0 and is_fair(share.cost, cost, share.earned.units, earned.units)
-  } else if cost <= budget {
-    share.cost == share.earned + share.ahead
-      and is_fair(share.ahead, cost - earned, unearned.units, (budget - earned).units)
-  } else {
-    share.ahead == unearned and is_fair(share.cost - share.budget, cost - budget, pages, whole)
+  if not is_fair(share.ahead, ahead, unearned.units, (budget - earned).units) { return false }
+
+  (paid, remaining) = (share.cost - share.ahead, cost - ahead)
+  if earned == 0 or remaining < 0 { return is_fair(paid, remaining, pages, whole) }
+
+  overrun = max(cost - budget, 0)
+  any part: Money {
+    is_fair(part, overrun, pages, whole)
+      and is_fair(paid - part, remaining - overrun, share.earned.units, earned.units)
   }
 }
 
@@ -103,6 +104,7 @@ pub fn Rental.shares(self, scenes: [Scene], day: Date) -> List<Figures> {
     is_fair_cost(
       result[index],
       @costs.real_cost(day),
+      result.sum(share => share.ahead),
       result.sum(share => share.earned),
       @budget,
       scenes[at].pages,
@@ -143,25 +145,28 @@ pub fn Rental.shares(self, scenes: [Scene], day: Date) -> List<Figures> {
     work.push(scenes[at].work(Allowance(budgets[index]), day))
   }
 
-  spread_cost(@costs.cost(day), work, pages)
+  cost = @costs.cost(day)
+  earned = work.sum(share => share.earned)
+  spread_cost(cost, (cost - earned).clamp(0, @budget - earned), work, pages)
 }
 
-// The cost goes first to the filmed pages, up to what they've earned, and then to the others, up to
-// their budget. If it all went by pages, a rental that's billed week by week would look cheap on
-// the scenes filmed so far. What's left is an overrun, or a net refund, and does go by pages.
+// The part of `cost` that's committed `ahead` goes to the pages still to be filmed, and the rest to
+// the filmed ones. If it all went by pages, a rental that's billed week by week would look cheap on
+// the scenes filmed so far. An overrun of the budget does go by pages. So does a net refund, and a
+// cost that has no earnings to go by.
 //
 // It's the running total that's divided, and not each invoice, so odd cents don't pile up on one
 // scene, or move when an order is settled.
-fn spread_cost(cost: Money, work: [Figures], pages: [Int]) -> List<Figures> {
+fn spread_cost(cost: Money, ahead: Money, work: [Figures], pages: [Int]) -> List<Figures> {
   require pages.size == work.size
+  proved require 0 <= ahead <= work.sum(share => share.budget) - work.sum(share => share.earned)
   claim result.size == work.size
   claim result.sum(share => share.budget) == work.sum(share => share.budget)
   claim result.sum(share => share.cost) == cost
   claim result.sum(share => share.earned) == work.sum(share => share.earned)
-  claim result.sum(share => share.excess())
-    == min(cost - work.sum(share => share.earned), 0)
-      + max(cost - work.sum(share => share.budget), 0)
-  claim if cost >= work.sum(share => share.earned) {
+  claim result.sum(share => share.ahead) == ahead
+  claim result.sum(share => share.excess()) == cost - ahead - work.sum(share => share.earned)
+  claim if cost - ahead >= work.sum(share => share.earned) {
     every share in result { share.excess() >= 0 }
   }
 
@@ -175,6 +180,7 @@ fn spread_cost(cost: Money, work: [Figures], pages: [Int]) -> List<Figures> {
     is_fair_cost(
       share,
       cost,
+      ahead,
       work.sum(each => each.earned),
       work.sum(each => each.budget),
       pages[at],
@@ -186,8 +192,8 @@ fn spread_cost(cost: Money, work: [Figures], pages: [Int]) -> List<Figures> {
   unearned = work.map(share => (share.budget - share.earned).units)
   prove earned.sum() == work.sum(share => share.earned).units
   prove earned.sum() + unearned.sum() == work.sum(share => share.budget).units
-  used = cost.clamp(0, Money.units(earned.sum()))
-  ahead = (cost - used).clamp(0, Money.units(unearned.sum()))
+  overrun = max(cost - work.sum(share => share.budget), 0)
+  used = if earned.sum() == 0 or cost < ahead { Money(0) } else { cost - ahead - overrun }
 
   used_shares = divide(used, earned)
   ahead_shares = divide(ahead, unearned)
@@ -199,6 +205,7 @@ fn spread_cost(cost: Money, work: [Figures], pages: [Int]) -> List<Figures> {
     invariant shares.sum(each => each.budget) == work[..at].sum(each => each.budget)
     invariant shares.sum(each => each.cost)
       == used_shares[..at].sum() + ahead_shares[..at].sum() + left_shares[..at].sum()
+    invariant shares.sum(each => each.ahead) == ahead_shares[..at].sum()
     invariant shares.sum(each => each.earned) == work[..at].sum(each => each.earned)
     invariant shares.sum(each => each.excess())
       == used_shares[..at].sum() + left_shares[..at].sum() - work[..at].sum(each => each.earned)
