@@ -59,6 +59,18 @@ pub spec fn Ledger.unordered(self, day: Date) -> Money {
   @real_cost(day) - @orders.sum(order => order.agreed(day))
 }
 
+spec fn days_in(invoices: [Invoice], day: Date) -> Int {
+  invoices.sum(invoice => match invoice.days {
+    some(days) if invoice.date <= day => if invoice.amount >= 0 { Int(days) } else { -days }
+    else => 0
+  })
+}
+
+// Returns the days that invoices have billed, less those that credit notes have taken back.
+pub spec fn Ledger.net_days(self, day: Date) -> Int {
+  days_in(@invoices, day) + @orders.sum(order => days_in(order.invoices, day))
+}
+
 // Returns whether anything was ordered or invoiced on `day`.
 pub spec fn Ledger.has_entry_on(self, day: Date) -> Bool {
   @invoices.any(invoice => invoice.date == day)
@@ -79,6 +91,15 @@ pub spec fn Ledger.differs_only_in_settling(self, other: Ledger, day: Date) -> B
 
 fn total_by(invoices: [Invoice], day: Date) -> Money {
   invoices.sum(invoice => if invoice.date <= day { invoice.amount } else { 0 })
+}
+
+fn days_by(invoices: [Invoice], day: Date) -> Int {
+  claim result == days_in(invoices, day)
+
+  invoices.sum(invoice => {
+    days = if invoice.date <= day { invoice.days else 0 } else { 0 }
+    if invoice.amount < 0 { -days } else { days }
+  })
 }
 
 fn Order.is_open(self, day: Date) -> Bool {
@@ -121,6 +142,12 @@ pub fn Ledger.ordered(self, day: Date) -> Money {
   claim result >= 0
 
   @orders.sum(order => if order.date <= day { order.cost(day).clamp(0, order.amount) } else { 0 })
+}
+
+pub fn Ledger.days_billed(self, day: Date) -> BilledDays {
+  claim result == max(@net_days(day), 0)
+
+  max(days_by(@invoices, day) + @orders.sum(order => days_by(order.invoices, day)), 0)
 }
 
 // Returns the date of each order and each invoice.

@@ -21,12 +21,12 @@ data Options {
   // report as of the end of DATE (default: the latest record's, where closing dates count only
   // once every page is filmed)
   as_of: Date?,
-  format: Format = :chart,                 // the SVG chart, or a CSV table by day or by scene
+  format: Format = :chart,                 // the SVG chart, or a CSV table by day, scene or rental
   title: Text = "Shooting cost progress",  // the chart's heading
   currency: Text = "$",                    // what the chart writes before an amount
 }
 
-type Format = chart | days | scenes
+type Format = chart | days | scenes | rentals
 
 Options is cli.Cli {
   folder as "FOLDER", out as "-o --out FILE", as_of as "--as-of DATE", format as "--format"
@@ -57,6 +57,7 @@ fn render(production: Production, options: Options) -> Text {
     :chart => chart.draw(report.of(production, as_of, options.title, options.currency))
     :days => tables.by_day(curves.of(production, as_of))
     :scenes => tables.by_scene(production, as_of)
+    :rentals => tables.by_rental(production, as_of)
   }
 }
 

@@ -40,6 +40,13 @@ test "the table by scene includes shares of the rentals" with scenarios {
   })
 }
 
+test "a rental without days has none in the table by rental, and accrues nothing" with scenarios {
+  with_film(() => {
+    expect run_command("film --format rentals").stdout.lines()[1..]
+      == ["Boat,100.00,,,,33.33,0.00,100.00,0.00,66.67,0.00"]
+  })
+}
+
 test "--as-of leaves out later records" with scenarios {
   with_film(() => {
     expect run_command("film --format days --as-of 2027-02-28").stdout.lines()[2..4]

@@ -14,7 +14,8 @@ pub type Which = Int where 0 <= it <= 2
 
 // A scene is scheduled in two parts. Bit n of a rental's `scenes` says that it serves scene n.
 pub data SceneRow { budget: Cents, first: (DueDay, Length), second: (DueDay, Length) }
-pub data RentalRow { budget: Cents, scenes: SceneBits }
+pub data RentalRow { budget: Cents, scenes: SceneBits, days: PaidDays? }
+pub type PaidDays = Int where 1 <= it <= 6
 pub type SceneBits = Int where 1 <= it <= 7
 pub data OrderRow { day: Day, amount: Cents, account: Account, days_open: Length? }
 pub type Account = Int where 0 <= it <= 4  // The three scenes, and then the two rentals.
@@ -26,6 +27,14 @@ pub type Entry =
   | refunded(Day, Account, Cents)
   | settled(Day, Which, Cents)
   | credited(Day, Which, Cents)
+  | billed_days(Day, DayBill)
+
+// An invoice for a rental, which gives days if the rental has them. It may settle the rental's
+// first order, if there is one.
+pub data DayBill { rental: WhichRental, cents: SignedCents, days: BilledDays, has_order: Bool }
+pub type WhichRental = Int where 0 <= it <= 1
+pub type SignedCents = Int where -50_000 <= it <= 100_000
+pub type BilledDays = Int where 0 <= it <= 4
 
 pub data World {
   scenes: [SceneRow; 3],
@@ -39,14 +48,29 @@ const scene_numbers = [0, 1, 2]
 
 pub fn Entry.day(self) -> Day {
   match self {
-    :filmed(day, _, _) | :reshot(day, _, _) => day
+    :filmed(day, _, _) | :reshot(day, _, _) | :billed_days(day, _) => day
     :billed(day, _, _) | :refunded(day, _, _) | :settled(day, _, _) | :credited(day, _, _) => day
   }
 }
 
 fn SceneRow.length(self) -> Int { @first.1 + @second.1 }
 fn RentalRow.served(self) -> List<Int> { scene_numbers.filter(at => ((@scenes >> at) & 1) == 1) }
-fn dollars(cents: Int) -> Text { "{cents / 100}.{(cents % 100).zero_pad(2)}" }
+
+fn RentalRow.days_cell(self, days: Int) -> Text {
+  if @days is none { "" } else { "{days}" }
+}
+
+fn dollars(cents: Int) -> Text {
+  if cents < 0 { "-{dollars(-cents)}" } else { "{cents / 100}.{(cents % 100).zero_pad(2)}" }
+}
+
+fn World.order_of(self, bill: DayBill) -> Int? {
+  if bill.has_order {
+    @orders.find_where(order => order.account == bill.rental + 3)
+  } else {
+    none
+  }
+}
 
 // Writes an amount as the chart does.
 pub fn shown(cents: Int) -> Text {
@@ -59,9 +83,9 @@ pub fn World.files(self) -> books.Files {
     scenes: "scene,pages,budget\n",
     schedule: "date,scene,pages\n",
     filmed: "date,scene,pages,reshoot\n",
-    rentals: "rental,budget,scenes\n",
+    rentals: "rental,budget,scenes,days\n",
     orders: "order,date,for,amount,closed\n",
-    invoices: "invoice,date,order,for,amount\n",
+    invoices: "invoice,date,order,for,amount,days\n",
   }
 
   for at, scene in @scenes {
@@ -75,7 +99,8 @@ pub fn World.files(self) -> books.Files {
 
   for at, rental in @rentals {
     served = rental.served().map(scene => "{scene}").join(";")
-    files.rentals += "{at + 3},{dollars(rental.budget)},{served}\n"
+    days = rental.days_cell(rental.days else 0)
+    files.rentals += "{at + 3},{dollars(rental.budget)},{served},{days}\n"
   }
 
   for at, order in @orders {
@@ -88,13 +113,18 @@ pub fn World.files(self) -> books.Files {
       :filmed(day, scene, length) => files.filmed += "{march(day)},{scene},{length}/8,\n"
       :reshot(day, scene, length) => files.filmed += "{march(day)},{scene},{length}/8,yes\n"
       :billed(day, account, cents) =>
-        files.invoices += "{at},{march(day)},,{account},{dollars(cents)}\n"
+        files.invoices += "{at},{march(day)},,{account},{dollars(cents)},\n"
       :refunded(day, account, cents) =>
-        files.invoices += "{at},{march(day)},,{account},({dollars(cents)})\n"
+        files.invoices += "{at},{march(day)},,{account},({dollars(cents)}),\n"
       :settled(day, order, cents) =>
-        files.invoices += "{at},{march(day)},P{order},,{dollars(cents)}\n"
+        files.invoices += "{at},{march(day)},P{order},,{dollars(cents)},\n"
       :credited(day, order, cents) =>
-        files.invoices += "{at},{march(day)},P{order},,-{dollars(cents)}\n"
+        files.invoices += "{at},{march(day)},P{order},,-{dollars(cents)},\n"
+      :billed_days(day, bill) => {
+        payee = if @order_of(bill) is some(order) { "P{order}," } else { ",{bill.rental + 3}" }
+        days = @rentals[bill.rental].days_cell(bill.days)
+        files.invoices += "{at},{march(day)},{payee},{dollars(bill.cents)},{days}\n"
+      }
     }
   }
 
@@ -159,6 +189,10 @@ fn World.charges(self, account: Int, today: Int) -> (Int, Int, Int) {
       :credited(day, order, cents) if day <= today => {
         invoiced[@orders[order].account] -= cents
         balances[order] += cents
+      }
+      :billed_days(day, bill) if day <= today => {
+        invoiced[bill.rental + 3] += bill.cents
+        if @order_of(bill) is some(order) { balances[order] -= bill.cents }
       }
       else => {}
     }
@@ -232,6 +266,32 @@ fn World.own_part(self, scene: Int, today: Int) -> Standing {
   @part(scene, today, budget, cost, min(max(to_come, 0), budget - earned))
 }
 
+pub fn World.days_used(self, rental: Int, today: Int) -> Int {
+  served = @rentals[rental].served()
+  var count = 0
+  for day in 0..=today {
+    is_logged = @entries.any(entry => match entry {
+      :filmed(on, scene, _) | :reshot(on, scene, _) => on == day and served.has(scene)
+      else => false
+    })
+
+    if is_logged or served.any(at => @finished[at] is some(on) and on == day) { count += 1 }
+  }
+
+  count
+}
+
+fn World.day_bills(self, rental: Int, today: Int) -> List<DayBill> {
+  @entries.filter_map(entry => match entry {
+    :billed_days(day, bill) if day <= today and bill.rental == rental => some(bill)
+    else => none
+  })
+}
+
+fn World.days_billed(self, rental: Int, today: Int) -> Int {
+  max(@day_bills(rental, today).sum(bill => if bill.cents < 0 { -bill.days } else { bill.days }), 0)
+}
+
 // Returns a rental's part in each of the three scenes.
 fn World.rental_parts(self, rental: Int, today: Int) -> List<Standing> {
   row = @rentals[rental]
@@ -255,6 +315,17 @@ fn World.rental_parts(self, rental: Int, today: Int) -> List<Standing> {
   scene_numbers.map(at => {
     @part(at, today, budgets[at], used[at] + ahead[at] + by_pages[at], ahead[at])
   })
+}
+
+// Returns a rental's row in the table of rentals, with | between its cells.
+pub fn World.rental_row(self, rental: Int, today: Int) -> Text {
+  (row, whole) = (@rentals[rental], added(@rental_parts(rental, today)))
+  (invoiced, on_order, _) = @charges(rental + 3, today)
+  days = [Int(row.days else 0), @days_used(rental, today), @days_billed(rental, today)]
+  accrued = whole.cost - invoiced - on_order
+  amounts = [whole.earned, invoiced, on_order, accrued, whole.ahead, whole.overspend]
+  cells = days.map(count => row.days_cell(count)) + amounts.map(cents => dollars(cents))
+  "{rental + 3}|{dollars(row.budget)}|{cells.join("|")}"
 }
 
 // Returns whether pages have been filmed on any budget that has nothing charged to it.

@@ -5,6 +5,8 @@ import ./ledger { Ledger }
 import ./money { Allowance, Money }
 import ./scene { Scene }
 
+part day_rate
+
 // `serves` has the positions of its scenes in the production's list, each once.
 pub data Rental {
   name: Text,

@@ -105,7 +105,12 @@ test "no invoice changes the gap in days" (world: World, today: Day) {
 
 // Returns `world` with these invoices for its orders, in place of those that it had.
 fn with_settling(world: World, invoices: [Entry]) -> World {
-  others = world.entries.filter(entry => entry is not :settled(_, _, _) | :credited(_, _, _))
+  others = world.entries.filter(entry => match entry {
+    :settled(_, _, _) | :credited(_, _, _) => false
+    :billed_days(_, bill) => not bill.has_order
+    else => true
+  })
+
   World { ..world, entries: others + invoices }
 }
 

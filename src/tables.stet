@@ -9,6 +9,13 @@ const figure_columns: List<Text> = [
   "planned", "earned", "real_cost", "committed_ahead", "overspend",
 ]
 
+const rental_columns: List<Text> = [
+  "rental", "budget", "days", "days_used", "days_billed", "earned", "invoiced", "on_order",
+  "accrued", "committed_ahead", "overspend",
+]
+
+const byte_order_mark = "\u{feff}"  // Without it, Excel garbles accents.
+
 fn cells(figures: Figures) -> List<Text> {
   [figures.planned, figures.earned, figures.cost, figures.ahead, figures.overspend()].map(
     amount => amount.text()
@@ -38,5 +45,27 @@ pub fn by_scene(production: Production, as_of: Date) -> Text {
     out.write_row([scene.name, scene.title, figures.budget.text()] + cells(figures))
   }
 
-  "\u{feff}" + out.take_text()  // Without the byte-order mark, Excel garbles accents.
+  byte_order_mark + out.take_text()
+}
+
+// Returns a row for each rental, whose names are guarded as the scenes' are.
+pub fn by_rental(production: Production, as_of: Date) -> Text {
+  var out = csv.Writer.for_people(',', line_ending: :lf)
+  out.write_row(rental_columns)
+  for rental in production.rentals {
+    days: List<Text> = if rental.days is some(paid) {
+      (used, billed) = (rental.days_used(production.scenes, as_of), rental.costs.days_billed(as_of))
+      ["{paid}", "{used}", "{billed}"]
+    } else {
+      ["", "", ""]
+    }
+
+    whole = figures.total(rental.shares(production.scenes, as_of))
+    (booked, on_order) = (rental.costs.cost(as_of), rental.costs.on_order(as_of))
+    (invoiced, accrued) = (booked - on_order, whole.cost - booked)
+    amounts = [whole.earned, invoiced, on_order, accrued, whole.ahead, whole.overspend()]
+    out.write_row([rental.name, whole.budget.text()] + days + amounts.map(amount => amount.text()))
+  }
+
+  byte_order_mark + out.take_text()
 }
