@@ -1,4 +1,5 @@
 // Builds a production from the accountant's files, and checks that they agree with each other.
+import time { Date }
 import unicode { name_key }
 import ./ledger { BilledDays, Invoice, Ledger, Order }
 import ./money { Allowance, Money }
@@ -40,6 +41,9 @@ pub fn read(files: Files) -> Reading {
   Reading { production: books.production, ignored: books.ignored }
 }
 
+const last_date = Date { year: 9999, month: 12, day: 31 }
+const too_much_money = "the amounts add up to more than can be counted"
+
 // What a cost is charged to, by its position in the production.
 type Account = scene(Size) | rental(Size)
 
@@ -49,7 +53,8 @@ type Books {
   orders: Map<Text, (Account, Size)> = Map(),  // Each order's position in its account's ledger.
   scene_lines: List<Int> = [],
   ignored: List<IgnoredColumns> = [],
-  // Every later sum is of some of the numbers that were read. So if these totals fit, they all do.
+  // Every later sum is of some of the numbers that were read, and of the worth of a rental's extra
+  // days. So if these totals fit, they all do.
   money_read: Money = 0,
   eighths_read: Int = 0,
   days_read: Int = 0,
@@ -143,8 +148,17 @@ fn Books.read_rentals(edit self, text: Str) {
       days: sheet.whole_number("days", least: 1).map(days => PaidDays(days)),
     }
 
+    @count_extra_days(sheet, rental)
     @production.rentals.push(rental)
   }
+}
+
+// Days that are used beyond those that a budget pays for cost money that no file gives.
+fn Books.count_extra_days(edit self, sheet: Sheet, rental: Rental) {
+  paid = rental.days else return
+  extra = max(rental.days_used(@production.scenes, last_date) - paid, 0)
+  worth = rental.budget.mul_div(extra, paid, :floor) else fail sheet.mistake(too_much_money)
+  @count_money(sheet, worth)
 }
 
 // Returns the scenes in the order of scenes.csv, so that how they're listed can't move an odd cent.
@@ -270,6 +284,5 @@ fn Books.read_allowance(edit self, sheet: Sheet, column: Str) -> Allowance {
 }
 
 fn Books.count_money(edit self, sheet: Sheet, amount: Money) {
-  @money_read = @money_read.checked_add(amount.abs())
-    else fail sheet.mistake("the amounts add up to more than can be counted")
+  @money_read = @money_read.checked_add(amount.abs()) else fail sheet.mistake(too_much_money)
 }

@@ -308,3 +308,13 @@ test "days that can't be added up are refused" {
   expect refusal(with_days(invoices: invoices))
     == "invoices.csv, line 3: the days add up to more than can be counted"
 }
+
+test "a rental is refused if its days used are worth more than can be counted" {
+  // Scene 1 is filmed on one day and reshot on another.
+  budget = each("40000000000000000", "90000000000000000")
+  expect refusal(with_days(rentals: "Boat,{budget},1,2")) == "accepted"
+
+  var thrice = with_days(rentals: "Boat,{budget},1,1")
+  thrice.filmed += "2027-03-04,1,1,yes\n"
+  expect refusal(thrice) == "rentals.csv, line 4: the amounts add up to more than can be counted"
+}

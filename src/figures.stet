@@ -5,7 +5,7 @@ pub type Figures {
   pub readonly budget: Money = 0,
   pub readonly planned: Money = 0,  // The budget of the pages that are due.
   pub readonly earned: Money = 0,   // The budget of the pages that are filmed.
-  pub readonly cost: Money = 0,     // Invoices, and what's unsettled of the open orders.
+  pub readonly cost: Money = 0,     // What's invoiced, on order or accrued.
   pub readonly ahead: Money = 0,    // The part of `cost` that's for pages still to be filmed.
 }
   // Nothing is planned, earned or excused as committed ahead beyond the budget.

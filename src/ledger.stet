@@ -2,7 +2,8 @@
 import time { Date }
 import ./money { Allowance, Money }
 
-// All that's charged to one scene or one rental.
+// All that's booked to one scene or one rental. That's its real cost, unless it's a rental with
+// days, which may have accrued more.
 pub data Ledger {
   orders: List<Order> = [],
   invoices: List<Invoice> = [],  // Only those that have no order.
@@ -71,6 +72,14 @@ pub spec fn Ledger.net_days(self, day: Date) -> Int {
   days_in(@invoices, day) + @orders.sum(order => days_in(order.invoices, day))
 }
 
+spec fn billed_with_days(invoices: [Invoice], day: Date) -> Money {
+  billed(invoices.filter(invoice => invoice.days is not none), day)
+}
+
+pub spec fn Ledger.invoiced_with_days(self, day: Date) -> Money {
+  billed_with_days(@invoices, day) + @orders.sum(order => billed_with_days(order.invoices, day))
+}
+
 // Returns whether anything was ordered or invoiced on `day`.
 pub spec fn Ledger.has_entry_on(self, day: Date) -> Bool {
   @invoices.any(invoice => invoice.date == day)
@@ -91,6 +100,12 @@ pub spec fn Ledger.differs_only_in_settling(self, other: Ledger, day: Date) -> B
 
 fn total_by(invoices: [Invoice], day: Date) -> Money {
   invoices.sum(invoice => if invoice.date <= day { invoice.amount } else { 0 })
+}
+
+fn total_with_days(invoices: [Invoice], day: Date) -> Money {
+  claim result == billed_with_days(invoices, day)
+
+  invoices.sum(each => if each.date <= day and each.days is not none { each.amount } else { 0 })
 }
 
 fn days_by(invoices: [Invoice], day: Date) -> Int {
@@ -148,6 +163,13 @@ pub fn Ledger.days_billed(self, day: Date) -> BilledDays {
   claim result == max(@net_days(day), 0)
 
   max(days_by(@invoices, day) + @orders.sum(order => days_by(order.invoices, day)), 0)
+}
+
+// Returns the sum of the invoices that give days, even 0.
+pub fn Ledger.charged_for_days(self, day: Date) -> Money {
+  claim result == @invoiced_with_days(day)
+
+  total_with_days(@invoices, day) + @orders.sum(order => total_with_days(order.invoices, day))
 }
 
 // Returns the date of each order and each invoice.

@@ -131,6 +131,12 @@ pub fn World.files(self) -> books.Files {
   files
 }
 
+pub fn World.without_days(self) -> World {
+  var plain = copy self
+  for edit rental in plain.rentals { rental.days = none }
+  plain
+}
+
 pub fn World.report(self, today: Int) -> Report {
   report.of(books.read(@files()).production, march(today))
 }
@@ -292,6 +298,26 @@ fn World.days_billed(self, rental: Int, today: Int) -> Int {
   max(@day_bills(rental, today).sum(bill => if bill.cents < 0 { -bill.days } else { bill.days }), 0)
 }
 
+// Returns the real cost and the overspend of a rental with days.
+fn World.by_the_day(self, rental: Int, today: Int, earned: Int) -> (Int, Int) {
+  row = @rentals[rental]
+  days = row.days else panic("the rental has days")
+  used = @days_used(rental, today)
+  is_finished = row.served().all(at => @eighths_filmed(at, today) == @scenes[at].length())
+  needed = if is_finished or used > days { used } else { Int(days) }
+
+  (invoiced, on_order, _) = @charges(rental + 3, today)
+  booked = invoiced + on_order
+  cover = max(booked - @day_bills(rental, today).sum(bill => Int(bill.cents)), 0)
+  worth_billed = row.budget * @days_billed(rental, today) / days
+  costs = [used, needed].map(n => booked + max(0, row.budget * n / days - worth_billed - cover))
+
+  var overspend = costs[1] - row.budget
+  most_saved = if earned > costs[0] { earned - costs[0] } else { 0 }
+  if -overspend > most_saved { overspend = -most_saved }
+  (max(costs[0], earned + overspend), overspend)
+}
+
 // Returns a rental's part in each of the three scenes.
 fn World.rental_parts(self, rental: Int, today: Int) -> List<Standing> {
   row = @rentals[rental]
@@ -302,7 +328,17 @@ fn World.rental_parts(self, rental: Int, today: Int) -> List<Standing> {
   (invoiced, on_order, _) = @charges(rental + 3, today)
   cost = invoiced + on_order
   nothing: List<Int> = [0, 0, 0]
-  (used, ahead, by_pages) = if cost < 0 {
+  (used, ahead, by_pages) = if row.days is not none {
+    (real_cost, overspend) = @by_the_day(rental, today, earned.sum())
+    remaining = earned.sum() + overspend
+    is_all_by_pages = earned.sum() == 0 or remaining < 0
+    paged = if is_all_by_pages { remaining } else { max(real_cost - row.budget, 0) }
+    (
+      divided(remaining - paged, earned),
+      divided(real_cost - remaining, unearned),
+      divided(paged, pages),
+    )
+  } else if cost < 0 {
     (nothing, nothing, divided(cost, pages))
   } else if cost <= earned.sum() {
     (divided(cost, earned), nothing, nothing)
@@ -317,7 +353,7 @@ fn World.rental_parts(self, rental: Int, today: Int) -> List<Standing> {
   })
 }
 
-// Returns a rental's row in the table of rentals, with | between its cells.
+// Returns a rental's row in the table of rentals.
 pub fn World.rental_row(self, rental: Int, today: Int) -> Text {
   (row, whole) = (@rentals[rental], added(@rental_parts(rental, today)))
   (invoiced, on_order, _) = @charges(rental + 3, today)
@@ -325,7 +361,7 @@ pub fn World.rental_row(self, rental: Int, today: Int) -> Text {
   accrued = whole.cost - invoiced - on_order
   amounts = [whole.earned, invoiced, on_order, accrued, whole.ahead, whole.overspend]
   cells = days.map(count => row.days_cell(count)) + amounts.map(cents => dollars(cents))
-  "{rental + 3}|{dollars(row.budget)}|{cells.join("|")}"
+  "{rental + 3},{dollars(row.budget)},{cells.join(",")}"
 }
 
 // Returns whether pages have been filmed on any budget that has nothing charged to it.

@@ -12,6 +12,12 @@ pub data Production { scenes: List<Scene>, rentals: List<Rental> = [] }
 // The rules, as the claims state them. They call none of the code below.
 pub spec fn Production.real_cost(self, day: Date) -> Money {
   @scenes.sum(scene => scene.costs.real_cost(day))
+    + @rentals.sum(rental => rental.real_cost(@scenes, day))
+}
+
+// Returns what's invoiced or on order, which leaves out what rentals with days have accrued.
+pub spec fn Production.booked(self, day: Date) -> Money {
+  @scenes.sum(scene => scene.costs.real_cost(day))
     + @rentals.sum(rental => rental.costs.real_cost(day))
 }
 
@@ -35,15 +41,15 @@ pub spec fn Production.has_entry_on(self, day: Date) -> Bool {
 pub spec fn Production.has_net_refund(self, at: Int, day: Date) -> Bool {
   scene = @scenes.get(at) else return false
   scene.costs.real_cost(day) < 0
-    or any rental in @rentals { rental.serves.has(at) and rental.costs.real_cost(day) < 0 }
+    or any rental in @rentals { rental.serves.has(at) and rental.real_cost(@scenes, day) < 0 }
 }
 
-// Returns whether a scene, or a rental that serves it, has cost more than its whole budget.
+// Returns whether a scene has cost more than its whole budget, or a rental that serves it has
+// overrun.
 pub spec fn Production.has_overrun(self, at: Int, day: Date) -> Bool {
   scene = @scenes.get(at) else return false
-  scene.costs.real_cost(day) > scene.budget or any rental in @rentals {
-    rental.serves.has(at) and rental.costs.real_cost(day) > rental.budget
-  }
+  scene.costs.real_cost(day) > scene.budget
+    or any rental in @rentals { rental.serves.has(at) and rental.has_overrun(@scenes, day) }
 }
 
 // Returns what `eighths` of a scene are worth, at its own budget and its shares of `rentals`.
@@ -179,9 +185,9 @@ fn add_shares(edit totals: List<Figures>, serves: [Size], shares: [Figures]) {
   }
 }
 
-// Returns the part of the whole real cost that hasn't been invoiced by `day`.
+// Returns the part of all that's booked that hasn't been invoiced by `day`.
 pub fn Production.on_order(self, day: Date) -> Money {
-  claim result == @real_cost(day) - @invoiced(day)
+  claim result == @booked(day) - @invoiced(day)
 
   @scenes.sum(scene => scene.costs.on_order(day))
     + @rentals.sum(rental => rental.costs.on_order(day))

@@ -47,11 +47,31 @@ pub spec fn Rental.earned(self, scenes: [Scene], day: Date) -> Money {
   })
 }
 
-// A rental has saved only what it has cost less than it has earned, and overspent only what it has
-// cost beyond its whole budget.
+// A rental has saved no more than it has cost less than it has earned. Without days, it has
+// overspent only what it has cost beyond its whole budget.
 pub spec fn Rental.overspent(self, scenes: [Scene], day: Date) -> Money {
-  cost = @costs.real_cost(day)
-  min(cost - @earned(scenes, day), 0) + max(cost - @budget, 0)
+  if @days is none {
+    cost = @costs.real_cost(day)
+    return min(cost - @earned(scenes, day), 0) + max(cost - @budget, 0)
+  }
+
+  over = @cost_of(@days_needed(scenes, day), day) - @budget
+  most_saved = max(@earned(scenes, day) - @cost_of(@dates_used(scenes, day).size, day), 0)
+  if over >= 0 { over } else { -min(-over, most_saved) }
+}
+
+pub spec fn Rental.real_cost(self, scenes: [Scene], day: Date) -> Money {
+  claim result >= @costs.real_cost(day)
+
+  if @days is none { return @costs.real_cost(day) }
+  max(@cost_of(@dates_used(scenes, day).size, day), @earned(scenes, day) + @overspent(scenes, day))
+}
+
+// Returns whether it has cost more than its whole budget, or has earned nothing and is billed above
+// its daily rate.
+pub spec fn Rental.has_overrun(self, scenes: [Scene], day: Date) -> Bool {
+  is_dear = @days is not none and @costs.invoiced_with_days(day) > @worth_billed(day)
+  @real_cost(scenes, day) > @budget or (is_dear and @earned(scenes, day) == 0)
 }
 
 // What a share has to cost, when the whole rental stands at these amounts, and the scene has
@@ -84,7 +104,7 @@ pub fn Rental.shares(self, scenes: [Scene], day: Date) -> List<Figures> {
 
   // No cent of the budget or of the cost is lost or made up.
   claim result.sum(share => share.budget) == @budget
-  claim result.sum(share => share.cost) == @costs.real_cost(day)
+  claim result.sum(share => share.cost) == @real_cost(scenes, day)
 
   // The budget goes by pages, and each scene earns its share as it does its own budget.
   spec whole = @lengths(scenes).sum()
@@ -105,7 +125,7 @@ pub fn Rental.shares(self, scenes: [Scene], day: Date) -> List<Figures> {
   claim every index, at in @serves {
     is_fair_cost(
       result[index],
-      @costs.real_cost(day),
+      @real_cost(scenes, day),
       result.sum(share => share.ahead),
       result.sum(share => share.earned),
       @budget,
@@ -119,15 +139,22 @@ pub fn Rental.shares(self, scenes: [Scene], day: Date) -> List<Figures> {
 
   // A scene that hasn't begun saves nothing on the rental, unless that has a net refund.
   claim every index, at in @serves {
-    if scenes[at].done_by(day) == 0 and @costs.real_cost(day) >= 0 { result[index].excess() >= 0 }
+    if scenes[at].done_by(day) == 0 and @real_cost(scenes, day) >= 0 { result[index].excess() >= 0 }
   }
 
-  // No scene overspends on a rental that's within its budget, or saves on one that hasn't saved.
-  claim if @costs.real_cost(day) <= @budget {
+  // Nor does it overspend on a rental that hasn't overrun.
+  claim every index, at in @serves {
+    if scenes[at].done_by(day) == 0 and not @has_overrun(scenes, day) {
+      result[index].excess() <= 0
+    }
+  }
+
+  // No scene overspends on a rental that hasn't overspent, or saves on one that hasn't saved.
+  claim if @overspent(scenes, day) <= 0 {
     every share in result { share.excess() <= 0 }
   }
 
-  claim if @costs.real_cost(day) >= @earned(scenes, day) {
+  claim if @overspent(scenes, day) >= 0 {
     every share in result { share.excess() >= 0 }
   }
 
@@ -147,9 +174,15 @@ pub fn Rental.shares(self, scenes: [Scene], day: Date) -> List<Figures> {
     work.push(scenes[at].work(Allowance(budgets[index]), day))
   }
 
-  cost = @costs.cost(day)
   earned = work.sum(share => share.earned)
-  spread_cost(cost, (cost - earned).clamp(0, @budget - earned), work, pages)
+  (cost, ahead) = if @days is none {
+    booked = @costs.cost(day)
+    (booked, (booked - earned).clamp(0, @budget - earned))
+  } else {
+    @cost_by_day(scenes, earned, day)
+  }
+
+  spread_cost(cost, ahead, work, pages)
 }
 
 // The part of `cost` that's committed `ahead` goes to the pages still to be filmed, and the rest to

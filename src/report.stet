@@ -34,7 +34,7 @@ pub fn of(production: Production, as_of: Date, title: Str = "", currency: Str = 
   }
 
   claim if succeeds {
-    result.on_order == production.real_cost(as_of) - production.invoiced(as_of)
+    result.on_order == production.booked(as_of) - production.invoiced(as_of)
   }
 
   claim if succeeds {
@@ -45,8 +45,10 @@ pub fn of(production: Production, as_of: Date, title: Str = "", currency: Str = 
     every step in result.curves.plan { step.planned == production.planned(step.date) }
   }
 
-  // No final cost is below what's already invoiced or on order.
-  claim if succeeds { production.real_cost(as_of) <= result.forecast.low() }
+  // No final cost is below what's already invoiced or on order, or what's accrued on top of that.
+  claim if succeeds {
+    production.booked(as_of) <= production.real_cost(as_of) <= result.forecast.low()
+  }
 
   history = curves.of(production, as_of)
   days = calendar.of(production, as_of)

@@ -80,10 +80,19 @@ test "with no records, the default date is the eve of the shoot" {
 test "a reshoot adds only cost" (world: World, today: Day, scene: Which, cents: Cents) {
   before = world.report(today)
   reshoot: List<Entry> = [:reshot(today, scene, 8), :billed(today, scene, cents)]
-  after = World { ..world, entries: world.entries + reshoot }.report(today)
+  reshot = World { ..world, entries: world.entries + reshoot }
+  after = reshot.report(today)
   expect after.now.earned == before.now.earned and after.now.planned == before.now.planned
-  expect after.now.cost.units == before.now.cost.units + cents
   expect after.pace == before.pace
+
+  // It costs more than its invoice only if it takes another day of a rental with days.
+  takes_a_day = [0, 1].any(at => {
+    world.rentals[at].days is not none and reshot.days_used(at, today) > world.days_used(at, today)
+  })
+
+  added = after.now.cost.units - before.now.cost.units
+  expect if takes_a_day { added >= cents } else { added == cents }
+  expect after.now.overspend() >= before.now.overspend()
 }
 
 test "a reshoot on a day off, past the schedule's end, isn't a day of delay" {
@@ -153,7 +162,8 @@ test "closing an order that's invoiced in full changes no finding" (world: World
 
 test "filming makes no overspending of what was paid before it" (world: World, today: Day) {
   // The invoices that have no order all come on the eve of the shoot, and each scene begins after.
-  var unfilmed = World { ..world, entries: [], finished: [none, none, none] }
+  // No rental has days, since filming on one that does is a cost in itself.
+  var unfilmed = World { ..world.without_days(), entries: [], finished: [none, none, none] }
   var filming = List<Entry>()
   for entry in world.entries {
     match entry {

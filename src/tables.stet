@@ -48,10 +48,17 @@ pub fn by_scene(production: Production, as_of: Date) -> Text {
   byte_order_mark + out.take_text()
 }
 
-// Returns a row for each rental, whose names are guarded as the scenes' are.
-pub fn by_rental(production: Production, as_of: Date) -> Text {
+// Returns a name as a cell, guarded as the scenes' are. It's written apart from its figures,
+// because this writer quotes the whole of a row that has a negative amount.
+fn guarded(name: Text) -> Text {
   var out = csv.Writer.for_people(',', line_ending: :lf)
-  out.write_row(rental_columns)
+  out.write_row([name])
+  out.take_text().trim_suffix("\n")
+}
+
+// Returns a row for each rental, in the order of rentals.csv.
+pub fn by_rental(production: Production, as_of: Date) -> Text {
+  var out = "{byte_order_mark}{rental_columns.join(",")}\n"
   for rental in production.rentals {
     days: List<Text> = if rental.days is some(paid) {
       (used, billed) = (rental.days_used(production.scenes, as_of), rental.costs.days_billed(as_of))
@@ -64,8 +71,9 @@ pub fn by_rental(production: Production, as_of: Date) -> Text {
     (booked, on_order) = (rental.costs.cost(as_of), rental.costs.on_order(as_of))
     (invoiced, accrued) = (booked - on_order, whole.cost - booked)
     amounts = [whole.earned, invoiced, on_order, accrued, whole.ahead, whole.overspend()]
-    out.write_row([rental.name, whole.budget.text()] + days + amounts.map(amount => amount.text()))
+    row = [guarded(rental.name), whole.budget.text()] + days + amounts.map(amount => amount.text())
+    out.add("{row.join(",")}\n")
   }
 
-  byte_order_mark + out.take_text()
+  out
 }

@@ -2,13 +2,8 @@ import ./books
 import ./model { Day, World }
 import ./samples { march, short_film }
 
-// Returns the rows below the heading, with | between their cells. The writer may quote any cell.
-fn rental_rows(production: Production, today: Int) -> List<Text> {
-  csv.rows(by_rental(production, march(today)), ',')[1..].map(row => row.join("|"))
-}
-
 test "the table of rentals matches the model" (world: World, today: Day) {
-  expect rental_rows(books.read(world.files()).production, today)
+  expect by_rental(books.read(world.files()).production, march(today)).lines()[1..]
     == [world.rental_row(0, today), world.rental_row(1, today)]
 }
 
@@ -18,7 +13,14 @@ test "with no rentals, their table is just its heading" {
       + "earned,invoiced,on_order,accrued,committed_ahead,overspend\n"
 }
 
-test "a rental's name may have a comma, and can't run as a formula" {
-  rows = rental_rows(short_film("", "", rentals: "=1+1,5,1\n\"Van, large\",5,1"), 1)
-  expect rows.map(row => row.cut('|').0) == ["'=1+1", "Van, large"]
+test "a rental's name stays in its cell, and can't run as a formula" {
+  (name, cell) = each(
+    ("=1+1", "'=1+1"),
+    ("Van;=1+1", "Van;'=1+1"),
+    ("Van, large", "Van, large"),
+    ("Van\n6\" lens", "Van\n6\" lens"),
+  )
+
+  film = short_film("", "", rentals: "\"{name.replace("\"", "\"\"")}\",5,1")
+  expect csv.rows(by_rental(film, march(1)), ',')[1][..2] == [cell, "5.00"]
 }
