@@ -66,11 +66,14 @@ fn card(finding: Finding, index: Int) -> List<Html> {
 }
 
 fn legend(report: Report) -> List<Html> {
-  on_order = if report.on_order > 0 { ", with {report.show(report.on_order)} on order" } else { "" }
+  var parts = List<Text>()
+  if report.on_order > 0 { parts.push("{report.show(report.on_order)} on order") }
+  if report.accrued > 0 { parts.push("{report.show(report.accrued)} accrued") }
+  unbilled = if parts.is_empty() { "" } else { ", with {parts.join(" and ")}" }
   entries: List<(Color, F64, Text)> = [
     (:plan, 4.5, "Planned: {report.show(report.now.planned)}"),
     (:earned, 3.0, "Filmed, at budget: {report.show(report.now.earned)}"),
-    (:cost, 2.0, "Real cost: {report.show(report.now.cost)}{on_order}"),
+    (:cost, 2.0, "Real cost: {report.show(report.now.cost)}{unbilled}"),
     (:ahead_fill, 12.0, "Committed ahead of filming"),
   ]
 

@@ -21,10 +21,18 @@ test "a title can't become markup" {
   expect storm_chart("</title><b>&").contains("<title>&lt;/title&gt;&lt;b&gt;&amp;</title>")
 }
 
-test "the legend gives the model's totals, and what's on order" (world: World, today: Day) {
+test "the legend gives the model's totals, and what's on order or accrued" (
+  world: World,
+  today: Day,
+) {
   (seen, now) = (picture.read(draw(world.report(today))), world.totals(today))
-  on_order = world.on_order(today)
-  ending = if on_order == 0 { "" } else { ", with {shown(on_order)} on order" }
+  ending = match (world.on_order(today), world.accrued(today)) {
+    (0, 0) => ""
+    (on_order, 0) => ", with {shown(on_order)} on order"
+    (0, accrued) => ", with {shown(accrued)} accrued"
+    (on_order, accrued) => ", with {shown(on_order)} on order and {shown(accrued)} accrued"
+  }
+
   expect seen.says("Planned: {shown(now.planned)}")
   expect seen.says("Filmed, at budget: {shown(now.earned)}")
   expect seen.says("Real cost: {shown(now.cost)}{ending}")

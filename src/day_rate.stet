@@ -44,6 +44,13 @@ pub fn Rental.days_used(self, scenes: [Scene], day: Date) -> Size {
   dates.size
 }
 
+// Returns the part of the real cost that's neither invoiced nor on order.
+pub fn Rental.accrued(self, scenes: [Scene], day: Date) -> Money {
+  claim result == @real_cost(scenes, day) - @costs.real_cost(day)
+
+  figures.total(@shares(scenes, day)).cost - @costs.cost(day)
+}
+
 // Returns the real cost of a rental that has `earned` this much, and the part of it that's
 // committed ahead.
 fn Rental.cost_by_day(self, scenes: [Scene], earned: Money, day: Date) -> (Money, Money) {

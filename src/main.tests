@@ -608,3 +608,13 @@ test "a rental of 0 days is refused" with scenarios {
     expect refused.stderr.starts_with("shootcost: rentals.csv, line 3: \"days\" ")
   })
 }
+
+test "the chart shows unbilled days as accrued, and doesn't warn of them" with scenarios {
+  film = renting(filmed: a_and_b, rentals: "Crew,4000.00,all,4", invoices: "")
+  with_books(film, () => {
+    drawn = run_command("film").stdout
+    expect drawn.contains(">Real cost: $2,000, with $2,000 accrued<")
+    expect drawn.contains("Spending: On budget. Final cost: $4,000.")
+    expect not drawn.contains("may be understated")
+  })
+}

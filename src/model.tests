@@ -353,6 +353,11 @@ fn World.rental_parts(self, rental: Int, today: Int) -> List<Standing> {
   })
 }
 
+pub fn World.accrued(self, today: Int) -> Int {
+  invoiced = [0, 1, 2, 3, 4].sum(account => @charges(account, today).0)
+  @totals(today).cost - invoiced - @on_order(today)
+}
+
 // Returns a rental's row in the table of rentals.
 pub fn World.rental_row(self, rental: Int, today: Int) -> Text {
   (row, whole) = (@rentals[rental], added(@rental_parts(rental, today)))
@@ -364,7 +369,8 @@ pub fn World.rental_row(self, rental: Int, today: Int) -> Text {
   "{rental + 3},{dollars(row.budget)},{cells.join(",")}"
 }
 
-// Returns whether pages have been filmed on any budget that has nothing charged to it.
+// Returns whether pages have been filmed on any budget that has nothing charged to it. Rentals with
+// days are left out.
 pub fn World.has_free_work(self, today: Int) -> Bool {
   var budgets = List<(Int, List<Int>)>()
   for at, scene in @scenes { budgets.push((scene.budget, [at])) }
@@ -372,7 +378,8 @@ pub fn World.has_free_work(self, today: Int) -> Bool {
   for account, (budget, scenes) in budgets {
     (invoiced, on_order, _) = @charges(account, today)
     is_used = scenes.any(at => @eighths_filmed(at, today) > 0)
-    if is_used and budget > 0 and invoiced + on_order == 0 { return true }
+    has_days = account >= 3 and @rentals[account - 3].days is not none
+    if is_used and budget > 0 and invoiced + on_order == 0 and not has_days { return true }
   }
 
   false

@@ -193,6 +193,13 @@ pub fn Production.on_order(self, day: Date) -> Money {
     + @rentals.sum(rental => rental.costs.on_order(day))
 }
 
+// Returns the part of the whole real cost that's neither invoiced nor on order by `day`.
+pub fn Production.accrued(self, day: Date) -> Money {
+  claim result == @real_cost(day) - @booked(day)
+
+  @rentals.sum(rental => rental.accrued(@scenes, day))
+}
+
 // Returns the shooting days of the original schedule, in order.
 pub fn Production.scheduled_dates(self) -> List<Date> {
   Set.of(@scenes.flat_map(scene => scene.schedule.map(slot => slot.date))).keys().sorted()

@@ -14,6 +14,7 @@ pub data Report {
   as_of: Date,
   now: Figures,
   on_order: Money,
+  accrued: Money,
   curves: Curves,
   calendar: Calendar,
   pace: Pace,
@@ -21,7 +22,7 @@ pub data Report {
   scenes: List<SceneLine>,
   reshoot_dates: List<Date>,
   unbilled_scenes: Size,  // Those that have begun and have a budget, but no cost of their own yet.
-  // Those that serve a scene that has begun, and have a budget but no cost.
+  // Those without days that serve a scene that has begun, and have a budget but no cost.
   unbilled_rentals: Size,
 }
 
@@ -35,6 +36,10 @@ pub fn of(production: Production, as_of: Date, title: Str = "", currency: Str = 
 
   claim if succeeds {
     result.on_order == production.booked(as_of) - production.invoiced(as_of)
+  }
+
+  claim if succeeds {
+    result.accrued == production.real_cost(as_of) - production.booked(as_of)
   }
 
   claim if succeeds {
@@ -77,6 +82,7 @@ pub fn of(production: Production, as_of: Date, title: Str = "", currency: Str = 
     as_of,
     now,
     on_order: production.on_order(as_of),
+    accrued: production.accrued(as_of),
     curves: history,
     calendar: days,
     pace: progress,
@@ -88,7 +94,7 @@ pub fn of(production: Production, as_of: Date, title: Str = "", currency: Str = 
     }),
     unbilled_rentals: production.rentals.count(rental => {
       is_in_use = rental.serves.any(at => production.scenes[at].pages_filmed(as_of) > 0)
-      is_in_use and rental.budget > 0 and rental.costs.cost(as_of) == 0
+      rental.days is none and is_in_use and rental.budget > 0 and rental.costs.cost(as_of) == 0
     }),
   }
 }

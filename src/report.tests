@@ -23,6 +23,7 @@ test "today's figures match the model, in all and scene by scene" (world: World,
   made = world.report(today)
   expect in_cents(made.now) == world.totals(today)
   expect made.on_order.units == world.on_order(today)
+  expect made.accrued.units == world.accrued(today)
   expect made.scenes.map(line => in_cents(line.figures)) == world.by_scene(today)
   for at, line in made.scenes { expect line.pages_filmed == world.eighths_filmed(at, today) }
 }

@@ -68,8 +68,9 @@ pub fn by_rental(production: Production, as_of: Date) -> Text {
     }
 
     whole = figures.total(rental.shares(production.scenes, as_of))
-    (booked, on_order) = (rental.costs.cost(as_of), rental.costs.on_order(as_of))
-    (invoiced, accrued) = (booked - on_order, whole.cost - booked)
+    on_order = rental.costs.on_order(as_of)
+    invoiced = rental.costs.cost(as_of) - on_order
+    accrued = rental.accrued(production.scenes, as_of)
     amounts = [whole.earned, invoiced, on_order, accrued, whole.ahead, whole.overspend()]
     row = [guarded(rental.name), whole.budget.text()] + days + amounts.map(amount => amount.text())
     out.add("{row.join(",")}\n")
