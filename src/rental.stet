@@ -1,11 +1,11 @@
 // A cost that several scenes share, and how it's divided among them.
 import time { Date }
 import ./figures { Figures }
-import ./ledger { Ledger }
+import ./ledger { Invoice, Ledger }
 import ./money { Allowance, Money }
 import ./scene { Scene }
 
-part day_rate
+part day_rate, proofs/day_rate
 
 // `serves` has the positions of its scenes in the production's list, each once.
 pub data Rental {

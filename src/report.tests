@@ -1,7 +1,7 @@
 // Compares whole reports, made from generated CSV, with the model and with each other.
 import ./books
 import ./chart
-import ./model { Cents, Day, DueDay, Entry, Standing, Which, World, in_cents }
+import ./model { Cents, Day, DayBill, DueDay, Entry, PaidDays, Standing, Which, World, in_cents }
 import ./samples { march, short_film }
 
 test "every point of the curves matches the model" (world: World, today: Day) {
@@ -159,6 +159,68 @@ test "closing an order that's invoiced in full changes no finding" (world: World
   }
 
   expect_same_findings(open.report(today), closed.report(today))
+}
+
+// Returns `world` with `days` on its first rental, for which nothing is ordered or invoiced.
+fn with_unbilled_rental(world: World, days: PaidDays) -> World {
+  var unbilled = with_settling(world, [])
+  unbilled.rentals[0].days = days
+  unbilled.entries.retain(entry => match entry {
+    :billed(_, account, _) | :refunded(_, account, _) => account != 3
+    :billed_days(_, bill) => bill.rental != 0
+    else => true
+  })
+
+  for edit order in unbilled.orders {
+    if order.account == 3 { order.account = 4 }
+  }
+
+  unbilled
+}
+
+test "an invoice at the daily rate replaces what's accrued or ordered, and changes no finding" (
+  world: World,
+  today: Day,
+  days: PaidDays,
+  has_order: Bool,
+) {
+  var unbilled = with_unbilled_rental(world, days)
+  budget = unbilled.rentals[0].budget
+  if has_order {
+    unbilled.orders[0] = model.OrderRow { day: 0, amount: budget, account: 3, days_open: none }
+  }
+
+  // Each day that's used is billed in turn, as far as the budget and so the order go.
+  var billed = copy unbilled, paid = 0
+  before = unbilled.report(today)
+  for count in 1..=min(unbilled.days_used(0, today), days) {
+    cents = budget * count / days - paid
+    paid += cents
+    billed.entries.push(:billed_days(today, DayBill { rental: 0, cents, days: 1, has_order }))
+    after = billed.report(today)
+    expect_same_findings(before, after)
+    expect (before.on_order - after.on_order).units == if has_order { paid } else { 0 }
+    expect (before.accrued - after.accrued).units == if has_order { 0 } else { paid }
+  }
+}
+
+test "while pages are left, unbilled days save nothing, and a high rate shows in full" (
+  world: World,
+  today: Day,
+  days: PaidDays,
+  bill: DayBill,
+) {
+  var film = with_unbilled_rental(world, days)
+  film.rentals[0].scenes = 7
+  film.finished[2] = none
+  if film.progress(today).is_wrapped { return }
+
+  film.entries.push(:billed_days(0, DayBill { ..bill, rental: 0, cents: bill.cents.abs() }))
+  above = bill.cents.abs() - film.rentals[0].budget * bill.days / days
+  production = books.read(film.files()).production
+  shares = production.rentals[0].shares(production.scenes, march(today))
+  expect shares.sum(share => share.overspend()).units >= above
+  expect above < 0 or shares.all(share => share.overspend() >= 0)
 }
 
 test "filming makes no overspending of what was paid before it" (world: World, today: Day) {
