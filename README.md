@@ -8,17 +8,21 @@ shooting days and in money, a fan extends the range of final costs, and two list
     tmp/shootcost example --title "The Salt Road" -o tmp/chart.svg
     tmp/shootcost example --as-of 2026-10-16 --currency £ > tmp/last-week.svg
     tmp/shootcost example --format scenes
+    tmp/shootcost example --format rentals
 
-The example has cost $136,022.82 less than planned, but only because its storm, fire and regatta
-were postponed. It's 5.5 shooting days behind, and $65,385.60 over budget.
+The example has cost $135,438.86 less than planned, but only because its storm, fire and regatta
+were postponed. It's 5.5 shooting days behind, and $66,385.60 over budget. Its grip crew is paid by
+the day, 10% above its rate, and has five days that aren't billed yet.
 
 The report is as of the latest day on which anything was filmed, ordered or invoiced, unless
 `--as-of` names one. Once every page is filmed, closing dates count too, so that the last report
 releases what wasn't spent. The command never reads the clock, so an order or an invoice that's
 dated in the future still sets the date.
 
-`--format days` and `--format scenes` give the figures as CSV. The exit code is 1 for a mistake in
-the records, 2 for a wrong option or an unreadable file, and 3 if the output can't be written.
+`--format days`, `--format scenes` and `--format rentals` give the figures as CSV. The last has every
+rental in the file's order, and one without days has blank day cells and accrues 0.00. The exit code
+is 1 for a mistake in the records, 2 for a wrong option or an unreadable file, and 3 if the output
+can't be written.
 
 ## What the accountant supplies
 A folder of six UTF-8 CSV files, as in example/. One with nothing to list needs only its heading
@@ -33,20 +37,27 @@ refusal.
 | scenes.csv | scene, [title], pages, budget | The budget leaves out shared rentals. |
 | schedule.csv | date, scene, [pages] | The original schedule, with every page once. Blank pages mean the whole scene. |
 | filmed.csv | date, scene, pages, reshoot | Pages completed that day. `reshoot` is yes, no or blank. |
-| rentals.csv | rental, budget, scenes | Any shared cost. `scenes` is a list such as `4; 11; 12A`, or `all`. |
+| rentals.csv | rental, budget, scenes, [days] | Any shared cost. `scenes` is a list such as `4; 11; 12A`, or `all`. If it's paid by the day, `days` is how many its budget pays for, 1 or more. |
 | orders.csv | order, date, for, amount, [closed] | `for` is a scene or a rental. On the `closed` date, what isn't invoiced is released. |
-| invoices.csv | invoice, [vendor], date, order, for, amount | Fill in the `order` that it settles, or else `for`. A negative amount is a credit note. |
+| invoices.csv | invoice, [vendor], date, order, for, amount, [days] | Fill in the `order` that it settles, or else `for`. A negative amount is a credit note. `days` is the days billed, 0 or more, and is only for a rental with days. |
 
 Dates are written as 2026-10-05, pages as `2 3/8` or `2.375`, and amounts as `1250.50`, `1,250.50`,
 `-80` or `(80.00)`. `12,50` and `25.000` could be misread, and are refused.
 
+On an invoice for a rental with days, 0 days mark an extra, such as overtime, and a blank marks an
+advance. A credit note takes its days back. An amount of 0 with days writes off days that won't be
+charged.
+
 ## Reading the chart
 - **Planned** and **filmed** (`earned` in the tables) value each scene's pages at its budget, with
   its shares of the rentals. The gap between them is delay.
-- **Real cost** is every invoice, plus the unsettled part of each open order. The part that's for
-  pages still to be filmed, within their budget, is **committed ahead**. The rest is **used**, and
-  its gap from the filmed curve is overspending. Once a scene has begun, its own costs count as
-  committed ahead only if an order covers them or they're its deposit.
+- **Real cost** is every invoice, plus the unsettled part of each open order, plus what's accrued.
+  The part that's for pages still to be filmed, within their budget, is **committed ahead**. The
+  rest is **used**, and its gap from the filmed curve is overspending. Once a scene has begun, its
+  own costs count as committed ahead only if an order covers them or they're its deposit.
+- **Accrued** is what rentals with days have cost beyond their invoices and orders. Days that aren't
+  billed yet count at the budget's daily rate, unless an advance or an order covers them. A high
+  rate or an extra day is overspending at once. NOTES.md has the exact rules.
 - A scene's **deposit** is the sum of its invoices that have no order and are dated before the day
   of its first page. Credit notes count in that sum, and a sum below zero is no deposit. A reshoot
   isn't a first page.

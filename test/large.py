@@ -22,9 +22,11 @@ HEADERS = {
 }
 
 
-def write(folder, **rows):
+def write(folder, has_days=False, **rows):
     os.makedirs(folder)
     for name, header in HEADERS.items():
+        if has_days and name in ("rentals", "invoices"):
+            header += ",days"
         with open(f"{folder}/{name}.csv", "w", newline="", encoding="utf-8") as file:
             csv.writer(file).writerows([header.split(","), *rows.get(name, [])])
 
@@ -76,6 +78,23 @@ assert sum(Decimal(row["budget"]) for row in table) == sum(row[3] for row in sce
     row[1] for row in rentals
 )
 
+# The same film, with every rental paid by the day and billed at 1.00 a day for 100 days.
+write(
+    "daily",
+    has_days=True,
+    scenes=scenes,
+    schedule=[(day(at // 5), at) for at in range(2000)],
+    filmed=[(day(at // 4), at, "1 3/8", "") for at in range(1200)],
+    rentals=[(name, 400, served, 400) for name, _, served in rentals],
+    invoices=[(at, day(at % 300), "", f"R{at % 100}", 1, 1) for at in range(10_000)],
+)
+check_chart("daily")
+
+table = list(csv.reader(io.StringIO(run("daily", "--format", "rentals").stdout)))
+assert len(table) == 101
+for row in table[1:11]:
+    assert row[1:5] + row[6:] == "400.00,400,300,100,100.00,0.00,200.00,60.00,0.00".split(","), row
+
 write("free", scenes=[(1, "<&\x01>", 1, 0)], schedule=[("0000-01-01", 1)])
 check_chart("free")
 
@@ -95,6 +114,20 @@ write(
     invoices=[(1, day(0), "", 1, "-46116860184273879.04")],
 )
 check_chart("dearest")
+
+# The days used are worth all that can be counted, and the days billed would be worth far more.
+write(
+    "longest",
+    has_days=True,
+    scenes=[(1, "", 2, 0)],
+    schedule=[(day(0), 1)],
+    filmed=[(day(0), 1, 1, ""), (day(1), 1, 1, "")],
+    rentals=[("Crew", "46116860184273879.03", 1, 1)],
+    invoices=[(1, day(2), "", "Crew", "0.01", 2**63 - 1)],
+)
+check_chart("longest")
+costs = [row.split(",")[3] for row in run("longest", "--format", "days").stdout.splitlines()[1:]]
+assert costs == ["46116860184273879.03", "92233720368547758.06", "0.01"], costs
 
 write("endless", scenes=[(1, "", 1, 5)], schedule=[("9999-12-31", 1)])
 result = run("endless", "--as-of", "9999-12-31")

@@ -22,10 +22,15 @@ example="$(dirname "$0")/../example"
 
 expect_exit 0 "$PROGRAM" "$example" --title "The Salt Road" -o chart.svg
 expect_text chart.svg '5.5 shooting days behind'
-expect_text chart.svg '$65,385.60 over budget'
+expect_text chart.svg '$66,385.60 over budget'
+expect_text chart.svg ' accrued<'
 
 expect_exit 0 "$PROGRAM" "$example" --format scenes -o scenes.csv
 expect_text scenes.csv 'Storm at sea'
+
+# Of the crew's 15 days, 10 are billed at 100 over the rate, and 5 are accrued.
+expect_exit 0 "$PROGRAM" "$example" --format rentals
+expect_text out 'Grip crew,25000.00,25,15,10,14933.12,11000.00,0.00,5000.00,66.88,1000.00'
 
 expect_exit 2 "$PROGRAM" missing
 expect_text err 'no such file or folder'
