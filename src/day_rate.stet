@@ -2,9 +2,25 @@
 part of rental
 
 // The rules, as the claims state them. They call none of the code below.
-spec fn Rental.dates_used(self, scenes: [Scene], day: Date) -> Set<Date> {
-  filming = @serves.flat_map(at => if at < scenes.size { scenes[at].filming[..] } else { [] })
-  Set.of(filming.map(each => each.date).filter(date => date <= day))
+spec fn was_filmed_on(scenes: [Scene], at: Int, date: Date) -> Bool {
+  scenes.get(at) is some(scene) and any each in scene.filming { each.date == date }
+}
+
+spec fn dates_filmed(serves: [Size], scenes: [Scene], day: Date) -> SpecSet<Date> {
+  opaque
+
+  claim every date: Date {
+    result.has(date) == (date <= day and any at in serves { was_filmed_on(scenes, at, date) })
+  }
+
+  last = serves.last() else return SpecSet<Date>()
+  filming = if last < scenes.size { scenes[last].filming[..] } else { [] }
+  dates = SpecSet.of(filming.map(each => each.date)).filter(date => date <= day)
+  dates_filmed(serves[..serves.size - 1], scenes, day).union(dates)
+}
+
+pub spec fn Rental.dates_used(self, scenes: [Scene], day: Date) -> SpecSet<Date> {
+  dates_filmed(@serves, scenes, day)
 }
 
 spec fn Rental.is_finished(self, scenes: [Scene], day: Date) -> Bool {
@@ -14,7 +30,7 @@ spec fn Rental.is_finished(self, scenes: [Scene], day: Date) -> Bool {
 }
 
 spec fn Rental.days_needed(self, scenes: [Scene], day: Date) -> Int {
-  used = @dates_used(scenes, day).size
+  used = @dates_used(scenes, day).size()
   if @is_finished(scenes, day) { used } else { max(used, @days else 0) }
 }
 
@@ -32,15 +48,28 @@ spec fn Rental.cost_of(self, count: Int, day: Date) -> Money {
 
 // Returns on how many dates a scene that it serves was filmed, reshoots included.
 pub fn Rental.days_used(self, scenes: [Scene], day: Date) -> Size {
-  claim result == @dates_used(scenes, day).size
+  claim result == @dates_used(scenes, day).size()
 
   var dates = Set<Date>()
-  for at in @serves {
-    for each in scenes[at].filming {
+  for index, at in @serves {
+    invariant every date: Date {
+      dates.has(date) == dates_filmed(@serves[..index], scenes, day).has(date)
+    }
+
+    spec before = dates
+    for row, each in scenes[at].filming {
+      invariant every date: Date {
+        dates.has(date)
+          == (before.has(date)
+            or (date <= day and any done in scenes[at].filming[..row] { done.date == date }))
+      }
+
       if each.date <= day { dates.add(each.date) }
     }
   }
 
+  prove every date: Date { dates.has(date) == @dates_used(scenes, day).has(date) }
+  prove SpecSet.of(dates.keys()) == @dates_used(scenes, day)
   dates.size
 }
 

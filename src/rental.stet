@@ -56,7 +56,7 @@ pub spec fn Rental.overspent(self, scenes: [Scene], day: Date) -> Money {
   }
 
   over = @cost_of(@days_needed(scenes, day), day) - @budget
-  most_saved = max(@earned(scenes, day) - @cost_of(@dates_used(scenes, day).size, day), 0)
+  most_saved = max(@earned(scenes, day) - @cost_of(@dates_used(scenes, day).size(), day), 0)
   if over >= 0 { over } else { -min(-over, most_saved) }
 }
 
@@ -64,7 +64,10 @@ pub spec fn Rental.real_cost(self, scenes: [Scene], day: Date) -> Money {
   claim result >= @costs.real_cost(day)
 
   if @days is none { return @costs.real_cost(day) }
-  max(@cost_of(@dates_used(scenes, day).size, day), @earned(scenes, day) + @overspent(scenes, day))
+  max(
+    @cost_of(@dates_used(scenes, day).size(), day),
+    @earned(scenes, day) + @overspent(scenes, day),
+  )
 }
 
 // Returns whether it has cost more than its whole budget, or has earned nothing and is billed above
@@ -175,6 +178,10 @@ pub fn Rental.shares(self, scenes: [Scene], day: Date) -> List<Figures> {
   }
 
   earned = work.sum(share => share.earned)
+  prove earned == @earned(scenes, day)
+  prove work.sum(share => share.budget) == @budget
+  prove 0 <= earned <= @budget
+  proof @stays_in_bounds(scenes, day)
   (cost, ahead) = if @days is none {
     booked = @costs.cost(day)
     (booked, (booked - earned).clamp(0, @budget - earned))
@@ -182,6 +189,7 @@ pub fn Rental.shares(self, scenes: [Scene], day: Date) -> List<Figures> {
     @cost_by_day(scenes, earned, day)
   }
 
+  prove cost == @real_cost(scenes, day) and ahead == cost - earned - @overspent(scenes, day)
   spread_cost(cost, ahead, work, pages)
 }
 
@@ -203,6 +211,22 @@ fn spread_cost(cost: Money, ahead: Money, work: [Figures], pages: [Int]) -> List
   claim result.sum(share => share.excess()) == cost - ahead - work.sum(share => share.earned)
   claim if cost - ahead >= work.sum(share => share.earned) {
     every share in result { share.excess() >= 0 }
+  }
+
+  claim if cost <= work.sum(share => share.budget)
+      and cost - ahead <= work.sum(share => share.earned) {
+    every share in result { share.excess() <= 0 }
+  }
+
+  // A scene that has earned nothing gets only what goes by pages.
+  claim every share in result {
+    if share.earned == 0 and cost >= ahead { share.excess() >= 0 }
+  }
+
+  claim if cost <= work.sum(share => share.budget) and work.sum(share => share.earned) > 0 {
+    every share in result {
+      if share.earned == 0 { share.excess() <= 0 }
+    }
   }
 
   claim every at, share in work {

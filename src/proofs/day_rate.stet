@@ -17,8 +17,13 @@ pub proof fn unbilled_days_are_no_saving(rental: Rental, scenes: [Scene], day: D
 
 pub proof fn nothing_accrues_once_all_is_billed(rental: Rental, scenes: [Scene], day: Date) {
   require rental.is_finished(scenes, day)
-  require rental.costs.net_days(day) >= rental.dates_used(scenes, day).size
+  require rental.costs.net_days(day) >= rental.dates_used(scenes, day).size()
   claim rental.real_cost(scenes, day) == rental.costs.real_cost(day)
+
+  rental.earns_within_its_budget(scenes, day)
+  spec used = rental.dates_used(scenes, day).size()
+  rental.more_days_cost_no_less(used, rental.costs.net_days(day), day)
+  prove rental.days is none or rental.cost_of(used, day) == rental.costs.real_cost(day)
 }
 
 // An invoice for days that were accrued, at what they're worth, moves no figure. So what's accrued
@@ -35,7 +40,7 @@ pub proof fn an_invoice_replaces_its_accrual(
   require after.costs.invoices == before.costs.invoices + [invoice]
   require before.days is not none, invoice.days is not none, invoice.date <= day
 
-  spec (billed, used) = (before.costs.net_days(day), before.dates_used(scenes, day).size)
+  spec (billed, used) = (before.costs.net_days(day), before.dates_used(scenes, day).size())
 
   require billed >= 0
   require invoice.amount == before.worth(billed + (invoice.days else 0)) - before.worth(billed)
@@ -44,4 +49,67 @@ pub proof fn an_invoice_replaces_its_accrual(
   claim after.costs.real_cost(day) == before.costs.real_cost(day) + invoice.amount
   claim after.real_cost(scenes, day) == before.real_cost(scenes, day)
   claim after.overspent(scenes, day) == before.overspent(scenes, day)
+
+  before.more_days_cost_no_less(billed, billed + (invoice.days else 0), day)
+  prove invoice.amount >= 0
+  prove after.costs.real_cost(day) == before.costs.real_cost(day) + invoice.amount
+  prove after.costs.net_days(day) == billed + (invoice.days else 0)
+  prove after.costs.invoiced_with_days(day) == before.costs.invoiced_with_days(day) + invoice.amount
+  prove after.worth_billed(day) == before.worth_billed(day) + invoice.amount
+  prove after.earned(scenes, day) == before.earned(scenes, day)
+
+  spec needed = before.days_needed(scenes, day)
+  prove after.days_needed(scenes, day) == needed
+  before.more_days_cost_no_less(used, needed, day)
+  prove after.cost_of(used, day) == before.cost_of(used, day)
+  prove after.cost_of(needed, day) == before.cost_of(needed, day)
+}
+
+// A rental that has earned no more, on no fewer days, has saved no more.
+pub proof fn Rental.less_work_saves_no_more(self, before: [Scene], after: [Scene], day: Date) {
+  require @earned(after, day) <= @earned(before, day)
+  require @days is none or @dates_used(after, day).size() >= @dates_used(before, day).size()
+  require if @is_finished(after, day) { @is_finished(before, day) }
+  claim min(@overspent(after, day), 0) >= min(@overspent(before, day), 0)
+
+  @more_days_cost_no_less(@dates_used(before, day).size(), @dates_used(after, day).size(), day)
+  @more_days_cost_no_less(@days_needed(before, day), @days_needed(after, day), day)
+}
+
+proof fn Rental.more_days_cost_no_less(self, fewer: Int, more: Int, day: Date) {
+  require @days is none or 0 <= fewer <= more
+  claim @worth(fewer) <= @worth(more)
+  claim @cost_of(fewer, day) <= @cost_of(more, day)
+}
+
+proof fn Rental.earns_within_its_budget(self, scenes: [Scene], day: Date) {
+  claim @earned(scenes, day) <= @budget
+
+  prove every at in @serves {
+    if scenes.get(at) is some(scene) {
+      scene.worth(scene.done_by(day), @budget_for(scenes, at)) <= @budget_for(scenes, at)
+    }
+  }
+
+  if @budget.split_by_weights(@lengths(scenes)) is some(budgets) {
+    prove every index, at in @serves { budgets[index] == @budget_for(scenes, at) }
+    prove @serves.map(at => @budget_for(scenes, at)) == budgets
+    prove @serves.sum(at => @budget_for(scenes, at)) == @budget
+  }
+}
+
+// What dividing a rental's cost relies on, whether or not it has days.
+proof fn Rental.stays_in_bounds(self, scenes: [Scene], day: Date) {
+  spec (cost, earned, over) =
+    (@real_cost(scenes, day), @earned(scenes, day), @overspent(scenes, day))
+
+  require 0 <= earned <= @budget
+
+  claim 0 <= cost - earned - over <= @budget - earned
+  claim if over <= 0 { cost <= @budget }
+  claim if cost >= 0 { earned + over >= 0 }
+  claim if earned == 0 and over > 0 { @has_overrun(scenes, day) }
+
+  @more_days_cost_no_less(@dates_used(scenes, day).size(), @days_needed(scenes, day), day)
+  prove if @days is some(days) { @worth(days) == @budget }
 }

@@ -72,9 +72,15 @@ spec fn Production.savings(self, day: Date) -> Money {
     + @rentals.sum(rental => max(-rental.overspent(@scenes, day), 0))
 }
 
-// Whichever pages are put off, the film shows no more saving than the work had really made.
+// Whichever pages are put off, the film shows no more saving than the work had really made. But a
+// day used is a cost to a rental with days, so this is only if none of those is used on fewer.
 pub proof fn postponing_makes_no_saving(before: Production, after: Production, day: Date) {
   require after.has_postponed(before, day)
+  require every rental in before.rentals {
+    rental.days is none
+      or rental.dates_used(after.scenes, day).size() >= rental.dates_used(before.scenes, day).size()
+  }
+
   claim after.savings(day) <= before.savings(day)
   claim if after.by_scene(day) returns now {
     -now.sum(each => each.excess()) <= before.savings(day)
@@ -90,6 +96,7 @@ pub proof fn postponing_makes_no_saving(before: Production, after: Production, d
     max(-rental.overspent(after.scenes, day), 0) <= max(-rental.overspent(before.scenes, day), 0)
   } by {
     postponing_earns_no_more(before, after, rental, day)
+    rental.less_work_saves_no_more(before.scenes, after.scenes, day)
   }
 
   prove after.scenes.sum(scene => max(-scene.overspent(day), 0))
