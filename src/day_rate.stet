@@ -68,8 +68,6 @@ pub fn Rental.days_used(self, scenes: [Scene], day: Date) -> Size {
     }
   }
 
-  prove every date: Date { dates.has(date) == @dates_used(scenes, day).has(date) }
-  prove SpecSet.of(dates.keys()) == @dates_used(scenes, day)
   dates.size
 }
 

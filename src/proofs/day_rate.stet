@@ -23,7 +23,6 @@ pub proof fn nothing_accrues_once_all_is_billed(rental: Rental, scenes: [Scene],
   rental.earns_within_its_budget(scenes, day)
   spec used = rental.dates_used(scenes, day).size()
   rental.more_days_cost_no_less(used, rental.costs.net_days(day), day)
-  prove rental.days is none or rental.cost_of(used, day) == rental.costs.real_cost(day)
 }
 
 // An invoice for days that were accrued, at what they're worth, moves no figure. So what's accrued
@@ -50,19 +49,14 @@ pub proof fn an_invoice_replaces_its_accrual(
   claim after.real_cost(scenes, day) == before.real_cost(scenes, day)
   claim after.overspent(scenes, day) == before.overspent(scenes, day)
 
+  // It adds as much to the worth billed as to what's booked, and leaves the cover as it was.
   before.more_days_cost_no_less(billed, billed + (invoice.days else 0), day)
-  prove invoice.amount >= 0
-  prove after.costs.real_cost(day) == before.costs.real_cost(day) + invoice.amount
   prove after.costs.net_days(day) == billed + (invoice.days else 0)
   prove after.costs.invoiced_with_days(day) == before.costs.invoiced_with_days(day) + invoice.amount
   prove after.worth_billed(day) == before.worth_billed(day) + invoice.amount
-  prove after.earned(scenes, day) == before.earned(scenes, day)
 
   spec needed = before.days_needed(scenes, day)
-  prove after.days_needed(scenes, day) == needed
   before.more_days_cost_no_less(used, needed, day)
-  prove after.cost_of(used, day) == before.cost_of(used, day)
-  prove after.cost_of(needed, day) == before.cost_of(needed, day)
 }
 
 // A rental that has earned no more, on no fewer days, has saved no more.
@@ -85,16 +79,8 @@ proof fn Rental.more_days_cost_no_less(self, fewer: Int, more: Int, day: Date) {
 proof fn Rental.earns_within_its_budget(self, scenes: [Scene], day: Date) {
   claim @earned(scenes, day) <= @budget
 
-  prove every at in @serves {
-    if scenes.get(at) is some(scene) {
-      scene.worth(scene.done_by(day), @budget_for(scenes, at)) <= @budget_for(scenes, at)
-    }
-  }
-
   if @budget.split_by_weights(@lengths(scenes)) is some(budgets) {
     prove every index, at in @serves { budgets[index] == @budget_for(scenes, at) }
-    prove @serves.map(at => @budget_for(scenes, at)) == budgets
-    prove @serves.sum(at => @budget_for(scenes, at)) == @budget
   }
 }
 
@@ -111,5 +97,4 @@ proof fn Rental.stays_in_bounds(self, scenes: [Scene], day: Date) {
   claim if earned == 0 and over > 0 { @has_overrun(scenes, day) }
 
   @more_days_cost_no_less(@dates_used(scenes, day).size(), @days_needed(scenes, day), day)
-  prove if @days is some(days) { @worth(days) == @budget }
 }
