@@ -1,7 +1,12 @@
 # Notes
 
 ## Open questions
-There are none.
+- Should a day used ever lower a scene's cost, or a forecast? It does when it takes a rental that's
+  billed above its rate past its budget, since the excess then goes by pages. Say 4,000 pays for 4
+  days on scenes of 1 and 3 pages, and the first took 2 days, billed at 4,000. A day's reshoot adds
+  1,000 to the film's real cost, but that scene's falls from 3,000 to 2,250, and the top forecast
+  from 10,000 to 7,250. For now the division stands as it was asked for, and rule 3 is read as being
+  about what's earned and the whole film's cost.
 
 ## Rules that must always hold
 1. Nothing counts twice: an invoice replaces the part of the purchase order that it settles. So one
@@ -86,5 +91,7 @@ There are none.
 - Ignored headings are given in the file's order, as written but trimmed. Blank ones are left out,
   and so is one that matches an earlier one. A line break or a terminal's code in one is escaped, as
   in `\x0a`. They're named before the output is written, so also when it can't be.
+- The table of scenes quotes every cell of a row that has a negative amount. The table of rentals
+  quotes only a name that needs it. A spreadsheet reads them alike.
 - A file that isn't UTF-8 is a mistake in the records, and is refused by its first such line.
 - `--out` is refused if it names one of the input files.

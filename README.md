@@ -70,28 +70,39 @@ charged.
 The proofs start from the records once they've been read, and end at the figures that are handed to
 the drawing: each scene's, today's totals and every point of the curves.
 
-- **Nothing counts twice.** The real cost is the invoices that have no order, plus each open order's
+- **Nothing counts twice.** What's booked is the invoices that have no order, plus each open order's
   amount or its invoices, whichever is more, plus the invoices of the other orders. An order is open
-  from its date until the day it's closed. What's on order is the real cost less all the invoices.
-  An invoice within its open order changes neither the real cost nor what a scene has overspent of
-  its own budget. That it leaves the forecasts alone is only tested.
+  from its date until the day it's closed. What's on order is what's booked less all the invoices,
+  and the real cost is what's booked plus what rentals with days have accrued. An invoice within its
+  open order changes neither what's booked nor what a scene has overspent of its own budget. That it
+  leaves what's accrued and the forecasts alone, unless it gives days, is only tested.
 - **A scene never earns more than its budget.** It earns the part of its own budget, and of each of
   its shares, that its filmed pages are of its length, rounded down. The plan is valued likewise.
 - **A reshoot earns nothing,** wherever it's logged, and no reshoot, order or invoice changes what
-  any scene has planned or earned. That they leave the gap in days alone is only tested.
+  any scene has planned or earned. That they leave the gap in days alone, and that a reshoot never
+  lowers the film's real cost or overspend, are only tested.
 - **A deposit isn't overspending.** If a scene's only cost is a deposit within its budget, no
   filming puts it over that budget. Cost beyond a scene's own budget always shows, and once the
   scene is finished, what it has overspent of that budget is exactly its cost less the budget. Its
   shares of the rentals are added to this, and may be over or under.
-- **Rentals are divided to the cent.** The shares of budget and of cost add up exactly, and each is
-  less than a cent from its exact part, by the rule in NOTES.md. A scene pays nothing for a rental
-  that doesn't serve it. Which scene gets an odd cent is only tested.
+- **Rentals are divided to the cent.** The shares of budget and of cost add up exactly, and each
+  amount that's divided is less than a cent from its exact part, by the rule in NOTES.md. A scene
+  pays nothing for a rental that doesn't serve it. Which scene gets an odd cent is only tested.
+- **Unbilled days aren't a saving.** A rental with days has the days used and billed, the real cost
+  and the overspend that NOTES.md gives. While it has pages left, its overspend is at least what
+  invoices with days charge above the worth of the days billed, less any net credit without days.
+- **An invoice replaces its accrual.** Once a rental's scenes are finished and every day used is
+  billed, nothing is accrued. An invoice with no order that bills accrued days at their worth, and
+  that no advance or order covers, changes neither the real cost nor the overspend, unless more days
+  had been credited than billed. That the same goes for one within an order is only tested.
 - **Postponing isn't a saving,** with rentals included. A scene that hasn't begun shows a saving
   only if it, or a rental that serves it, has a net refund. It's over budget only if one of those
-  has cost more than its whole budget. What the film has overspent doesn't depend on the schedule.
-  Filming fewer pages for the same costs never adds to the savings on scenes and rentals, though it
-  can hide an overrun that's still within a scene's budget. None of this covers the second and third
-  forecasts, which assume that a postponed scene will run as the others have.
+  has cost more than its whole budget, or is a rental with days that's billed above its rate and has
+  earned nothing. What the film has overspent doesn't depend on the schedule. Filming fewer pages
+  with the same orders and invoices never adds to the savings on scenes and rentals, unless a rental
+  with days is used on fewer. It can hide an overrun that's still within a scene's budget. None of
+  this covers the second and third forecasts, which assume that a postponed scene will run as the
+  others have.
 - **A closing date doesn't set the report's date while pages are left.** Until then, the default is
   the latest day on which anything was filmed, ordered or invoiced, if there is one. That closing
   dates leave the days behind alone, and that they count after the wrap, are only tested.
@@ -101,15 +112,16 @@ the drawing: each scene's, today's totals and every point of the curves.
 
 ## What's only tested
 - These are compared with an independent model, on generated productions of three scenes: all the
-  figures above, the days that the curves have points for, the days behind, the wrap date and the
-  three forecasts.
+  figures above, the days that the curves have points for, the days behind, the wrap date, the three
+  forecasts and the table of rentals.
 - The finished SVG is read back by its own axes and legend, and compared with the same model: the
-  curves, the band, the fan, the brackets, the marked days, the headline figures and the warning
-  about missing costs.
+  curves, the band, the fan, the brackets, the marked days, the headline figures, the legend's totals
+  and the warning about missing costs.
 - The lines about ignored columns are checked on generated headings, in every file and format.
 - Examples cover reading the files (which includes matching invoices to orders, and refusing a bad
-  record by file and line), the CSV tables, the lists of scenes, the other wording and where labels
+  record by file and line), the other CSV tables, the lists of scenes, the other wording and where labels
   go.
 
-That the amounts fit in 64 bits of cents, and that a rental lists each scene once, are checked at
-run time, as they're read. The proofs are about runs that finish, and don't rule out a crash.
+That the amounts and the worth of the days used fit in 64 bits of cents, and that a rental lists
+each scene once, are checked at run time, as they're read. The proofs are about runs that finish,
+and don't rule out a crash.
