@@ -26,7 +26,8 @@
 10. While pages are left to film, no closing date changes the report's default date or its days
     behind.
 11. While a rental with days has pages left to film, unbilled days never read as a saving, and
-    whatever invoices with days charge above the worth of the days billed shows, net of credit notes.
+    whatever invoices with days charge above the worth of the days billed shows, net of credit
+    notes.
 12. An invoice replaces the accrual for the days that it bills. Once a rental's scenes are finished
     and every day used is billed, nothing is accrued.
 

@@ -19,10 +19,10 @@ The report is as of the latest day on which anything was filmed, ordered or invo
 releases what wasn't spent. The command never reads the clock, so an order or an invoice that's
 dated in the future still sets the date.
 
-`--format days`, `--format scenes` and `--format rentals` give the figures as CSV. The last has every
-rental in the file's order, and one without days has blank day cells and accrues 0.00. The exit code
-is 1 for a mistake in the records, 2 for a wrong option or an unreadable file, and 3 if the output
-can't be written.
+`--format days`, `--format scenes` and `--format rentals` give the figures as CSV. The last has
+every rental in the file's order, and one without days has blank day cells and accrues 0.00. The
+exit code is 1 for a mistake in the records, 2 for a wrong option or an unreadable file, and 3 if
+the output can't be written.
 
 ## What the accountant supplies
 A folder of six UTF-8 CSV files, as in example/. One with nothing to list needs only its heading
@@ -115,12 +115,12 @@ the drawing: each scene's, today's totals and every point of the curves.
   figures above, the days that the curves have points for, the days behind, the wrap date, the three
   forecasts and the table of rentals.
 - The finished SVG is read back by its own axes and legend, and compared with the same model: the
-  curves, the band, the fan, the brackets, the marked days, the headline figures, the legend's totals
-  and the warning about missing costs.
+  curves, the band, the fan, the brackets, the marked days, the headline figures, the legend's
+  totals and the warning about missing costs.
 - The lines about ignored columns are checked on generated headings, in every file and format.
 - Examples cover reading the files (which includes matching invoices to orders, and refusing a bad
-  record by file and line), the other CSV tables, the lists of scenes, the other wording and where labels
-  go.
+  record by file and line), the other CSV tables, the lists of scenes, the other wording and where
+  labels go.
 
 That the amounts and the worth of the days used fit in 64 bits of cents, and that a rental lists
 each scene once, are checked at run time, as they're read. The proofs are about runs that finish,
