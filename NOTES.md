@@ -1,19 +1,17 @@
 # Notes
 
 ## Open questions
-- Should a day used ever lower a scene's cost, or a forecast? It does when it takes a rental that's
-  billed above its rate past its budget, since the excess then goes by pages. Say 4,000 pays for 4
-  days on scenes of 1 and 3 pages, and the first took 2 days, billed at 4,000. A day's reshoot adds
-  1,000 to the film's real cost, but that scene's falls from 3,000 to 2,250, and the top forecast
-  from 10,000 to 7,250. For now the division stands as it was asked for, and rule 3 is read as being
-  about what's earned and the whole film's cost.
+- What should become of a rental once every scene that it lists is omitted? Its budget has no scene
+  to be divided among. For now it's accepted, so that a scene is still struck out in one place. Its
+  budget leaves the film's, as the chart says, and whatever it has cost is overspending.
 
 ## Rules that must always hold
 1. Nothing counts twice: an invoice replaces the part of the purchase order that it settles. So one
    that's within its open order changes neither what's overspent nor any forecast, unless it gives
    days.
 2. A scene never earns more than its budget.
-3. A reshoot adds only cost.
+3. A reshoot adds only cost: it earns nothing, and never lowers the whole film's real cost or
+   overspend. One scene's share of a rental with days, or an upper forecast, may fall.
 4. Shared costs are divided to the cent, among only the scenes that they serve.
 5. Postponing a scene never looks like a saving, and overspending never looks like a delay. But on a
    rental with days, a day used is a cost, so using fewer may save money.
@@ -30,6 +28,8 @@
     notes.
 12. An invoice replaces the accrual for the days that it bills. Once a rental's scenes are finished
     and every day used is billed, nothing is accrued.
+13. An omitted scene never counts as delay, and its own budget never reads as a saving.
+14. With no scene omitted, the `omitted` column changes no figure.
 
 ## Other rules
 - Part of a scene earns in proportion to its pages, rounded down to the cent. Pages logged beyond
@@ -51,8 +51,8 @@
 - On a rental with days, as of any date:
   - Days used are the dates on which any scene that it serves was filmed, reshoots and pages beyond
     a scene's length included. Days billed are its invoices' net days, or 0 if that's negative.
-  - Days needed are the days used once all its scenes are finished. Until then they're those or its
-    `days`, whichever is more.
+  - Days needed are the days used once all its remaining scenes are finished. Until then they're
+    those or its `days`, whichever is more. Omitting a scene doesn't lower its `days`.
   - The worth of n days is budget × n / `days`, rounded down to the cent. It can exceed the budget.
   - Booked is its invoices plus what's on order. Cover is booked less the invoices that give days
     (0 included), or 0 if that's negative.
@@ -68,10 +68,18 @@
 - A credit note reopens its order, since it undoes part of an invoice. A refund that won't be billed
   again needs the order closed, or no order on the credit. If the order has no invoice to undo, more
   is shown as on order than was ordered.
-- The plan is the original one, so every scene has to be on the schedule. An added scene can go on
-  its last day with a budget of 0. It then takes a share of each rental for `all`, which moves the
-  plan and the days behind. A cut scene stays "not filmed", and the days behind keep growing, until
-  it's taken off both lists. Anything that was spent on it then has to be charged to another scene.
+- The plan is the original one, so every scene that isn't omitted has to be on the schedule. An
+  added scene can go on its last day with a budget of 0. It then takes a share of each rental for
+  `all`, which moves the plan and the days behind.
+- An omitted scene is out of the plan on every date, so it changes a report for an earlier one too.
+  - Orders and invoices may still be for it. Its budget is 0, so all that it has cost is
+    overspending, even a deposit or an open order, and only a net refund is a saving. It has no part
+    in the rate of the middle forecast.
+  - Its rows in schedule.csv count as deleted, so their pages needn't add up. But by rule 7, a date
+    or a length there that can't be understood is refused, as is one in its row of scenes.csv.
+  - A rental serves only those of its scenes that remain. If none does, its budget is 0, in the
+    table of rentals too, and its cost goes by pages to the omitted scenes that it lists.
+  - A row for it in filmed.csv is refused even if it's dated after the report.
 - Names and numbers are matched without regard to case. A scene and a rental can't share a name.
 - A scene can't be called `all`, or have a semicolon in its name. A rental's list may use commas for
   semicolons, but an entry that's a scene's whole name, such as `23, 24`, means that scene.
