@@ -618,3 +618,22 @@ test "the chart shows unbilled days as accrued, and doesn't warn of them" with s
     expect not drawn.contains("may be understated")
   })
 }
+
+test "a reshoot may lower one scene's share of a rental, as the film's cost rises" with scenarios {
+  film = renting(
+    filmed: "2027-03-01,A,4/8,\n2027-03-02,A,4/8,\n2027-03-03,A,1/8,yes",
+    rentals: "Crane,4000.00,A; B; C; D,4",
+    invoices: "1,2027-03-02,,Crane,4000.00,2",
+  )
+
+  with_books(film, () => {
+    expect run_command("film --format days").stdout.lines()[2..4] == [
+      "2027-03-02,2000.00,1000.00,4000.00,1000.00,2000.00",
+      "2027-03-03,3000.00,1000.00,5000.00,2000.00,2000.00",
+    ]
+    expect run_command("film --format scenes --as-of 2027-03-02").stdout.lines()[1]
+      == "A,,1000.00,1000.00,1000.00,3000.00,0.00,2000.00"
+    expect run_command("film --format scenes").stdout.lines()[1]
+      == "A,,1000.00,1000.00,1000.00,2250.00,0.00,1250.00"
+  })
+}
