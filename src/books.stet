@@ -71,7 +71,7 @@ fn Books.open(edit self, file: Str, text: Str, columns: [Str], optional: [Str] =
 }
 
 fn Books.read_scenes(edit self, text: Str) {
-  var sheet = @open("scenes.csv", text, ["scene", "pages", "budget"], ["title"])
+  var sheet = @open("scenes.csv", text, ["scene", "pages", "budget"], ["title", "omitted"])
   while sheet.next() {
     name = sheet.name("scene")
     if name_key(name) == "all" or name.has(';') {  // A rental's list would take it for others.
@@ -79,11 +79,14 @@ fn Books.read_scenes(edit self, text: Str) {
     }
 
     @add_account(sheet, name, :scene(@production.scenes.size))
+    (length, budget) = (@read_pages(sheet), @read_allowance(sheet, "budget"))
+    is_omitted = sheet.is_yes("omitted")
     scene = Scene {
       name,
       title: sheet.cell("title"),
-      pages: @read_pages(sheet),
-      budget: @read_allowance(sheet, "budget"),
+      pages: length,
+      budget: if is_omitted { 0 } else { budget },
+      is_omitted,
     }
 
     @scene_lines.push(sheet.line())
@@ -91,11 +94,14 @@ fn Books.read_scenes(edit self, text: Str) {
   }
 
   if @production.scenes.is_empty() { fail sheet.mistake("there are no scenes") }
+  if @production.scenes.all(scene => scene.is_omitted) {
+    fail sheet.mistake("every scene is omitted")
+  }
 }
 
 fn Books.read_schedule(edit self, text: Str) {
   var sheet = @open("schedule.csv", text, ["date", "scene"], ["pages"])
-  var unscheduled = @production.scenes.map(scene => Int(scene.pages))
+  var unscheduled = @production.scenes.map(scene => scene.pages_to_film())
   while sheet.next() {
     at = @find_scene(sheet, sheet.name("scene"))
     length = if sheet.is_blank("pages") {
@@ -105,6 +111,11 @@ fn Books.read_schedule(edit self, text: Str) {
     }
 
     edit scene = @production.scenes[at]
+    if scene.is_omitted {
+      _ = sheet.date("date")  // The row counts as deleted, but only if it can be understood.
+      continue
+    }
+
     if length > unscheduled[at] {
       fail sheet.mistake(
         "scene {scene.name} has only {pages.show(unscheduled[at])} pages left to schedule"
@@ -126,6 +137,10 @@ fn Books.read_filmed(edit self, text: Str) {
   var sheet = @open("filmed.csv", text, ["date", "scene", "pages", "reshoot"])
   while sheet.next() {
     at = @find_scene(sheet, sheet.name("scene"))
+    if @production.scenes[at].is_omitted {
+      fail sheet.mistake("scene {@production.scenes[at].name} is omitted, so it can't be filmed")
+    }
+
     filming = Filming {
       date: sheet.date("date"),
       pages: @read_pages(sheet),
@@ -141,10 +156,15 @@ fn Books.read_rentals(edit self, text: Str) {
   while sheet.next() {
     name = sheet.name("rental")
     @add_account(sheet, name, :rental(@production.rentals.size))
+    (budget, listed) = (@read_allowance(sheet, "budget"), @read_served(sheet))
+    remaining = listed.filter(at => not @production.scenes[at].is_omitted)
+
+    // With no scene left, its budget is out of the plan too, but its cost still needs scenes.
+    is_omitted = remaining.is_empty()
     rental = Rental {
       name,
-      budget: @read_allowance(sheet, "budget"),
-      serves: @read_served(sheet),
+      budget: if is_omitted { 0 } else { budget },
+      serves: if is_omitted { listed } else { remaining },
       days: sheet.whole_number("days", least: 1).map(days => PaidDays(days)),
     }
 

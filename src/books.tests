@@ -318,3 +318,32 @@ test "a rental is refused if its days used are worth more than can be counted" {
   thrice.filmed += "2027-03-04,1,1,yes\n"
   expect refusal(thrice) == "rentals.csv, line 4: the amounts add up to more than can be counted"
 }
+
+// Returns the valid files, with this in scene 2A's `omitted` cell, and these further rows.
+fn with_omitted(cell: Str, schedule: Str = "", rentals: Str = "") -> Files {
+  Files {
+    ..valid(),
+    scenes: "scene,title,pages,budget,omitted\n1,Harbor,1 4/8,1000,\n2A,Storm,2,500.25,{cell}\n",
+    schedule: valid().schedule + schedule,
+    rentals: valid().rentals + rentals,
+  }
+}
+
+test "`omitted` takes the values that `reshoot` does, and a no changes nothing" {
+  expect read(with_omitted(each("yes", " Y", "TRUE"))).production.scenes[1].is_omitted
+  expect read(with_omitted(each("", "No", "n", "false"))) == read(valid())
+}
+
+test "an omitted scene's rows in the schedule needn't add up, but have to be understood" {
+  expect read(with_omitted("yes", "2027-03-09,2A,{each("", "1/8", "99")}"))
+    == read(with_omitted("yes"))
+  expect refusal(with_omitted("yes", "n/a,2A,1"))
+    == `schedule.csv, line 5: "date" should be a date such as 2027-03-01, not "n/a"`
+  expect refusal(with_omitted("yes", "2027-03-09,2A,n/a"))
+    == `schedule.csv, line 5: "pages" should be a length in eighths such as 2 3/8, not "n/a"`
+}
+
+test "a rental can't list even an omitted scene twice" {
+  expect refusal(with_omitted("yes", rentals: "Boat,5,2A; 1; 2a"))
+    == "rentals.csv, line 4: scene 2a is listed twice"
+}

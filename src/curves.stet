@@ -47,7 +47,9 @@ pub fn default_date(production: Production) -> Date {
   }
 
   // While pages are left to film, it never runs on past those entries.
-  claim if any scene in production.scenes { scene.done_by(result) < scene.pages } {
+  claim if any scene in production.scenes {
+    not scene.is_omitted and scene.done_by(result) < scene.pages
+  } {
     every day: Date {
       if production.has_entry_on(day) { production.has_entry_on(result) }
     }

@@ -637,3 +637,153 @@ test "a reshoot may lower one scene's share of a rental, as the film's cost rise
       == "A,,1000.00,1000.00,1000.00,2250.00,0.00,1250.00"
   })
 }
+
+// Scene 2 is omitted, but still has its day on the schedule. Scenes 1 and 3 are filmed on time.
+fn without_scene_2() -> books.Files {
+  books.Files {
+    ..books_of(
+      scenes: "",
+      schedule: "2027-03-01,1,8/8\n2027-03-02,2,16/8\n2027-03-03,3,8/8\n2027-03-04,4,8/8\n",
+      filmed: "2027-03-01,1,8/8,\n2027-03-03,3,8/8,\n",
+      invoices: "I1,2027-03-01,,1,1000.00\nI2,2027-03-03,,3,2100.00\n",
+    ),
+    scenes: """
+      scene,pages,budget,omitted
+      1,8/8,1000.00,
+      2,16/8,9000.00,yes
+      3,8/8,2000.00,no
+      4,8/8,3000.00,
+      """,
+  }
+}
+
+test "an omitted scene's budget, pages and day leave the plan" with scenarios {
+  stdout = days_table([
+    "2027-03-01,1000.00,1000.00,1000.00,0.00,0.00",
+    "2027-03-03,3000.00,3000.00,3100.00,0.00,100.00",
+    "2027-03-04,6000.00,,,,",
+  ])
+
+  with_books(without_scene_2(), () => {
+    expect run_command("film --format days") == CommandResult { stdout }
+    drawn = run_command("film").stdout
+    expect drawn.contains("shooting day 2 of 3 · 2 of 3 pages filmed")
+    expect drawn.contains("Schedule: On schedule.") and drawn.contains("The budget is $6,000<")
+  })
+}
+
+test "a rental is divided among the scenes that remain" with scenarios {
+  var film = without_scene_2()
+  film.rentals += "Camera,1000.00,{each("1; 2; 3; 4", "all")}\n"
+  film.orders += "P1,2027-03-01,Camera,1000.00,\n"
+  stdout = scenes_table([
+    "1,,1333.34,1333.34,1333.34,1333.34,0.00,0.00",
+    "2,,0.00,0.00,0.00,0.00,0.00,0.00",
+    "3,,2333.33,2333.33,2333.33,2433.33,0.00,100.00",
+    "4,,3333.33,0.00,0.00,333.33,333.33,0.00",
+  ])
+
+  with_books(film, () => {
+    expect run_command("film --format scenes") == CommandResult { stdout }
+  })
+}
+
+test "a rental with days is finished once its remaining scenes are" with scenarios {
+  var film = without_scene_2()
+  film.filmed += "2027-03-04,4,8/8,\n"
+  film.rentals = "rental,budget,scenes,days\nCrew,4000.00,1; 2; 3; 4,4\n"
+  film.invoices = """
+    invoice,date,order,for,amount,days
+    I1,2027-03-01,,1,1000.00,
+    I2,2027-03-03,,3,2100.00,
+    I3,2027-03-04,,Crew,2000.00,2
+    """
+
+  stdout = rentals_table(["Crew,4000.00,4,3,2,4000.00,2000.00,0.00,1000.00,0.00,-1000.00"])
+  with_books(film, () => {
+    expect run_command("film --format rentals") == CommandResult { stdout }
+  })
+}
+
+test "the shoot wraps once its remaining scenes are filmed" with scenarios {
+  var film = without_scene_2()
+  film.filmed += "2027-03-04,4,8/8,\n"
+  film.orders += "P1,2027-03-02,4,3500.00,2027-03-10\n"
+  film.invoices += "I3,2027-03-05,P1,,3200.00\n"
+  stdout = days_table([
+    "2027-03-01,1000.00,1000.00,1000.00,0.00,0.00",
+    "2027-03-02,1000.00,1000.00,4500.00,3000.00,500.00",
+    "2027-03-03,3000.00,3000.00,6600.00,3000.00,600.00",
+    "2027-03-04,6000.00,6000.00,6600.00,0.00,600.00",
+    "2027-03-05,6000.00,6000.00,6600.00,0.00,600.00",
+    "2027-03-10,6000.00,6000.00,6300.00,0.00,300.00",
+  ])
+
+  with_books(film, () => {
+    expect run_command("film --format days") == CommandResult { stdout }
+    expect run_command("film").stdout.contains("wrapped 4 Mar · 3 of 3 pages filmed")
+  })
+}
+
+test "an omitted scene needn't be on the schedule, and is out of an earlier report" with scenarios {
+  var film = without_scene_2()
+  film.schedule = film.schedule.replace("2027-03-02,2,16/8\n", "")
+  film.rentals += "Crane,600.00,2; 4\n"
+  stdout = scenes_table([
+    "1,,1000.00,1000.00,1000.00,1000.00,0.00,0.00",
+    "2,,0.00,0.00,0.00,0.00,0.00,0.00",
+    "3,,2000.00,0.00,0.00,0.00,0.00,0.00",
+    "4,,3600.00,0.00,0.00,0.00,0.00,0.00",
+  ])
+
+  with_books(film, () => {
+    expect run_command("film --format scenes --as-of 2027-03-01") == CommandResult { stdout }
+  })
+}
+
+test "what an omitted scene has cost is overspending, with any rental for it alone" with scenarios {
+  var film = without_scene_2()
+  film.rentals = "rental,budget,scenes,days\nBoat,600.00,2,\nDivers,800.00,2,2\n"
+  film.orders += "P1,2027-03-01,2,50.00,\nP2,2027-03-01,Divers,300.00,\n"
+  film.invoices += "I3,2027-02-26,,2,4000.00\nI4,2027-02-26,,Boat,200.00\n"
+  stdout = rentals_table([
+    "Boat,0.00,,,,0.00,200.00,0.00,0.00,0.00,200.00",
+    "Divers,0.00,2,0,0,0.00,0.00,300.00,0.00,0.00,300.00",
+  ])
+
+  with_books(film, () => {
+    expect run_command("film --format rentals") == CommandResult { stdout }
+    expect run_command("film --format scenes").stdout.lines()[2]
+      == "2,,0.00,0.00,0.00,4550.00,0.00,4550.00"
+    expect run_command("film").stdout.contains("Final cost: $10,650 to $10,750.")
+  })
+}
+
+fn expect_refusal(film: books.Files, message: Str) {
+  with_books(film, () => {
+    expect run_command("film --format days {each("", "--as-of 2027-03-01")}")
+      == CommandResult { exit_code: 1, stderr: "shootcost: {message}\n" }
+  })
+}
+
+test "an omitted scene can't be filmed, or even reshot" with scenarios {
+  var film = without_scene_2()
+  film.filmed += "2027-03-03,2,1/8,{each("yes", "")}\n"
+  expect_refusal(film, "filmed.csv, line 4: scene 2 is omitted, so it can't be filmed")
+}
+
+test "a scene is either omitted or not" with scenarios {
+  var film = without_scene_2()
+  film.scenes = film.scenes.replace("yes", "maybe")
+  expect_refusal(film, `scenes.csv, line 3: "omitted" should be yes, no or blank, not "maybe"`)
+}
+
+test "a film with every scene omitted is refused" with scenarios {
+  film = books.Files {
+    ..books_of("", "", "", ""),
+    scenes: "scene,pages,budget,omitted\n1,1,1000.00,yes\n",
+    schedule: "date,scene\n2027-03-01,1\n",
+  }
+
+  expect_refusal(film, "scenes.csv, line 2: every scene is omitted")
+}

@@ -221,5 +221,5 @@ pub fn Production.closing_dates(self) -> List<Date> {
 }
 
 pub fn Production.is_all_filmed(self, day: Date) -> Bool {
-  @scenes.all(scene => scene.pages_filmed(day) == scene.pages)
+  @scenes.all(scene => scene.pages_filmed(day) == scene.pages_to_film())
 }

@@ -7,7 +7,8 @@ import ./scene { Scene }
 
 part day_rate, proofs/day_rate
 
-// `serves` has the positions of its scenes in the production's list, each once.
+// `serves` has the positions of its scenes in the production's list, each once. It leaves out those
+// that are omitted, unless they all are, and then it has no budget.
 pub data Rental {
   name: Text,
   budget: Allowance,

@@ -66,7 +66,7 @@ pub fn of(production: Production, as_of: Date, title: Str = "", currency: Str = 
     scenes.push(SceneLine {
       name: scene.name,
       title: scene.title,
-      pages: scene.pages,
+      pages: scene.pages_to_film(),
       pages_filmed: scene.pages_filmed(as_of),
       figures: by_scene[at],
     })

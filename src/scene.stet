@@ -5,6 +5,7 @@ import ./ledger { Ledger }
 import ./money { Allowance, Money }
 import ./pages { Eighths }
 
+// An omitted scene is out of the plan, but may still be charged for.
 pub data Scene {
   name: Text,
   title: Text = "",
@@ -13,7 +14,8 @@ pub data Scene {
   schedule: List<Slot> = [],
   filming: List<Filming> = [],
   costs: Ledger = Ledger {},
-}
+  is_omitted: Bool = false,
+} where not is_omitted or (budget == 0 and schedule.is_empty() and filming.is_empty())
 
 // Pages that the original schedule gives to one day.
 pub data Slot { date: Date, pages: Eighths }
@@ -62,6 +64,10 @@ pub spec fn Scene.overspent(self, day: Date) -> Money {
   if cost < earned { return cost - earned }
   billed_over = if @done_by(day) > 0 { @costs.unordered(day) - @paid_down() - earned } else { 0 }
   max(max(cost - @budget, billed_over), 0)
+}
+
+pub fn Scene.pages_to_film(self) -> Int {
+  if @is_omitted { 0 } else { @pages }
 }
 
 pub fn Scene.pages_due(self, day: Date) -> Int {
