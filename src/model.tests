@@ -42,7 +42,11 @@ pub data World {
   orders: [OrderRow; 3],
   entries: List<Entry>,
   finished: [Day?; 3],  // When all of each scene is logged, since the entries seldom add up to it.
+  omitted: Omissions,   // Whatever is logged for these is left out of filmed.csv.
 }
+
+// Bit n says that scene n is omitted. From 7 on, none is, so that many films keep all three.
+pub type Omissions = Int where 0 <= it <= 15
 
 const scene_numbers = [0, 1, 2]
 
@@ -55,6 +59,29 @@ pub fn Entry.day(self) -> Day {
 
 fn SceneRow.length(self) -> Int { @first.1 + @second.1 }
 fn RentalRow.served(self) -> List<Int> { scene_numbers.filter(at => ((@scenes >> at) & 1) == 1) }
+
+fn World.is_omitted(self, scene: Int) -> Bool { @omitted < 7 and ((@omitted >> scene) & 1) == 1 }
+fn World.remaining(self, scenes: [Int]) -> List<Int> { scenes.filter(at => not @is_omitted(at)) }
+
+pub data Take { day: Int, scene: Int, is_reshoot: Bool = false }
+
+// Returns the rows of filmed.csv.
+pub fn World.takes(self) -> List<Take> {
+  var rows = List<Take>()
+  for at, finished in @finished {
+    if finished is some(day) { rows.push(Take { day, scene: at }) }
+  }
+
+  for entry in @entries {
+    match entry {
+      :filmed(day, scene, _) => rows.push(Take { day, scene })
+      :reshot(day, scene, _) => rows.push(Take { day, scene, is_reshoot: true })
+      else => {}
+    }
+  }
+
+  rows.filter(row => not @is_omitted(row.scene))
+}
 
 fn RentalRow.days_cell(self, days: Int) -> Text {
   if @days is none { "" } else { "{days}" }
@@ -80,7 +107,7 @@ pub fn shown(cents: Int) -> Text {
 
 pub fn World.files(self) -> books.Files {
   var files = books.Files {
-    scenes: "scene,pages,budget\n",
+    scenes: "scene,pages,budget,omitted\n",
     schedule: "date,scene,pages\n",
     filmed: "date,scene,pages,reshoot\n",
     rentals: "rental,budget,scenes,days\n",
@@ -89,12 +116,14 @@ pub fn World.files(self) -> books.Files {
   }
 
   for at, scene in @scenes {
-    files.scenes += "{at},{scene.length()}/8,{dollars(scene.budget)}\n"
+    files.scenes += "{at},{scene.length()}/8,{dollars(scene.budget)},{@is_omitted(at)}\n"
     for (day, length) in [scene.first, scene.second] {
       files.schedule += "{march(day)},{at},{length}/8\n"
     }
 
-    if @finished[at] is some(day) { files.filmed += "{march(day)},{at},{scene.length()}/8,no\n" }
+    if @finished[at] is some(day) and not @is_omitted(at) {
+      files.filmed += "{march(day)},{at},{scene.length()}/8,no\n"
+    }
   }
 
   for at, rental in @rentals {
@@ -110,6 +139,7 @@ pub fn World.files(self) -> books.Files {
 
   for at, entry in @entries {
     match entry {
+      :filmed(_, scene, _) | :reshot(_, scene, _) if @is_omitted(scene) => {}
       :filmed(day, scene, length) => files.filmed += "{march(day)},{scene},{length}/8,\n"
       :reshot(day, scene, length) => files.filmed += "{march(day)},{scene},{length}/8,yes\n"
       :billed(day, account, cents) =>
@@ -220,6 +250,7 @@ pub fn World.on_order(self, today: Int) -> Int {
 }
 
 pub fn World.eighths_filmed(self, scene: Int, today: Int) -> Int {
+  if @is_omitted(scene) { return 0 }
   if @finished[scene] is some(day) and day <= today { return @scenes[scene].length() }
   logged = @entries.sum(entry => match entry {
     :filmed(day, which, length) if which == scene and day <= today => Int(length)
@@ -227,6 +258,21 @@ pub fn World.eighths_filmed(self, scene: Int, today: Int) -> Int {
   })
 
   min(logged, @scenes[scene].length())
+}
+
+fn World.are_finished(self, scenes: [Int], today: Int) -> Bool {
+  @remaining(scenes).all(at => @eighths_filmed(at, today) == @scenes[at].length())
+}
+
+// Returns the budget that an account has in the plan, which is none once all its scenes are
+// omitted.
+fn World.budget(self, account: Int) -> Int {
+  if account < 3 {
+    return if @is_omitted(account) { 0 } else { @scenes[account].budget }
+  }
+
+  row = @rentals[account - 3]
+  if @remaining(row.served()).is_empty() { 0 } else { row.budget }
 }
 
 // Returns where one of a scene's budgets stands, given what it has cost.
@@ -263,7 +309,7 @@ fn World.deposit(self, scene: Int) -> Int {
 // Once a scene has begun, its orders and its deposit first make up what its other costs lack of its
 // earnings.
 fn World.own_part(self, scene: Int, today: Int) -> Standing {
-  budget = @scenes[scene].budget
+  budget = @budget(scene)
   earned = @part(scene, today, budget).earned
   (invoiced, on_order, ordered) = @charges(scene, today)
   (cost, covered) = (invoiced + on_order, ordered + @deposit(scene))
@@ -274,17 +320,8 @@ fn World.own_part(self, scene: Int, today: Int) -> Standing {
 
 pub fn World.days_used(self, rental: Int, today: Int) -> Int {
   served = @rentals[rental].served()
-  var count = 0
-  for day in 0..=today {
-    is_logged = @entries.any(entry => match entry {
-      :filmed(on, scene, _) | :reshot(on, scene, _) => on == day and served.has(scene)
-      else => false
-    })
-
-    if is_logged or served.any(at => @finished[at] is some(on) and on == day) { count += 1 }
-  }
-
-  count
+  used = @takes().filter(each => each.day <= today and served.has(each.scene))
+  Set.of(used.map(each => each.day)).size
 }
 
 fn World.day_bills(self, rental: Int, today: Int) -> List<DayBill> {
@@ -300,19 +337,18 @@ fn World.days_billed(self, rental: Int, today: Int) -> Int {
 
 // Returns the real cost and the overspend of a rental with days.
 fn World.by_the_day(self, rental: Int, today: Int, earned: Int) -> (Int, Int) {
-  row = @rentals[rental]
+  (row, budget) = (@rentals[rental], @budget(rental + 3))
   days = row.days else panic("the rental has days")
   used = @days_used(rental, today)
-  is_finished = row.served().all(at => @eighths_filmed(at, today) == @scenes[at].length())
-  needed = if is_finished or used > days { used } else { Int(days) }
+  needed = if @are_finished(row.served(), today) or used > days { used } else { Int(days) }
 
   (invoiced, on_order, _) = @charges(rental + 3, today)
   booked = invoiced + on_order
   cover = max(booked - @day_bills(rental, today).sum(bill => Int(bill.cents)), 0)
-  worth_billed = row.budget * @days_billed(rental, today) / days
-  costs = [used, needed].map(n => booked + max(0, row.budget * n / days - worth_billed - cover))
+  worth_billed = budget * @days_billed(rental, today) / days
+  costs = [used, needed].map(n => booked + max(0, budget * n / days - worth_billed - cover))
 
-  var overspend = costs[1] - row.budget
+  var overspend = costs[1] - budget
   most_saved = if earned > costs[0] { earned - costs[0] } else { 0 }
   if -overspend > most_saved { overspend = -most_saved }
   (max(costs[0], earned + overspend), overspend)
@@ -320,9 +356,11 @@ fn World.by_the_day(self, rental: Int, today: Int, earned: Int) -> (Int, Int) {
 
 // Returns a rental's part in each of the three scenes.
 fn World.rental_parts(self, rental: Int, today: Int) -> List<Standing> {
-  row = @rentals[rental]
-  pages = scene_numbers.map(at => if row.served().has(at) { @scenes[at].length() } else { 0 })
-  budgets = divided(row.budget, pages)
+  (row, budget) = (@rentals[rental], @budget(rental + 3))
+  remaining_scenes = @remaining(row.served())
+  payers = if remaining_scenes.is_empty() { row.served() } else { remaining_scenes }
+  pages = scene_numbers.map(at => if payers.has(at) { @scenes[at].length() } else { 0 })
+  budgets = divided(budget, pages)
   earned = scene_numbers.map(at => @part(at, today, budgets[at]).earned)
   unearned = scene_numbers.map(at => budgets[at] - earned[at])
   (invoiced, on_order, _) = @charges(rental + 3, today)
@@ -332,7 +370,7 @@ fn World.rental_parts(self, rental: Int, today: Int) -> List<Standing> {
     (real_cost, overspend) = @by_the_day(rental, today, earned.sum())
     remaining = earned.sum() + overspend
     is_all_by_pages = earned.sum() == 0 or remaining < 0
-    paged = if is_all_by_pages { remaining } else { max(real_cost - row.budget, 0) }
+    paged = if is_all_by_pages { remaining } else { max(real_cost - budget, 0) }
     (
       divided(remaining - paged, earned),
       divided(real_cost - remaining, unearned),
@@ -342,10 +380,10 @@ fn World.rental_parts(self, rental: Int, today: Int) -> List<Standing> {
     (nothing, nothing, divided(cost, pages))
   } else if cost <= earned.sum() {
     (divided(cost, earned), nothing, nothing)
-  } else if cost <= row.budget {
+  } else if cost <= budget {
     (earned, divided(cost - earned.sum(), unearned), nothing)
   } else {
-    (earned, unearned, divided(cost - row.budget, pages))
+    (earned, unearned, divided(cost - budget, pages))
   }
 
   scene_numbers.map(at => {
@@ -366,7 +404,7 @@ pub fn World.rental_row(self, rental: Int, today: Int) -> Text {
   accrued = whole.cost - invoiced - on_order
   amounts = [whole.earned, invoiced, on_order, accrued, whole.ahead, whole.overspend]
   cells = days.map(count => row.days_cell(count)) + amounts.map(cents => dollars(cents))
-  "{rental + 3},{dollars(row.budget)},{cells.join(",")}"
+  "{rental + 3},{dollars(@budget(rental + 3))},{cells.join(",")}"
 }
 
 // Returns whether pages have been filmed on any budget that has nothing charged to it. Rentals with
@@ -393,7 +431,8 @@ pub fn World.by_scene(self, today: Int) -> List<Standing> {
 pub fn World.totals(self, today: Int) -> Standing { added(@by_scene(today)) }
 
 pub fn World.due_days(self) -> List<Int> {
-  days = @scenes.flat_map(scene => [scene.first, scene.second].map(slot => Int(slot.0)))
+  scenes = @remaining(scene_numbers).map(at => @scenes[at])
+  days = scenes.flat_map(scene => [scene.first, scene.second].map(slot => Int(slot.0)))
   Set.of(days).keys().sorted()
 }
 
@@ -402,8 +441,7 @@ pub fn World.is_shooting_day(self, day: Int, today: Int) -> Bool {
   (first, last) = (due[0], due[due.size - 1])
   if day <= last { return due.has(day) }
 
-  was_filmed_on = @finished.any(each => each is some(on) and on == day)
-    or @entries.any(entry => entry is :filmed(on, _, _) and on == day)
+  was_filmed_on = @takes().any(each => each.day == day and not each.is_reshoot)
   if was_filmed_on and day <= today { return true }
   if due.any(each => each % 7 == day % 7) { return true }
 
@@ -422,7 +460,7 @@ pub fn World.progress(self, today: Int) -> Progress {
   var elapsed = 0, wrapped_on: Int? = none
   for day in 0..=today {
     if @is_shooting_day(day, today) { elapsed += 1 }
-    if scene_numbers.all(at => @eighths_filmed(at, day) == @scenes[at].length()) {
+    if @are_finished(scene_numbers, day) {
       wrapped_on = day
       break
     }

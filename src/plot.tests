@@ -119,8 +119,7 @@ test "today, the wrap, reshoots and days off are marked on their days" (world: W
   shades = seen.shapes.filter(shape => shape.is_a("rect") and is_near(shape.number("y"), seen.top))
   for day in seen.first_day..=seen.last_day() {
     x = seen.middle_of(day)
-    is_reshot =
-      day <= today and world.entries.any(entry => entry is :reshot(on, _, _) and on == day)
+    is_reshot = day <= today and world.takes().any(each => each.is_reshoot and each.day == day)
     is_shaded = shades.any(shade => 0.0 < x - shade.number("x") < shade.number("width"))
     expect tips.any(tip => is_near(tip.x, x)) == is_reshot
     expect is_shaded != world.is_shooting_day(day, today)

@@ -44,15 +44,12 @@ test "the final costs match the model" (world: World, today: Day) {
 test "the default date is the latest record's, with closing dates only after the wrap" (
   world: World,
 ) {
-  var days = world.entries.map(entry => Int(entry.day()))
+  invoices = world.entries.filter(entry => not (entry is :filmed(_, _, _) | :reshot(_, _, _)))
+  var days = invoices.map(entry => Int(entry.day())) + world.takes().map(each => each.day)
   is_wrapped = world.progress(16).is_wrapped
   for order in world.orders {
     days.push(order.day)
     if is_wrapped and order.days_open is some(open) { days.push(order.day + open) }
-  }
-
-  for finished in world.finished {
-    if finished is some(day) { days.push(day) }
   }
 
   expect curves.default_date(books.read(world.files()).production) == march(days.max() else never)
