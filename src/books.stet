@@ -87,6 +87,7 @@ fn Books.read_scenes(edit self, text: Str) {
       pages: length,
       budget: if is_omitted { 0 } else { budget },
       is_omitted,
+      omitted_budget: if is_omitted { budget } else { 0 },
     }
 
     @scene_lines.push(sheet.line())
@@ -166,6 +167,7 @@ fn Books.read_rentals(edit self, text: Str) {
       budget: if is_omitted { 0 } else { budget },
       serves: if is_omitted { listed } else { remaining },
       days: sheet.whole_number("days", least: 1).map(days => PaidDays(days)),
+      omitted_budget: if is_omitted { budget } else { 0 },
     }
 
     @count_extra_days(sheet, rental)

@@ -27,9 +27,11 @@ pub fn draw(report: Report) -> Text {
 
 fn heading(report: Report) -> List<Html> {
   title_font = Font { size: 26.0, is_bold: true }.fitting(report.title, width - 2.0 * margin)
+  subtitle = wording.subtitle(report)
+  subtitle_font = Font { size: 14.0, color: :muted }.fitting(subtitle, width - 2.0 * margin)
   var shapes: List<Html> = [
     svg.text(margin, 50.0, report.title, title_font),
-    svg.text(margin, 74.0, wording.subtitle(report), Font { size: 14.0, color: :muted }),
+    svg.text(margin, 74.0, subtitle, subtitle_font),
   ]
 
   cautions = wording.cautions(report).join(" ")

@@ -69,3 +69,27 @@ test "the chart warns just when filmed work seems free" (world: World, today: Da
     expect draw(film.report(today)).contains("may be understated") == film.has_free_work(today)
   }
 }
+
+test "the chart counts the omitted scenes, and accounts for all that the budget fell by" (
+  world: World,
+  today: Day,
+) {
+  seen = picture.read(draw(world.report(today)))
+  omitted = [0, 1, 2].filter(at => world.is_omitted(at))
+  own = omitted.sum(at => Int(world.scenes[at].budget))
+  budget = world.totals(today).budget
+  fall = World { ..world, omitted: 0 }.totals(today).budget - budget
+
+  var ending = " pages filmed"
+  if not omitted.is_empty() {
+    scenes = if omitted.size == 1 { "1 scene" } else { "2 scenes" }
+    ending += " · {scenes} omitted, taking {shown(own)} off the budget"
+  }
+
+  if fall != own {
+    ending += ", plus {shown(fall - own)} for rentals with no scene left"
+  }
+
+  expect seen.shapes.count(shape => shape.words().ends_with(ending)) == 1
+  expect seen.says("The budget is {shown(budget)}")
+}

@@ -668,6 +668,7 @@ test "an omitted scene's budget, pages and day leave the plan" with scenarios {
     expect run_command("film --format days") == CommandResult { stdout }
     drawn = run_command("film").stdout
     expect drawn.contains("shooting day 2 of 3 · 2 of 3 pages filmed")
+    expect drawn.contains("1 scene omitted, taking $9,000 off the budget<")
     expect drawn.contains("Schedule: On schedule.") and drawn.contains("The budget is $6,000<")
   })
 }
@@ -755,7 +756,9 @@ test "what an omitted scene has cost is overspending, with any rental for it alo
     expect run_command("film --format rentals") == CommandResult { stdout }
     expect run_command("film --format scenes").stdout.lines()[2]
       == "2,,0.00,0.00,0.00,4550.00,0.00,4550.00"
-    expect run_command("film").stdout.contains("Final cost: $10,650 to $10,750.")
+    drawn = run_command("film").stdout
+    expect drawn.contains("Final cost: $10,650 to $10,750.")
+    expect drawn.contains("$9,000 off the budget, plus $1,400 for rentals with no scene left<")
   })
 }
 

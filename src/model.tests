@@ -60,7 +60,10 @@ pub fn Entry.day(self) -> Day {
 fn SceneRow.length(self) -> Int { @first.1 + @second.1 }
 fn RentalRow.served(self) -> List<Int> { scene_numbers.filter(at => ((@scenes >> at) & 1) == 1) }
 
-fn World.is_omitted(self, scene: Int) -> Bool { @omitted < 7 and ((@omitted >> scene) & 1) == 1 }
+pub fn World.is_omitted(self, scene: Int) -> Bool {
+  @omitted < 7 and ((@omitted >> scene) & 1) == 1
+}
+
 fn World.remaining(self, scenes: [Int]) -> List<Int> { scenes.filter(at => not @is_omitted(at)) }
 
 pub data Take { day: Int, scene: Int, is_reshoot: Bool = false }

@@ -15,6 +15,7 @@ pub data Rental {
   serves: List<Size>,
   days: PaidDays? = none,  // Those that its budget pays for, if it's paid by the day.
   costs: Ledger = Ledger {},
+  omitted_budget: Allowance = 0,  // What left the plan with the last of its scenes.
 } where not serves.is_empty() and every at in 1..serves.size { serves[at - 1] < serves[at] }
 
 pub type PaidDays = Int where it >= 1

@@ -20,6 +20,7 @@ pub data Report {
   pace: Pace,
   forecast: Forecast,
   scenes: List<SceneLine>,
+  omitted: Omitted,
   reshoot_dates: List<Date>,
   unbilled_scenes: Size,  // Those that have begun and have a budget, but no cost of their own yet.
   // Those without days that serve a scene that has begun, and have a budget but no cost.
@@ -27,6 +28,9 @@ pub data Report {
 }
 
 pub data SceneLine { name: Text, title: Text, pages: Int, pages_filmed: Int, figures: Figures }
+
+// How many scenes are omitted, and the budgets that left the plan with them.
+pub data Omitted { scenes: Size, own_budgets: Money, rental_budgets: Money }
 
 pub fn of(production: Production, as_of: Date, title: Str = "", currency: Str = "$") -> Report {
   claim if succeeds { production.comes_to(result.now, as_of) }
@@ -88,6 +92,11 @@ pub fn of(production: Production, as_of: Date, title: Str = "", currency: Str = 
     pace: progress,
     forecast: forecast.of(now, forecast.rate_of(by_scene), progress),
     scenes,
+    omitted: Omitted {
+      scenes: production.scenes.count(scene => scene.is_omitted),
+      own_budgets: production.scenes.sum(scene => scene.omitted_budget),
+      rental_budgets: production.rentals.sum(rental => rental.omitted_budget),
+    },
     reshoot_dates: reshoots.keys().sorted(),
     unbilled_scenes: production.scenes.count(scene => {
       scene.pages_filmed(as_of) > 0 and scene.budget > 0 and scene.costs.cost(as_of) == 0

@@ -15,6 +15,7 @@ pub data Scene {
   filming: List<Filming> = [],
   costs: Ledger = Ledger {},
   is_omitted: Bool = false,
+  omitted_budget: Allowance = 0,  // The own budget that left the plan with it.
 } where not is_omitted or (budget == 0 and schedule.is_empty() and filming.is_empty())
 
 // Pages that the original schedule gives to one day.

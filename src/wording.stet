@@ -29,7 +29,18 @@ pub fn subtitle(report: Report) -> Text {
     "shooting day {pace.elapsed} of {pace.scheduled}"
   }
 
-  "As of {long_date(report.as_of)} · {stage} · {filmed} of {all_pages} pages filmed"
+  status = "As of {long_date(report.as_of)} · {stage} · {filmed} of {all_pages} pages filmed"
+  if omissions(report) is some(words) { "{status} · {words}" } else { status }
+}
+
+// Says why the budget is less than the files add up to.
+fn omissions(report: Report) -> Text? {
+  omitted = report.omitted
+  if omitted.scenes == 0 { return none }
+  scenes = omitted.scenes.with_noun("scene", "scenes")
+  words = "{scenes} omitted, taking {report.show(omitted.own_budgets)} off the budget"
+  if omitted.rental_budgets == 0 { return words }
+  "{words}, plus {report.show(omitted.rental_budgets)} for rentals with no scene left"
 }
 
 pub fn schedule(report: Report) -> Finding {
