@@ -118,6 +118,16 @@ pub fn Production.by_scene(self, day: Date) -> List<Figures> {
     if scene.done_by(day) == 0 and result[at].excess() > 0 { @has_overrun(at, day) }
   }
 
+  // An omitted scene is never behind or ahead, whatever rentals serve it.
+  claim every at, scene in @scenes {
+    if scene.is_omitted { result[at].planned == 0 and result[at].earned == 0 }
+  }
+
+  // Nor does it save anything that wasn't refunded.
+  claim every at, scene in @scenes {
+    if scene.is_omitted and result[at].excess() < 0 { @has_net_refund(at, day) }
+  }
+
   var totals = List<Figures>()
   for scene in @scenes { totals.push(scene.own_figures(day)) }
   for done, rental in @rentals {
@@ -221,5 +231,8 @@ pub fn Production.closing_dates(self) -> List<Date> {
 }
 
 pub fn Production.is_all_filmed(self, day: Date) -> Bool {
+  // The wrap waits for every scene that remains, and for no other.
+  claim result == every scene in @scenes { scene.is_omitted or scene.done_by(day) == scene.pages }
+
   @scenes.all(scene => scene.pages_filmed(day) == scene.pages_to_film())
 }

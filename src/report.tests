@@ -249,6 +249,37 @@ test "moving the schedule doesn't change what's overspent" (world: World, today:
   expect moved.report(today).now.overspend() == world.report(today).now.overspend()
 }
 
+test "an omitted scene is no delay and no saving, and adds only what it has cost" (
+  world: World,
+  today: Day,
+  cut: model.SceneRow,
+  deposit: Cents,
+) {
+  // It comes first, so that it would get any odd cent, and both rentals list it.
+  var files = world.files()
+  files.scenes =
+    files.scenes.replace("omitted\n", "omitted\nCut,{cut.first.1}/8,{cut.budget},yes\n")
+  files.schedule += "{march(cut.first.0)},Cut,\n{march(cut.second.0 + 7)},Cut,{cut.second.1}/8\n"
+  files.rentals = files.rentals.lines()
+    .map(row => match row.split(',').list() {
+      [name, budget, served, days] if name != "rental" => "{name},{budget},Cut;{served},{days}\n"
+      else => "{row}\n"
+    })
+    .join("")
+
+  files.invoices += "Deposit,{march(0)},,Cut,{deposit},\n"
+
+  (before, after) = (world.report(today), of(books.read(files).production, march(today)))
+  expect (after.pace, after.calendar) == (before.pace, before.calendar)
+  expect after.curves.plan == before.curves.plan
+
+  (was, spent) = (in_cents(before.now), deposit * 100)
+  expect in_cents(after.now)
+    == Standing { ..was, cost: was.cost + spent, overspend: was.overspend + spent }
+  expect (after.forecast.low() - before.forecast.low()).units == spent
+  expect (after.forecast.high() - before.forecast.high()).units == spent
+}
+
 test "any production can be drawn" (world: World, today: Day) {
   drawn = chart.draw(world.report(today))
   expect drawn.ends_with("</svg>\n") and not drawn.contains("NaN") and not drawn.contains("inf")

@@ -156,6 +156,9 @@ pub fn Scene.own_figures(self, day: Date) -> Figures {
   // Filming never turns a deposit that's within the budget into overspending.
   claim if @has_only_deposit() and result.cost <= @budget { result.overspend() <= 0 }
 
+  // An omitted scene has no budget to save, and all that it has cost shows.
+  claim if @is_omitted { result.budget == 0 and result.overspend() == result.cost }
+
   // Cost beyond the budget always shows, however little has been filmed.
   claim result.overspend() >= result.cost - @budget
 
