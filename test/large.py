@@ -22,11 +22,13 @@ HEADERS = {
 }
 
 
-def write(folder, has_days=False, **rows):
+def write(folder, has_days=False, has_omitted=False, **rows):
     os.makedirs(folder)
     for name, header in HEADERS.items():
         if has_days and name in ("rentals", "invoices"):
             header += ",days"
+        if has_omitted and name == "scenes":
+            header += ",omitted"
         with open(f"{folder}/{name}.csv", "w", newline="", encoding="utf-8") as file:
             csv.writer(file).writerows([header.split(","), *rows.get(name, [])])
 
@@ -40,6 +42,7 @@ def check_chart(folder):
     assert result.returncode == 0, result.stderr
     xml.dom.minidom.parseString(result.stdout)
     assert "NaN" not in result.stdout and "inf" not in result.stdout
+    return result.stdout
 
 
 def day(number):
@@ -75,6 +78,28 @@ assert sum(Decimal(row["real_cost"]) for row in table) == sum(
     max(order[3], billed[order[0]]) for order in orders
 )
 assert sum(Decimal(row["budget"]) for row in table) == sum(row[3] for row in scenes) + sum(
+    row[1] for row in rentals
+)
+
+# The same film, with the unfilmed scenes omitted. Each also has a rental of its own.
+write(
+    "cut",
+    has_omitted=True,
+    scenes=[(*row, "yes" if row[0] >= 1200 else "") for row in scenes],
+    schedule=[(day(at // 5), at) for at in range(2000)],
+    filmed=[(day(at // 4), at, "1 3/8", "") for at in range(1200)],
+    rentals=rentals + [(f"Own{at}", 1, at) for at in range(1200, 2000)],
+    orders=orders,
+    invoices=invoices,
+)
+chart = check_chart("cut")
+assert "800 scenes omitted" in chart and "plus $800 for rentals" in chart and "Wrapped" in chart
+
+cut = list(csv.DictReader(io.StringIO(run("cut", "--format", "scenes").stdout)))
+assert sum(Decimal(row["real_cost"]) for row in cut) == sum(
+    Decimal(row["real_cost"]) for row in table
+)
+assert sum(Decimal(row["budget"]) for row in cut) == sum(row[3] for row in scenes[:1200]) + sum(
     row[1] for row in rentals
 )
 
