@@ -34,8 +34,8 @@ refusal.
 
 | File | Columns | |
 |-|-|-|
-| scenes.csv | scene, [title], pages, budget | The budget leaves out shared rentals. |
-| schedule.csv | date, scene, [pages] | The original schedule, with every page once. Blank pages mean the whole scene. |
+| scenes.csv | scene, [title], pages, budget, [omitted] | The budget leaves out shared rentals. `omitted` is yes, no or blank. |
+| schedule.csv | date, scene, [pages] | The original schedule, with every page once, unless its scene is omitted. Blank pages mean the whole scene. |
 | filmed.csv | date, scene, pages, reshoot | Pages completed that day. `reshoot` is yes, no or blank. |
 | rentals.csv | rental, budget, scenes, [days] | Any shared cost. `scenes` is a list such as `4; 11; 12A`, or `all`. If it's paid by the day, `days` is how many its budget pays for, 1 or more. |
 | orders.csv | order, date, for, amount, [closed] | `for` is a scene or a rental. On the `closed` date, what isn't invoiced is released. |
@@ -47,6 +47,24 @@ Dates are written as 2026-10-05, pages as `2 3/8` or `2.375`, and amounts as `12
 On an invoice for a rental with days, 0 days mark an extra, such as overtime, and a blank marks an
 advance. A credit note takes its days back. An amount of 0 with days writes off days that won't be
 charged.
+
+## Omitting a scene
+To drop a scene that was never filmed, add an `omitted` column to scenes.csv and put `yes` in its
+row. The other files can stay as they are.
+
+    scene,title,pages,budget,omitted
+    6,"The Anchor, night",4 6/8,27500,
+    7,Storm at sea,3 1/8,118000,yes
+
+Whatever the report's date, its budget and pages then leave the film's, and its rows in the schedule
+count as deleted. Each rental is divided among the scenes that remain, and the shoot wraps once
+those are filmed. The line under the chart's title says how many scenes are omitted, and what that
+took off the budget. A rental with no scene left loses its budget too, which that line gives apart.
+
+The scene keeps its row in the table of scenes, with a budget of 0.00. So whatever is invoiced or on
+order for it, or for a rental with no scene left, is overspending. Close an order that's canceled.
+
+A row for an omitted scene in filmed.csv is refused, even a reshoot, and so is omitting every scene.
 
 ## Reading the chart
 - **Planned** and **filmed** (`earned` in the tables) value each scene's pages at its budget, with
@@ -103,6 +121,11 @@ the drawing: each scene's, today's totals and every point of the curves.
   with days is used on fewer. It can hide an overrun that's still within a scene's budget. None of
   this covers the second and third forecasts, which assume that a postponed scene will run as the
   others have.
+- **An omitted scene is never behind, and has no budget to save.** It plans and earns nothing, and
+  all of its own cost is overspending. It shows a saving only if it, or a rental that serves it, has
+  a net refund. The film counts as all filmed just when its other scenes are. Taking its budget, its
+  schedule and its place in the rentals away is part of reading the files, and is only tested. So is
+  that it leaves the days behind as they'd be without it.
 - **A closing date doesn't set the report's date while pages are left.** Until then, the default is
   the latest day on which anything was filmed, ordered or invoiced, if there is one. That closing
   dates leave the days behind alone, and that they count after the wrap, are only tested.
@@ -111,17 +134,17 @@ the drawing: each scene's, today's totals and every point of the curves.
   are only tested.
 
 ## What's only tested
-- These are compared with an independent model, on generated productions of three scenes: all the
-  figures above, the days that the curves have points for, the days behind, the wrap date, the three
-  forecasts and the table of rentals.
+- These are compared with an independent model, on generated productions of three scenes, of which
+  up to two are omitted: all the figures above, the days that the curves have points for, the days
+  behind, the wrap date, the three forecasts and the table of rentals.
 - The finished SVG is read back by its own axes and legend, and compared with the same model: the
   curves, the band, the fan, the brackets, the marked days, the headline figures, the legend's
-  totals and the warning about missing costs.
+  totals, what's omitted and the warning about missing costs.
 - The lines about ignored columns are checked on generated headings, in every file and format.
 - Examples cover reading the files (which includes matching invoices to orders, and refusing a bad
   record by file and line), the other CSV tables, the lists of scenes, the other wording and where
   labels go.
 
-That the amounts and the worth of the days used fit in 64 bits of cents, and that a rental lists
-each scene once, are checked at run time, as they're read. The proofs are about runs that finish,
-and don't rule out a crash.
+That the amounts and the worth of the days used fit in 64 bits of cents, that a rental lists each
+scene once, and that an omitted scene has no budget, schedule or filming, are checked at run time,
+as they're read. The proofs are about runs that finish, and don't rule out a crash.
