@@ -157,7 +157,16 @@ pub fn Production.by_scene(self, day: Date) -> List<Figures> {
         })
     }
 
+    spec before = totals
     add_shares(edit totals, rental.serves, rental.shares(@scenes, day))
+
+    // Each scene gains what its pages are worth of its share. Saying so keeps the proof quick.
+    prove every at, scene in @scenes {
+      share = rental.budget_for(@scenes, at)
+      totals[at].budget == before[at].budget + scene.worth(scene.pages, share)
+        and totals[at].planned == before[at].planned + scene.worth(scene.due_by(day), share)
+        and totals[at].earned == before[at].earned + scene.worth(scene.done_by(day), share)
+    }
   }
 
   totals
