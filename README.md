@@ -85,53 +85,66 @@ A row for an omitted scene in filmed.csv is refused, even a reshoot, and so is o
   to be made up also costs an average day's budget.
 
 ## What's proved
-The proofs start from the records once they've been read, and end at the figures that are handed to
-the drawing: each scene's, today's totals and every point of the curves.
+The proofs cover the money: today's totals, every point of the curves, and each scene's budget,
+planned, earned and real cost. They start once the files have been read, and end before anything is
+drawn or printed. Two things that you'll rely on are only tested:
 
-- **Nothing counts twice.** What's booked is the invoices that have no order, plus each open order's
-  amount or its invoices, whichever is more, plus the invoices of the other orders. An order is open
-  from its date until the day it's closed. What's on order is what's booked less all the invoices,
-  and the real cost is what's booked plus what rentals with days have accrued. An invoice within its
-  open order changes neither what's booked nor what a scene has overspent of its own budget. That it
-  leaves what's accrued and the forecasts alone, unless it gives days, is only tested.
-- **A scene never earns more than its budget.** It earns the part of its own budget, and of each of
-  its shares, that its filmed pages are of its length, rounded down. The plan is valued likewise.
-- **A reshoot earns nothing,** wherever it's logged, and no reshoot, order or invoice changes what
-  any scene has planned or earned. That they leave the gap in days alone, and that a reshoot never
-  lowers the film's real cost or overspend, are only tested.
-- **A deposit isn't overspending.** If a scene's only cost is a deposit within its budget, no
-  filming puts it over that budget. Cost beyond a scene's own budget always shows, and once the
-  scene is finished, what it has overspent of that budget is exactly its cost less the budget. Its
-  shares of the rentals are added to this, and may be over or under.
-- **Rentals are divided to the cent.** The shares of budget and of cost add up exactly, and each
-  amount that's divided is less than a cent from its exact part, by the rule in NOTES.md. A scene
-  pays nothing for a rental that doesn't serve it. Which scene gets an odd cent is only tested.
-- **Unbilled days aren't a saving.** A rental with days has the days used and billed, the real cost
-  and the overspend that NOTES.md gives. While it has pages left, its overspend is at least what
-  invoices with days charge above the worth of the days billed, less any net credit without days.
+- **The days behind and the wrap date.** That includes that no reshoot, invoice or closing date
+  changes them on a given date, and that omitting a scene does to them what deleting it would.
+- **Each scene's overspend and committed ahead, as its row gives them.** The parts are proved, for
+  its own budget and for each rental, and so is the film's total. Adding them up into the right row
+  isn't, beyond what's said below of scenes that haven't begun or are omitted.
+
+These rules are proved:
+
+- **Nothing counts twice.** An open order counts at its amount or its invoices, whichever is more.
+  Before its date, and from the day it's closed, only its invoices count. Real cost is that, plus
+  the invoices that name no order, plus what rentals with days have accrued. So an invoice that
+  leaves out its order is counted on top of it. One within its open order changes neither the total
+  that's invoiced or on order, nor what a scene has overspent of its own budget. That it leaves
+  what's accrued and the forecasts alone, unless it gives days, is only tested.
+- **A scene never earns more than its budget.** It earns its own budget, and its share of each
+  rental, in proportion to the pages filmed, rounded down. The plan is valued by the pages due.
+- **A reshoot earns nothing.** No reshoot, order or invoice changes what any scene has planned or
+  earned. That a reshoot never lowers the film's real cost or overspend is only tested.
+- **A deposit isn't overspending.** If a scene's only cost is a deposit within its own budget, no
+  filming puts it over that budget. Cost beyond that budget always counts as overspending. Once the
+  scene is finished, its overspend is exactly its cost less that budget. Its shares of the rentals
+  are added to this, and may be over or under.
+- **Rentals are divided to the cent.** The shares of budget and of cost add up exactly, and a scene
+  pays nothing for a rental that doesn't serve it. A share of the budget is less than a cent from
+  exact. So is each of the three parts of a share of the cost, which NOTES.md describes. Which scene
+  gets an odd cent is only tested.
+- **On a rental with days, unbilled days aren't a saving.** Its days used and billed, real cost and
+  overspend are as NOTES.md gives them. While it has pages left to film, its overspend is at least
+  what invoices with days charge above the budget's rate, less any net credit without days. Scenes
+  and other rentals have no such rule, so a bill that's late, with no order, can read as a saving.
 - **An invoice replaces its accrual.** Once a rental's scenes are finished and every day used is
-  billed, nothing is accrued. An invoice with no order that bills accrued days at their worth, and
-  that no advance or order covers, changes neither the real cost nor the overspend, unless more days
-  had been credited than billed. That the same goes for one within an order is only tested.
-- **Postponing isn't a saving,** with rentals included. A scene that hasn't begun shows a saving
-  only if it, or a rental that serves it, has a net refund. It's over budget only if one of those
-  has cost more than its whole budget, or is a rental with days that's billed above its rate and has
-  earned nothing. What the film has overspent doesn't depend on the schedule. Filming fewer pages
-  with the same orders and invoices never adds to the savings on scenes and rentals, unless a rental
-  with days is used on fewer. It can hide an overrun that's still within a scene's budget. None of
-  this covers the second and third forecasts, which assume that a postponed scene will run as the
-  others have.
-- **An omitted scene is never behind, and has no budget to save.** It plans and earns nothing, and
-  all of its own cost is overspending. It shows a saving only if it, or a rental that serves it, has
-  a net refund. The film counts as all filmed just when its other scenes are. Taking its budget, its
-  schedule and its place in the rentals away is part of reading the files, and is only tested. So is
-  that it leaves the days behind as they'd be without it.
-- **A closing date doesn't set the report's date while pages are left.** Until then, the default is
+  billed, nothing is accrued. An invoice with no order that bills accrued days at the budget's rate
+  changes neither real cost nor overspend. That assumes that no advance or order covers those days,
+  and that no more days had been credited than billed. The same for an invoice within an order is
+  only tested.
+- **Postponing isn't a saving.** What the film has overspent doesn't depend on the schedule.
+  - A scene that hasn't begun shows a saving only if it, or a rental that serves it, was refunded
+    more than it cost.
+  - It's over budget only if it or such a rental has cost more than its whole budget, or if a rental
+    with days is billed above its rate before any of it is earned.
+  - With the same orders and invoices, filming fewer pages never adds to the savings on scenes and
+    rentals, unless a rental with days is used on fewer days.
+  - But it can hide an overrun that's still within a scene's budget, and so turn a film that's over
+    budget into one that's under. It can also lower the second and third forecasts, which assume
+    that a postponed scene will run as the others have.
+- **An omitted scene plans and earns nothing,** and all of its own cost is overspending. Like any
+  scene that hasn't begun, it shows a saving only from a refund. The film counts as all filmed just
+  when its other scenes are. Taking away its budget, its schedule and its place in the rentals is
+  part of reading the files, and is only tested. Its share of a rental goes to the scenes that
+  remain, and can read as a saving there.
+- **A closing date doesn't set the report's date while pages are left to film.** The default is then
   the latest day on which anything was filmed, ordered or invoiced, if there is one. That closing
-  dates leave the days behind alone, and that they count after the wrap, are only tested.
-- **No forecast is below the real cost so far.** The first is the budget plus what's overspent, and
-  the third adds to the second only when there are days behind. The sizes of the second and third
-  are only tested.
+  dates count after the wrap is only tested.
+- **No forecast is below the real cost so far.** The first is the budget plus what's overspent. The
+  third is never below the second, and is above it only when there are days behind. The sizes of the
+  second and third are only tested.
 
 ## What's only tested
 - These are compared with an independent model, on generated productions of three scenes, of which
