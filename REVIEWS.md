@@ -53,3 +53,69 @@ Each of these follows the written rules, but could mislead a reader. The likelie
     last day, a film reads "On schedule" if the other scenes have a budget of 0 and no rentals.
 11. **An omitted scene's cells still have to be readable.** `cut` for its date in schedule.csv is
     refused, though the ticket counts that row as deleted. So is 0 for its pages in scenes.csv.
+
+## 2027-01-09, at 532fdbb: one bug, in the likely wrap and the days to make up
+
+### Bug: the likely wrap doesn't give the remaining scenes their scheduled time
+NOTES.md says "The likely wrap gives the remaining work its scheduled time. The days to make up are
+never more than the days of work that remain." Both fail when scenes of unequal budgets are filmed
+out of order, which is the case that SPEC.md is about.
+
+**Input.** Ten scenes, 1 to 10, of four pages each. One is scheduled on each weekday from 2026-10-05
+to 2026-10-16, in order. One has a budget of 90000, and the others 10000. There are no rentals or
+orders. Each scene that's filmed is filmed whole, and invoiced at its budget that day.
+
+| Case | The right answer | The chart says |
+|-|-|-|
+| Scene 10 is the costly one. It's filmed on 5 October, and nothing else is. | Nine scenes remain, and the schedule gives them nine days. The wrap is 16 October. | "Likely wrap 6 Oct", the next day, with "4 of 40 pages filmed". |
+| Scene 1 is the costly one, and is postponed. Scenes 2 to 10 are filmed on the first nine days, to 15 October. | One scene remains, and the schedule gives it one day. The wrap is 16 October. At most one day is to be made up, so the top forecast is at most $198,000. | "Likely wrap 28 Oct", and "$324,000 with 8.0 days to make up". Film the scene on the 16th, and it's "On schedule", at $180,000. |
+| example/, as it is. | What remains has 11.3 scheduled days, so the wrap is 10 November. | "Likely wrap 16 Nov". |
+
+The days behind are as README.md defines them, and aren't part of this. The program's answers do fit
+another reading, in which the "remaining work" is just a sum of money, given the time that the end
+of the plan takes to spend it. The test "swapping a costly scene for a cheap one…" expects such a
+wrap. But no document gives that rule, and a wrap tomorrow with 36 of 40 pages left would mislead.
+
+### What was tried
+All of it was run on the built program. The last review compared the table of scenes with a model,
+so this one looked at the chart, the calendar and the other tables.
+- 5,000 random films of up to 14 scenes, across a new year, on default and chosen dates. The days
+  behind and the range of final costs matched a new model, and so did the wrap, on the reading by
+  money. The chart's two lists added up, its lines stayed in the picture, and each rental's row
+  balanced. An earlier row of the table of days equaled that date's own report. Shuffling the
+  schedule, filming, orders and invoices didn't change a byte of the chart.
+- Charts seen in a browser: before the shoot, far ahead, months late, and with Arabic text.
+- Line numbers after blank rows and cells of two lines, unseen characters in headings, odd lengths,
+  16-digit amounts, and dates in the years 0, 26 and 9999.
+- A named pipe as input, a full disk, twelve runs with one `--out`, a refused run over an old
+  chart, and the program's own tables fed back to it.
+
+### For the owner to decide
+These are beside the eleven above. The likeliest to hurt is first.
+
+1. **Crew days that are already spent read as "committed ahead".** A $100,000 crew is budgeted for
+   ten days and ten equal scenes. Eight days are used and billed at the rate, and only two scenes
+   are filmed. That's "On budget", with $60,000 committed ahead, though it can buy no more pages.
+   Only the top forecast allows for the days that the crew will need.
+2. **An added scene does set the forecast's rate, if there's a rental for `all`.** NOTES.md gives it
+   as one that has no part in the rate, but it earns its share of that rental. Add 1/8 page with a
+   budget of 0 and a $50,000 invoice to the example. Filming it takes the rate from 16.3% to 28.6%
+   over, and adds $66,741 to the middle forecast.
+3. **A saving of $1 removes the warning about postponed work.** A $1,000 scene is filmed for $999,
+   and a $90,000 one is overdue. Real cost is $90,001 below the plan, and the line that says this
+   isn't a saving is left out. The days behind still show.
+4. **Two slips in a file change the money, with nothing on standard error.** In the example, type
+   a ditto mark (`"`) for the vendor of invoices 2003 and 2004. That's valid CSV for one row, so
+   $9,460.02 is lost. Blank the heading `closed` in orders.csv, and $1,900 more is overspent. Should
+   a line break in a vendor, or a filled column with no heading, be named?
+5. **A far-off closing date that means "still open" releases the order at the wrap.** A finished
+   $1,000 film has an unbilled $1,500 order that closes on 9999-12-31. The report is as of that
+   day, and reads "$1,000 under budget", with the warning about missing costs.
+6. **One odd cent can cost a day.** Three equal scenes share a $100 rental, and the second is filmed
+   in place of the first. That's $0.01 and 0.1 days behind, and the likely wrap is a day late.
+7. **One Saturday in the schedule makes every Saturday after its end a shooting day.** Move scene 2
+   of the example to 10 October. As of 30 November it's 35.5 days behind, not 31.5.
+8. **An input file can't be a link to another folder,** as a shared scenes.csv might be. It's
+   refused as "access is denied", after advice on editing package.stet. README.md doesn't say so.
+9. **Long titles in capitals run under their bars** in the lists, as with
+   `INT. HARBOUR WAREHOUSE MEN'S ROOM - DAY`. Only the last few letters are hidden.
