@@ -24,6 +24,9 @@ expect_exit 0 "$PROGRAM" "$example" --title "The Salt Road" -o chart.svg
 expect_text chart.svg '5.5 shooting days behind'
 expect_text chart.svg '$66,385.60 over budget'
 expect_text chart.svg ' accrued<'
+expect_text chart.svg 'Likely wrap 10 Nov'
+expect_text chart.svg 'with 1.3 days to make up'
+expect_text chart.svg '$1,084,886 to $1,226,508'
 
 expect_exit 0 "$PROGRAM" "$example" --format scenes -o scenes.csv
 expect_text scenes.csv 'Storm at sea'
