@@ -1,4 +1,4 @@
-import ./model { Account, Day, World, shown }
+import ./model { Account, Cents, Day, World, shown }
 import ./picture
 import ./samples { march, postponed_storm }
 
@@ -56,6 +56,25 @@ test "the three cards give the model's findings" (world: World, today: Day) {
   rounded_up = costs.map(cents => shown(cents + (-cents).floor_mod(100)))
   expect headlines[2]
     == if costs[0] == costs[2] { shown(costs[0]) } else { "{rounded_up[0]} to {rounded_up[2]}" }
+}
+
+// Returns what the chart says of the time that's left.
+fn outlook(world: World, today: Int) -> List<Text> {
+  labels = picture.read(draw(world.report(today))).shapes.map(shape => "{shape.words()}")
+  labels.filter(words => words.lower_ascii().contains("wrap") or words.ends_with("to make up"))
+}
+
+test "no budget or cost changes the likely wrap or the days to make up" (
+  world: World,
+  today: Day,
+  budgets: [Cents; 5],
+) {
+  var other = copy world
+  for at in 0..3 { other.scenes[at].budget = budgets[at] }
+  for at in 0..2 { other.rentals[at].budget = budgets[at + 3] }
+  for edit order in other.orders { order.amount = 0 }
+  other.entries.retain(entry => entry is :filmed(_, _, _) | :reshot(_, _, _))
+  expect outlook(other, today) == outlook(world, today)
 }
 
 test "the chart warns just when filmed work seems free" (world: World, today: Day, left: Account) {

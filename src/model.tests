@@ -456,8 +456,32 @@ pub fn World.is_shooting_day(self, day: Int, today: Int) -> Bool {
   day % 7 != 6 and day % 7 != 0
 }
 
-// `done` and `behind` are in tenths of a shooting day.
-pub data Progress { elapsed: Int, done: Int, behind: Int, wrap: Int, is_wrapped: Bool }
+// Returns the work left, in tenths of a day. It lists the day of each eighth of a page, and strikes
+// out each scene's earliest as they're filmed.
+fn World.work_left(self, today: Int) -> Int {
+  var scheduled = List<Int>(), unfilmed = List<Int>()
+  for at in @remaining(scene_numbers) {
+    slots = [@scenes[at].first, @scenes[at].second]
+    days = slots.flat_map(((day, length)) => List.filled(length, Int(day))).sorted()
+    scheduled.extend(days)
+    unfilmed.extend(days[@eighths_filmed(at, today)..])
+  }
+
+  // A day is cut into so many ticks that every eighth takes a whole number of them.
+  var ticks = 1
+  for day in @due_days() { ticks *= scheduled.count(each => each == day) }
+  (10 * unfilmed.sum(day => ticks / scheduled.count(each => each == day))).ceil_div(ticks)
+}
+
+// `done`, `behind` and `to_make_up` are in tenths of a shooting day.
+pub data Progress {
+  elapsed: Int,
+  done: Int,
+  behind: Int,
+  to_make_up: Int,
+  wrap: Int,
+  is_wrapped: Bool,
+}
 
 pub fn World.progress(self, today: Int) -> Progress {
   var elapsed = 0, wrapped_on: Int? = none
@@ -486,7 +510,7 @@ pub fn World.progress(self, today: Int) -> Progress {
     while plan[done] < earned { done += 1 }
   }
 
-  var wrap = today, tenths_left = max(plan.size - 1 - done, 1)
+  var wrap = today, tenths_left = @work_left(today)
   while tenths_left > 0 {
     wrap += 1
     if @is_shooting_day(wrap, today) { tenths_left -= 10 }
@@ -496,6 +520,7 @@ pub fn World.progress(self, today: Int) -> Progress {
     elapsed,
     done,
     behind: elapsed * 10 - done,
+    to_make_up: max(@work_left(today) - 10 * @due_days().count(day => day > today), 0),
     wrap: wrapped_on else wrap,
     is_wrapped: wrapped_on is not none,
   }
@@ -513,8 +538,6 @@ pub fn World.final_costs(self, today: Int) -> List<Int> {
   used = begun.earned + begun.overspend
   at_rate = now.cost + if used > 0 { nearest(rest * used, begun.earned) } else { rest }
 
-  progress = @progress(today)
-  tenths = @due_days().size * 10
-  to_make_up = max(min(progress.behind, tenths - progress.done), 0)
-  [now.cost + rest, at_rate, at_rate + nearest(now.budget * to_make_up, tenths)]
+  delay = nearest(now.budget * @progress(today).to_make_up, @due_days().size * 10)
+  [now.cost + rest, at_rate, at_rate + delay]
 }

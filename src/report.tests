@@ -33,6 +33,7 @@ test "the days behind and the wrap date match the model" (world: World, today: D
   expect pace.scheduled == world.due_days().size and pace.elapsed == wanted.elapsed
   expect (pace.done.units, pace.days_behind().units) == (wanted.done, wanted.behind)
   expect (pace.wrap, pace.is_wrapped) == (march(wanted.wrap), wanted.is_wrapped)
+  expect pace.days_to_make_up().units == wanted.to_make_up
 }
 
 test "the final costs match the model" (world: World, today: Day) {
