@@ -30,6 +30,7 @@
     and every day used is billed, nothing is accrued.
 13. An omitted scene never counts as delay, and its own budget never reads as a saving.
 14. With no scene omitted, the `omitted` column changes no figure.
+15. On a given date, no budget or cost changes the likely wrap or the days to make up.
 
 ## Other rules
 - Part of a scene earns in proportion to its pages, rounded down to the cent. Pages logged beyond
@@ -89,8 +90,10 @@
 - Shooting days are those of the original schedule. After its end they go on, except on weekdays
   that it passed over and on a weekend it didn't use, unless something other than a reshoot was
   filmed that day. Other days are shaded. The count stops when the last page is filmed.
-- The gap in days is rounded away from zero, to a tenth. The likely wrap gives the remaining work
-  its scheduled time. The days to make up are never more than the days of work that remain.
+- The gap in days is rounded away from zero, to a tenth.
+- For the work left, each scheduled day is shared equally among its pages, and a scene's filmed
+  pages use up its earliest-dated rows first. The unfilmed shares are added exactly, and the sum is
+  rounded up to a tenth of a day. The likely wrap rounds that up to whole shooting days.
 - Until the scenes begun have both earned and cost something, the middle forecast equals the first.
   A scene that has earned nothing, such as an added one with no budget, has no part in its rate.
   A range's figures are rounded up to whole units of currency.

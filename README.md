@@ -80,6 +80,10 @@ A row for an omitted scene in filmed.csv is refused, even a reshoot, and so is o
   of its first page. Credit notes count in that sum, and a sum below zero is no deposit. A reshoot
   isn't a first page.
 - **Days behind** is how many shooting days ago the plan had reached the value that's now filmed.
+- The **likely wrap** goes by pages, and not by value. The **work left** is the time that the
+  schedule gave to the pages that aren't filmed, and the wrap is that many shooting days after the
+  report's date. The **days to make up** are the work left less the scheduled days still to come, if
+  that's above 0. So a film may be behind with none to make up, or ahead with some.
 - **Final cost** has three cases for the budget that's neither earned nor committed. It costs what
   was budgeted; it runs over or under as the scenes begun so far have; or it does that, and each day
   to be made up also costs an average day's budget.
@@ -89,8 +93,9 @@ The proofs cover the money: today's totals, every point of the curves, and each 
 planned, earned and real cost. They start once the files have been read, and end before anything is
 drawn or printed. Two things that you'll rely on are only tested:
 
-- **The days behind and the wrap date.** That includes that no reshoot, invoice or closing date
-  changes them on a given date, and that omitting a scene does to them what deleting it would.
+- **The days behind, the work left and the wrap date.** That includes that on a given date no
+  reshoot, invoice or closing date changes them, that no budget changes the wrap or the days to make
+  up, and that omitting a scene does to them what deleting it would.
 - **Each scene's overspend and committed ahead, as its row gives them.** The parts are proved, for
   its own budget and for each rental, and so is the film's total. Adding them up into the right row
   isn't, beyond what's said below of scenes that haven't begun or are omitted.
@@ -143,13 +148,13 @@ These rules are proved:
   the latest day on which anything was filmed, ordered or invoiced, if there is one. That closing
   dates count after the wrap is only tested.
 - **No forecast is below the real cost so far.** The first is the budget plus what's overspent. The
-  third is never below the second, and is above it only when there are days behind. The sizes of the
-  second and third are only tested.
+  third is never below the second, and is above it only when there are days to make up, which are
+  never more than the work left. The sizes of the second and third are only tested.
 
 ## What's only tested
 - These are compared with an independent model, on generated productions of three scenes, of which
   up to two are omitted: all the figures above, the days that the curves have points for, the days
-  behind, the wrap date, the three forecasts and the table of rentals.
+  behind and to make up, the wrap date, the three forecasts and the table of rentals.
 - The finished SVG is read back by its own axes and legend, and compared with the same model: the
   curves, the band, the fan, the brackets, the marked days, the headline figures, the legend's
   totals, what's omitted and the warning about missing costs.

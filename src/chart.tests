@@ -11,7 +11,7 @@ test "the chart states its findings and today's totals" {
       ">Planned: $6,000<",
       ">Filmed, at budget: $2,000<",
       ">Real cost: $2,800<",
-      ">Likely wrap 5 Mar<",
+      ">Likely wrap 4 Mar<",
       ">Reshoot<",
     )
   )
@@ -61,7 +61,7 @@ test "the three cards give the model's findings" (world: World, today: Day) {
 // Returns what the chart says of the time that's left.
 fn outlook(world: World, today: Int) -> List<Text> {
   labels = picture.read(draw(world.report(today))).shapes.map(shape => "{shape.words()}")
-  labels.filter(words => words.lower_ascii().contains("wrap") or words.ends_with("to make up"))
+  labels.filter(words => ["Likely wrap", "Wrapped", "to make up"].any(key => words.contains(key)))
 }
 
 test "no budget or cost changes the likely wrap or the days to make up" (

@@ -52,7 +52,7 @@ fn endings(report: Report) -> List<Ending> {
     cases.push((forecast.at_rate, "if the rest runs {percent.to_fixed(1)}% {way}"))
   }
 
-  if forecast.with_delay != forecast.at_rate {
+  if report.pace.days_to_make_up() > 0 {
     cases.push((forecast.with_delay, "with {report.pace.days_to_make_up()} days to make up"))
   }
 

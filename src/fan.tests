@@ -8,13 +8,13 @@ fn named(made: Report) -> List<Text> {
 }
 
 test "the fan runs from today's real cost to each final cost at the wrap" {
-  made = report.of(postponed_storm(), march(2))
+  made = report.of(postponed_storm(), march(3))
   scale = frame.around(made, area)
   edges = lines(made, scale)
-  expect edges.all(edge => edge[0] == Spot { x: 200.0, y: scale.y(2800) } and edge[1].x == 500.0)
-  expect edges.map(edge => edge[1].y) == [scale.y(8300), scale.y(9125), scale.y(10725)]
+  expect edges.all(edge => edge[0] == Spot { x: 300.0, y: scale.y(2800) } and edge[1].x == 500.0)
+  expect edges.map(edge => edge[1].y) == [scale.y(8300), scale.y(9125), scale.y(11125)]
   expect named(made) == [
-    "$10,725 with 0.8 days to make up",
+    "$11,125 with 1.0 days to make up",
     "$9,125 if the rest runs 15.0% over",
     "$8,300 if the rest is on budget",
     "$8,000 budget",

@@ -43,12 +43,12 @@ pub fn of(now: Figures, rate: Rate?, pace: Pace) -> Forecast {
   // Postponed work stays in the forecast, so only a true saving brings this case under budget.
   claim if succeeds { result.on_budget == now.budget + now.excess() }
 
-  // Only days behind are charged as delay, and being ahead is never counted as a saving.
+  // Only days to make up are charged as delay, and being ahead is never counted as a saving.
   claim if succeeds { result.at_rate <= result.with_delay }
-  claim if succeeds and pace.done.units >= pace.elapsed * 10 { result.with_delay == result.at_rate }
+  claim if succeeds and pace.days_to_make_up() == 0 { result.with_delay == result.at_rate }
 
   // It's refused only for a rate or a delay that takes it beyond what can be counted.
-  claim if rate is none and pace.done.units >= pace.elapsed * 10 {
+  claim if rate is none and pace.days_to_make_up() == 0 {
     succeeds == ((now.budget + now.excess()).units <= Int.max_value())
   }
 

@@ -10,7 +10,15 @@ fn scene(budget: Allowance, earned: Allowance, cost: Money, ahead: Money = 0) ->
 
 // Returns the three cases for a ten-day shoot that's five days in.
 fn cases(scenes: [Figures], days_done: Days) -> Text {
-  pace = Pace { scheduled: 10, elapsed: 5, done: days_done, wrap: march(12), is_wrapped: false }
+  pace = Pace {
+    scheduled: 10,
+    elapsed: 5,
+    done: days_done,
+    work_left: 10 - days_done,
+    wrap: march(12),
+    is_wrapped: false,
+  }
+
   forecast = of(figures.total(scenes), rate_of(scenes), pace)
   "{forecast.on_budget} {forecast.at_rate} {forecast.with_delay}"
 }
@@ -24,7 +32,7 @@ test "overspending carries on at its rate, but not on what's already committed" 
   expect cases([scene(500, 500, 600), scene(500, 0, 400, 400)], 5) == "1100.00 1120.00 1120.00"
 }
 
-test "days behind raise the top of the range, and days ahead change nothing" {
+test "days to make up raise the top of the range, and days to spare change nothing" {
   expect cases([scene(300, 300, 300), scene(700, 0, 0)], 3) == "1000.00 1000.00 1200.00"
   expect cases([scene(700, 700, 700), scene(300, 0, 0)], 7) == "1000.00 1000.00 1000.00"
 }

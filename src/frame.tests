@@ -10,7 +10,7 @@ test "a curve rises during its days and is level between them" {
 }
 
 test "the frame reaches the likely wrap and the highest final cost" {
-  made = report.of(postponed_storm(), march(2))
+  made = report.of(postponed_storm(), march(3))
   frame = around(made, area)
   expect (frame.first, frame.last) == (march(1), march(5))
   expect frame.y(0) == 300.0 and 0.0 < frame.y(made.forecast.high()) < 20.0

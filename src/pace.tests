@@ -28,7 +28,7 @@ test "filming to schedule leaves no gap, on any day" {
 test "swapping a costly scene for a cheap one falls behind, though the pages are on time" {
   pace = pace_on(2, [(100, 1, 1), (1000, 2, later), (250, 3, 2)])
   expect pace.days_behind() == 0.8
-  expect pace.wrap == march(4)
+  expect pace.wrap == march(3) and pace.days_to_make_up() == 0
 }
 
 test "a weekend isn't counted as days behind" {
@@ -60,4 +60,19 @@ test "a scene with no budget still has to be filmed before the wrap" {
   pace = pace_on(3, [(100, 1, 1), (0, 2, later)])
   expect not pace.is_wrapped
   expect pace.days_behind() == 1
+}
+
+// Each day is given as its unfilmed eighths, and all its eighths.
+fn days_in(days: [(Int, Int)]) -> Days {
+  unfilmed_days(days.map(((unfilmed, scheduled)) => Load { scheduled, unfilmed }))
+}
+
+test "the work left is added up exactly, and only then rounded up" {
+  expect days_in([(1, 3), (1, 3), (1, 3)]) == 1
+  expect days_in([(1, 10), (2, 10)]) == 0.3
+  expect days_in([(1, 1), (1, 1 << 62)]) == 1.1
+
+  // No 128-bit number is a multiple of all these days' lengths.
+  lengths = List.filled_by(200, at => at + 2)
+  expect days_in(lengths.map(all => (1, all)) + lengths.map(all => (all - 1, all))) == 200
 }

@@ -8,7 +8,7 @@ fn headlines(production: Production, day: Int) -> List<Text> {
 
 test "a production that looks cheap is shown to be both behind and overspending" {
   expect headlines(postponed_storm(), 2)
-    == ["0.8 shooting days behind", "$300 over budget", "$8,300 to $10,725"]
+    == ["0.8 shooting days behind", "$300 over budget", "$8,300 to $9,125"]
 
   made = report.of(postponed_storm(), march(2))
   expect subtitle(made) == "As of Tue 2 Mar 2027 · shooting day 2 of 4 · 2 of 4 pages filmed"
