@@ -858,3 +858,21 @@ test "a film that reads as ahead may still have days to make up" with scenarios 
   expect drawn.contains("Schedule: 1 shooting day ahead.")
   expect drawn.contains("Final cost: $55,000 to $67,834.")
 }
+
+test "a small receipt doesn't turn off the warning about missing costs" with scenarios {
+  var film = books_of(
+    scenes: "1,8/8,10000.00\n2,8/8,1000.00\n3,16/8,1000.00",
+    schedule: "2026-10-05,1,8/8\n2026-10-05,2,8/8\n2026-10-06,3,16/8",
+    filmed: "2026-10-05,1,8/8,\n2026-10-05,2,8/8,",
+    invoices: "I1,2026-10-05,,1,50.00\nI2,2026-10-05,,2,500.00\nI3,2026-10-05,,Crane,50.00",
+  )
+
+  film.rentals += "Crane,20000.00,1; 2; 3"
+  drawn = chart_of(film)
+  expect drawn.contains("Schedule: On schedule. Spending: $20,400 under budget.")
+  expect drawn.contains("Final cost: $915 to $11,600.") and drawn.contains(">Likely wrap 6 Oct<")
+
+  // Scene 2 has billed exactly half.
+  expect drawn.contains(">1 filmed scene and 1 rental ")
+  expect drawn.contains("so costs may be understated.<")
+}

@@ -27,6 +27,7 @@ expect_text chart.svg ' accrued<'
 expect_text chart.svg 'Likely wrap 10 Nov'
 expect_text chart.svg 'with 1.3 days to make up'
 expect_text chart.svg '$1,084,886 to $1,226,508'
+if grep -F 'understated' chart.svg; then exit 1; fi
 
 expect_exit 0 "$PROGRAM" "$example" --format scenes -o scenes.csv
 expect_text scenes.csv 'Storm at sea'
