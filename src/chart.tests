@@ -77,15 +77,36 @@ test "no budget or cost changes the likely wrap or the days to make up" (
   expect outlook(other, today) == outlook(world, today)
 }
 
-test "the chart warns just when filmed work seems free" (world: World, today: Day, left: Account) {
-  // All but one account are billed, so that a warning about another can't stand in for its own.
+// Returns `world` with the invoices or credit notes that bring an account's costs to `cents`.
+fn with_costs(world: World, today: Day, account: Account, cents: Int) -> World {
   var billed = copy world
-  for account in 0..5 {
-    if account != left { billed.entries.push(:billed(0, Account(account), 1)) }
+  loop {
+    lack = cents - billed.earned_and_booked(account, today).1
+    if lack == 0 { return billed }
+    amount = Cents(min(lack.abs(), 100_000))
+    billed.entries.push(
+      if lack > 0 { :billed(today, account, amount) } else { :refunded(today, account, amount) }
+    )
   }
+}
 
-  for film in [world, billed] {
-    expect draw(film.report(today)).contains("may be understated") == film.has_free_work(today)
+test "the chart warns of just the scenes and rentals that have billed too little" (
+  world: World,
+  today: Day,
+  account: Account,
+) {
+  half = world.earned_and_booked(account, today).0 / 2
+  edges = [0, 1, half - 1, half, half + 1].map(cents => with_costs(world, today, account, cents))
+  for film in edges + [world] {
+    scenes = [0, 1, 2].count(at => film.seems_unbilled(at, today))
+    rentals = [3, 4].count(at => film.seems_unbilled(at, today))
+    shapes = picture.read(draw(film.report(today))).shapes
+    warning = shapes.first_where(shape => shape.words().ends_with("so costs may be understated."))
+    expect (warning is not none) == (scenes + rentals > 0)
+
+    words = warning?.words() else ""
+    expect words.contains("{scenes} filmed scene") == (scenes > 0)
+    expect words.contains("{rentals} rental") == (rentals > 0)
   }
 }
 

@@ -410,20 +410,21 @@ pub fn World.rental_row(self, rental: Int, today: Int) -> Text {
   "{rental + 3},{dollars(@budget(rental + 3))},{cells.join(",")}"
 }
 
-// Returns whether pages have been filmed on any budget that has nothing charged to it. Rentals with
-// days are left out.
-pub fn World.has_free_work(self, today: Int) -> Bool {
-  var budgets = List<(Int, List<Int>)>()
-  for at, scene in @scenes { budgets.push((scene.budget, [at])) }
-  for rental in @rentals { budgets.push((rental.budget, rental.served())) }
-  for account, (budget, scenes) in budgets {
-    (invoiced, on_order, _) = @charges(account, today)
-    is_used = scenes.any(at => @eighths_filmed(at, today) > 0)
-    has_days = account >= 3 and @rentals[account - 3].days is not none
-    if is_used and budget > 0 and invoiced + on_order == 0 and not has_days { return true }
-  }
+// Returns what an account has earned of its own budget, and what's invoiced or on order for it.
+pub fn World.earned_and_booked(self, account: Int, today: Int) -> (Int, Int) {
+  parts = if account < 3 { [@own_part(account, today)] } else { @rental_parts(account - 3, today) }
+  (invoiced, on_order, _) = @charges(account, today)
+  (added(parts).earned, invoiced + on_order)
+}
 
-  false
+// Returns whether the warning about missing costs counts this account.
+pub fn World.seems_unbilled(self, account: Int, today: Int) -> Bool {
+  scenes = if account < 3 { [account] } else { @rentals[account - 3].served() }
+  is_used = scenes.any(at => @eighths_filmed(at, today) > 0)
+  is_watched = if account < 3 { is_used } else { @rentals[account - 3].days is none }
+  (earned, booked) = @earned_and_booked(account, today)
+  is_free = is_used and @budget(account) > 0 and booked == 0
+  is_watched and (is_free or 2 * booked < earned)
 }
 
 pub fn World.by_scene(self, today: Int) -> List<Standing> {

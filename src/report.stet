@@ -59,6 +59,22 @@ pub fn of(production: Production, as_of: Date, title: Str = "", currency: Str = 
     production.booked(as_of) <= production.real_cost(as_of) <= result.forecast.low()
   }
 
+  // With no warning about missing costs, no filmed scene has saved more than half of what it has
+  // earned of its own budget, and nor has a rental without days.
+  claim if succeeds and result.unbilled_scenes == 0 {
+    every scene in production.scenes {
+      done = scene.done_by(as_of)
+      done == 0 or -2 * scene.overspent(as_of).units <= scene.worth(done, scene.budget).units
+    }
+  }
+
+  claim if succeeds and result.unbilled_rentals == 0 {
+    every rental in production.rentals {
+      saved = -rental.overspent(production.scenes, as_of)
+      rental.days is not none or 2 * saved.units <= rental.earned(production.scenes, as_of).units
+    }
+  }
+
   history = curves.of(production, as_of)
   days = calendar.of(production, as_of)
   progress = pace.of(production, history, days)
