@@ -98,8 +98,9 @@
   A scene that has earned nothing, such as an added one with no budget, has no part in its rate.
   A range's figures are rounded up to whole units of currency.
 - If nothing has been filmed, ordered or invoiced, the default date is the eve of the shoot.
-- The chart warns when a scene that has begun, or a rental without days that serves one, has a
-  budget but no cost of its own yet.
+- The warning about missing costs also counts a begun scene, or a rental without days that serves
+  one, that has a budget and no cost, even if it hasn't earned a cent yet. A net refund is less than
+  half of nothing, so it counts on a begun scene with no budget, and on a rental that isn't in use.
 - Ignored headings are given in the file's order, as written but trimmed. Blank ones are left out,
   and so is one that matches an earlier one. A line break or a terminal's code in one is escaped, as
   in `\x0a`. They're named before the output is written, so also when it can't be.

@@ -87,6 +87,9 @@ A row for an omitted scene in filmed.csv is refused, even a reshoot, and so is o
 - **Final cost** has three cases for the budget that's neither earned nor committed. It costs what
   was budgeted; it runs over or under as the scenes begun so far have; or it does that, and each day
   to be made up also costs an average day's budget.
+- The chart warns that **costs may be understated** when a begun scene, or a rental without days,
+  has invoices and orders of its own for less than half of what it has earned of its own budget.
+  Exactly half doesn't count. A smaller shortfall gets no warning, and can still read as a saving.
 
 ## What's proved
 The proofs cover the money: today's totals, every point of the curves, and each scene's budget,
@@ -124,6 +127,9 @@ These rules are proved:
   overspend are as NOTES.md gives them. While it has pages left to film, its overspend is at least
   what invoices with days charge above the budget's rate, less any net credit without days. Scenes
   and other rentals have no such rule, so a bill that's late, with no order, can read as a saving.
+- **A large shortfall is counted for the warning.** If no scene is counted, no begun scene has saved
+  more than half of what it has earned of its own budget. The same goes for rentals without days.
+  That the counts are exact, and that the chart shows them, is only tested.
 - **An invoice replaces its accrual.** Once a rental's scenes are finished and every day used is
   billed, nothing is accrued. An invoice with no order that bills accrued days at the budget's rate
   changes neither real cost nor overspend. That assumes that no advance or order covers those days,

@@ -7,6 +7,7 @@ import ./forecast { Forecast }
 import ./money { Money }
 import ./pace { Pace }
 import ./production { Production }
+import ./underbilled
 
 pub data Report {
   title: Text,
@@ -22,9 +23,8 @@ pub data Report {
   scenes: List<SceneLine>,
   omitted: Omitted,
   reshoot_dates: List<Date>,
-  unbilled_scenes: Size,  // Those that have begun and have a budget, but no cost of their own yet.
-  // Those without days that serve a scene that has begun, and have a budget but no cost.
-  unbilled_rentals: Size,
+  underbilled_scenes: Size,
+  underbilled_rentals: Size,
 }
 
 pub data SceneLine { name: Text, title: Text, pages: Int, pages_filmed: Int, figures: Figures }
@@ -61,18 +61,12 @@ pub fn of(production: Production, as_of: Date, title: Str = "", currency: Str = 
 
   // With no warning about missing costs, no filmed scene has saved more than half of what it has
   // earned of its own budget, and nor has a rental without days.
-  claim if succeeds and result.unbilled_scenes == 0 {
-    every scene in production.scenes {
-      done = scene.done_by(as_of)
-      done == 0 or -2 * scene.overspent(as_of).units <= scene.worth(done, scene.budget).units
-    }
+  claim if succeeds and result.underbilled_scenes == 0 {
+    underbilled.scenes_save_at_most_half(production, as_of)
   }
 
-  claim if succeeds and result.unbilled_rentals == 0 {
-    every rental in production.rentals {
-      saved = -rental.overspent(production.scenes, as_of)
-      rental.days is not none or 2 * saved.units <= rental.earned(production.scenes, as_of).units
-    }
+  claim if succeeds and result.underbilled_rentals == 0 {
+    underbilled.rentals_save_at_most_half(production, as_of)
   }
 
   history = curves.of(production, as_of)
@@ -114,13 +108,8 @@ pub fn of(production: Production, as_of: Date, title: Str = "", currency: Str = 
       rental_budgets: production.rentals.sum(rental => rental.omitted_budget),
     },
     reshoot_dates: reshoots.keys().sorted(),
-    unbilled_scenes: production.scenes.count(scene => {
-      scene.pages_filmed(as_of) > 0 and scene.budget > 0 and scene.costs.cost(as_of) == 0
-    }),
-    unbilled_rentals: production.rentals.count(rental => {
-      is_in_use = rental.serves.any(at => production.scenes[at].pages_filmed(as_of) > 0)
-      rental.days is none and is_in_use and rental.budget > 0 and rental.costs.cost(as_of) == 0
-    }),
+    underbilled_scenes: underbilled.count_scenes(production, as_of),
+    underbilled_rentals: underbilled.count_rentals(production, as_of),
   }
 }
 

@@ -109,19 +109,18 @@ pub fn cautions(report: Report) -> List<Text> {
 }
 
 fn missing_paperwork(report: Report) -> Text? {
-  (scenes, rentals) = (report.unbilled_scenes, report.unbilled_rentals)
+  (scenes, rentals) = (report.underbilled_scenes, report.underbilled_rentals)
   var subjects = List<Text>()
   if scenes > 0 {
     subjects.push(scenes.with_noun("filmed scene", "filmed scenes"))
   }
 
-  if rentals > 0 {
-    subjects.push(rentals.with_noun("rental in use", "rentals in use"))
-  }
+  if rentals > 0 { subjects.push(rentals.with_noun("rental", "rentals")) }
 
   if subjects.is_empty() { return none }
   verb = if scenes + rentals == 1 { "has" } else { "have" }
-  "{subjects.join(" and ")} {verb} no order or invoice yet, so costs may be understated."
+  "{subjects.join(" and ")} {verb} orders and invoices for less than half of the work done, "
+    + "so costs may be understated."
 }
 
 // Explains the comparison that a reader makes first, of real cost with the plan, when it misleads.

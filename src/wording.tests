@@ -48,20 +48,20 @@ test "before the shoot and after the wrap, the final cost is one exact figure" {
     == ["1 shooting day behind", "$200.50 over budget", "$8,200.50"]
 }
 
+const understated =
+  "orders and invoices for less than half of the work done, " + "so costs may be understated."
+
 test "a saving that may only be missing paperwork comes with a warning" {
   unbilled = short_film("2027-03-01,1,1,", "A,2027-03-02,,1,1000")
-  expect cautions(report.of(unbilled, march(1)))
-    == ["1 filmed scene has no order or invoice yet, so costs may be understated."]
+  expect cautions(report.of(unbilled, march(1))) == ["1 filmed scene has {understated}"]
   expect not cautions(report.of(unbilled, march(2))).join(" ").contains("understated")
 }
 
 test "a rental that's in use but isn't billed yet comes with a warning too" {
   film = short_film("2027-03-01,1,1,", "A,2027-03-01,,1,1000", rentals: "Boat,8000,1;2")
   expect headlines(film, 1) == ["On schedule", "$4,000 under budget", "$3,200 to $12,000"]
-  expect cautions(report.of(film, march(1)))
-    == ["1 rental in use has no order or invoice yet, so costs may be understated."]
+  expect cautions(report.of(film, march(1))) == ["1 rental has {understated}"]
 
   both = short_film("2027-03-01,1,1,", "", rentals: "Boat,8000,1;2")
-  expect cautions(report.of(both, march(1)))[0]
-    .starts_with("1 filmed scene and 1 rental in use have")
+  expect cautions(report.of(both, march(1)))[0].starts_with("1 filmed scene and 1 rental have")
 }
