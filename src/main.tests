@@ -834,7 +834,7 @@ test "leaving the costly scene for last doesn't put the wrap back" with scenario
   expect drawn.contains("Schedule: 8 shooting days behind.")
   expect drawn.contains("Final cost: $180,000.") and not drawn.contains("to make up")
   expect drawn.contains(
-    ">Real cost is $80,000 below the plan only because filming is behind. It isn"
+    ">Real cost is $80,000 below the plan only because filming is behind. It isn&#39;t a saving.<"
   )
 }
 
@@ -875,4 +875,23 @@ test "a small receipt doesn't turn off the warning about missing costs" with sce
   // Scene 2 has billed exactly half.
   expect drawn.contains(">1 filmed scene and 1 rental ")
   expect drawn.contains("so costs may be understated.<")
+}
+
+test "saving a dollar doesn't remove the warning about postponed work" with scenarios {
+  drawn = chart_of(
+    books_of(
+      scenes: "1,8/8,1000.00\n2,8/8,90000.00",
+      schedule: "2026-10-05,1,8/8\n2026-10-05,2,8/8",
+      filmed: "2026-10-05,1,8/8,",
+      invoices: "I1,2026-10-05,,1,999.00",
+    )
+  )
+
+  expect drawn.contains("Schedule: 1 shooting day behind.")
+  expect drawn.contains("Final cost: $90,909 to $136,409.")
+  expect drawn.contains(">Likely wrap 6 Oct<") and drawn.contains(">with 0.5 days to make up<")
+  expect drawn.contains(
+    ">Real cost is $90,001 below the plan, but $90,000 of that is only because filming is behind. "
+      + "That part isn&#39;t a saving.<"
+  )
 }
