@@ -1,5 +1,5 @@
 import ./model { Account, Cents, Day, World, shown }
-import ./picture
+import ./picture { Picture, Shape }
 import ./samples { march, postponed_storm }
 
 fn storm_chart(title: Str = "Storm") -> Text { draw(report.of(postponed_storm(), march(2), title)) }
@@ -108,6 +108,52 @@ test "the chart warns of just the scenes and rentals that have billed too little
     expect words.contains("{scenes} filmed scene") == (scenes > 0)
     expect words.contains("{rentals} rental") == (rentals > 0)
   }
+}
+
+// Returns the lines of text between the cards and the legend.
+fn warnings(seen: Picture) -> List<Shape> {
+  seen.shapes.filter(shape => shape.is_a("text") and 176.0 < shape.number("y") < 222.0)
+}
+
+test "whatever real cost is below the plan, beyond what's saved, is put down to delay" (
+  world: World,
+  today: Day,
+  account: Account,
+) {
+  earned = world.earned_and_booked(account, today).0
+  film = with_costs(world, today, account, earned + each(-100, -1, 0, 1))
+  now = film.totals(today)
+  (below, saved) = (now.planned - now.cost, max(-now.overspend, 0))
+  said = warnings(picture.read(draw(film.report(today))))
+    .map(shape => shape.words().replace("&#39;", "'"))
+    .filter(words => words.contains("below the plan"))
+
+  (start, cause) = ("Real cost is {shown(below)} below the plan", "only because filming is behind")
+  if below <= saved {
+    expect said.is_empty()
+  } else if saved == 0 {
+    expect said == ["{start} {cause}. It isn't a saving."]
+  } else {
+    expect said
+      == ["{start}, but {shown(below - saved)} of that is {cause}. That part isn't a saving."]
+  }
+}
+
+test "the warnings fit at full size, clear of the cards, the legend and each other" (
+  world: World,
+  today: Day,
+) {
+  seen = picture.read(draw(world.report(today)))
+  card = seen.shapes[seen.find("SCHEDULE") - 1]
+  var floor = card.number("y") + card.number("height")
+  for line in warnings(seen) {
+    font = Font { size: line.number("font-size"), is_bold: true }
+    expect font.size == 15.0 and line.number("x") + font.width_of(line.words()) < width
+    expect line.number("y") - 0.8 * font.size >= floor
+    floor = line.number("y") + 0.2 * font.size
+  }
+
+  expect floor < seen.swatch("Committed ahead").number("y")
 }
 
 test "the chart counts the omitted scenes, and accounts for all that the budget fell by" (
