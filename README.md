@@ -87,6 +87,8 @@ A row for an omitted scene in filmed.csv is refused, even a reshoot, and so is o
 - **Final cost** has three cases for the budget that's neither earned nor committed. It costs what
   was budgeted; it runs over or under as the scenes begun so far have; or it does that, and each day
   to be made up also costs an average day's budget.
+- When real cost is below the plan by more than the film is under budget, the chart says how much of
+  that gap is only because filming is behind, and **isn't a saving**.
 - The chart warns that **costs may be understated** when a begun scene, or a rental without days,
   has invoices and orders of its own for less than half of what it has earned of its own budget.
   Exactly half doesn't count. A smaller shortfall gets no warning, and can still read as a saving.
@@ -163,7 +165,8 @@ These rules are proved:
   behind and to make up, the wrap date, the three forecasts and the table of rentals.
 - The finished SVG is read back by its own axes and legend, and compared with the same model: the
   curves, the band, the fan, the brackets, the marked days, the headline figures, the legend's
-  totals, what's omitted and the warning about missing costs.
+  totals, what's omitted, and the warnings about missing costs and postponed work, which have to fit
+  together.
 - The lines about ignored columns are checked on generated headings, in every file and format.
 - Examples cover reading the files (which includes matching invoices to orders, and refusing a bad
   record by file and line), the other CSV tables, the lists of scenes, the other wording and where

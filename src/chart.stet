@@ -11,6 +11,7 @@ const width = 1200.0
 const height = 1030.0
 const margin = 36.0
 const reshoot_key_width = 80.0
+const caution_height = 17.0
 const plot_area = Area { left: 92.0, top: 272.0, right: 970.0, bottom: 792.0 }
 const lists_area = Area { left: margin, top: 856.0, right: width - margin, bottom: height }
 
@@ -34,10 +35,12 @@ fn heading(report: Report) -> List<Html> {
     svg.text(margin, 74.0, subtitle, subtitle_font),
   ]
 
-  cautions = wording.cautions(report).join(" ")
-  if not cautions.is_empty() {
-    font = Font { size: 15.0, is_bold: true }.fitting(cautions, width - 2.0 * margin)
-    shapes.push(svg.text(margin, 202.0, cautions, font))
+  // Each has a line, and together they're centered between the cards and the legend.
+  cautions = wording.cautions(report)
+  for at, caution in cautions {
+    font = Font { size: 15.0, is_bold: true }.fitting(caution, width - 2.0 * margin)
+    y = 202.0 + caution_height * (F64(at) - F64(cautions.size - 1) / 2.0)
+    shapes.push(svg.text(margin, y, caution, font))
   }
 
   shapes

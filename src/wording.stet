@@ -126,9 +126,15 @@ fn missing_paperwork(report: Report) -> Text? {
 // Explains the comparison that a reader makes first, of real cost with the plan, when it misleads.
 fn against_plan(report: Report) -> Text? {
   now = report.now
-  if now.cost < now.planned and now.overspend() >= 0 {
-    below = report.show(now.planned - now.cost)
-    return "Real cost is {below} below the plan only because filming is behind. It isn't a saving."
+  (below, saved) = (now.planned - now.cost, max(-now.overspend(), 0))
+  if below > saved {
+    gap = "Real cost is {report.show(below)} below the plan"
+    if saved == 0 {
+      return "{gap} only because filming is behind. It isn't a saving."
+    }
+
+    return "{gap}, but {report.show(below - saved)} of that is only because filming is behind. "
+      + "That part isn't a saving."
   }
 
   if now.cost > now.planned and now.overspend() <= 0 {
