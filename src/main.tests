@@ -895,3 +895,31 @@ test "saving a dollar doesn't remove the warning about postponed work" with scen
       + "That part isn&#39;t a saving.<"
   )
 }
+
+test "omitting the scene after a long break adds no days behind" with scenarios {
+  var film = books_of(
+    scenes: "",
+    schedule: "2026-10-05,1,8/8\n2026-10-06,2,8/8\n2026-10-07,3,8/8\n2026-11-30,4,8/8",
+    filmed: "2026-10-05,1,8/8,\n2026-10-06,2,8/8,",
+    invoices: "I1,2026-10-05,,1,1000.00\nI2,2026-10-06,,2,1000.00",
+  )
+
+  film.scenes = """
+    scene,pages,budget,omitted
+    1,8/8,1000.00,
+    2,8/8,1000.00,
+    3,8/8,1000.00,
+    4,8/8,1000.00,yes
+    """
+
+  drawn = chart_of(film, "--as-of 2026-10-30")
+  expect drawn.contains("Schedule: 1 shooting day behind.")
+  expect drawn.contains("Final cost: $3,000 to $4,000.") and drawn.contains("shooting day 3 of 3")
+  expect drawn.contains(">Likely wrap 30 Nov<") and drawn.contains(">with 1.0 days to make up<")
+}
+
+test "omitting a second scene doesn't bring back the first one's day" with scenarios {
+  var film = books_of("", "2027-03-01,1,\n2027-03-02,2,\n2027-03-03,3,", "", "")
+  film.scenes = "scene,pages,budget,omitted\n1,1,100,\n2,1,100,yes\n3,1,100,{each("no", "yes")}"
+  expect chart_of(film, "--as-of 2027-03-02").contains("Schedule: 1 shooting day behind.")
+}
