@@ -434,14 +434,24 @@ pub fn World.by_scene(self, today: Int) -> List<Standing> {
 
 pub fn World.totals(self, today: Int) -> Standing { added(@by_scene(today)) }
 
-pub fn World.due_days(self) -> List<Int> {
-  scenes = @remaining(scene_numbers).map(at => @scenes[at])
-  days = scenes.flat_map(scene => [scene.first, scene.second].map(slot => Int(slot.0)))
+pub fn World.due_days(self) -> List<Int> { @days_of(@remaining(scene_numbers)) }
+
+fn World.days_of(self, scenes: [Int]) -> List<Int> {
+  days = scenes.flat_map(at => [@scenes[at].first, @scenes[at].second].map(slot => Int(slot.0)))
   Set.of(days).keys().sorted()
 }
 
+// It has to be one whichever of the omitted scenes have their rows in the schedule.
 pub fn World.is_shooting_day(self, day: Int, today: Int) -> Bool {
-  due = @due_days()
+  for put_back in 0..8 {
+    scenes = scene_numbers.filter(at => not @is_omitted(at) or ((put_back >> at) & 1) == 1)
+    if not @would_shoot(@days_of(scenes), day, today) { return false }
+  }
+
+  true
+}
+
+fn World.would_shoot(self, due: [Int], day: Int, today: Int) -> Bool {
   (first, last) = (due[0], due[due.size - 1])
   if day <= last { return due.has(day) }
 
