@@ -1,6 +1,13 @@
 # Notes
 
 ## Open questions
+- When several scenes at the schedule's end are omitted, should their days be shooting days? Say
+  that the last three days are Monday to Wednesday, with a scene each. Omit Tuesday's, and Tuesday
+  is a day off. Omit Wednesday's too, and Tuesday would be a shooting day both with and without the
+  omitted rows, but rule 16 forbids it to become one again. For now rule 16 wins, and it stays a day
+  off. So omitting the whole last week frees only its last day, and the likely wrap may be later
+  than the crew would need. If rule 16 only compares with the film that has no omissions, they'd all
+  be shooting days.
 - What should become of a rental once every scene that it lists is omitted? Its budget has no scene
   to be divided among. For now it's accepted, so that a scene is still struck out in one place. Its
   budget leaves the film's, as the chart says, and whatever it has cost is overspending.
@@ -31,6 +38,7 @@
 13. An omitted scene never counts as delay, and its own budget never reads as a saving.
 14. With no scene omitted, the `omitted` column changes no figure.
 15. On a given date, no budget or cost changes the likely wrap or the days to make up.
+16. Omitting a scene never turns a date into a shooting day.
 
 ## Other rules
 - Part of a scene earns in proportion to its pages, rounded down to the cent. Pages logged beyond
@@ -76,8 +84,10 @@
   - Orders and invoices may still be for it. Its budget is 0, so all that it has cost is
     overspending, even a deposit or an open order, and only a net refund is a saving. It has no part
     in the rate of the middle forecast.
-  - Its rows in schedule.csv count as deleted, so their pages needn't add up. But by rule 7, a date
-    or a length there that can't be understood is refused, as is one in its row of scenes.csv.
+  - A date is a shooting day only if it would be one whichever of the omitted scenes kept their rows
+    in schedule.csv, be that all, some or none.
+  - In all else those rows count as deleted, so their pages needn't add up. But by rule 7, a date or
+    a length there that can't be understood is refused, as is one in its row of scenes.csv.
   - A rental serves only those of its scenes that remain. If none does, its budget is 0, in the
     table of rentals too, and its cost goes by pages to the omitted scenes that it lists.
   - A row for it in filmed.csv is refused even if it's dated after the report.

@@ -57,9 +57,11 @@ row. The other files can stay as they are.
     7,Storm at sea,3 1/8,118000,yes
 
 Whatever the report's date, its budget and pages then leave the film's, and its rows in the schedule
-count as deleted. Each rental is divided among the scenes that remain, and the shoot wraps once
-those are filmed. The line under the chart's title says how many scenes are omitted, and what that
-took off the budget. A rental with no scene left loses its budget too, which that line gives apart.
+count as deleted, except that a day off stays one: omitting a scene never makes a shooting day. So
+leave its rows where they are. Each rental is divided among the scenes that remain, and the shoot
+wraps once those are filmed. The line under the chart's title says how many scenes are omitted, and
+what that took off the budget. A rental with no scene left loses its budget too, which that line
+gives apart.
 
 The scene keeps its row in the table of scenes, with a budget of 0.00. So whatever is invoiced or on
 order for it, or for a rental with no scene left, is overspending. Close an order that's canceled.
@@ -100,7 +102,7 @@ drawn or printed. Two things that you'll rely on are only tested:
 
 - **The days behind, the work left and the wrap date.** That includes that on a given date no
   reshoot, invoice or closing date changes them, that no budget changes the wrap or the days to make
-  up, and that omitting a scene does to them what deleting it would.
+  up, and that omitting a scene never turns a date into a shooting day.
 - **Each scene's overspend and committed ahead, as its row gives them.** The parts are proved, for
   its own budget and for each rental, and so is the film's total. Adding them up into the right row
   isn't, beyond what's said below of scenes that haven't begun or are omitted.

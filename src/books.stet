@@ -113,7 +113,7 @@ fn Books.read_schedule(edit self, text: Str) {
 
     edit scene = @production.scenes[at]
     if scene.is_omitted {
-      _ = sheet.date("date")  // The row counts as deleted, but only if it can be understood.
+      scene.omitted_dates.push(sheet.date("date"))  // Only the calendar looks at these.
       continue
     }
 

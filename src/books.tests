@@ -336,7 +336,7 @@ test "`omitted` takes the values that `reshoot` does, and a no changes nothing" 
 
 test "an omitted scene's rows in the schedule needn't add up, but have to be understood" {
   expect read(with_omitted("yes", "2027-03-09,2A,{each("", "1/8", "99")}"))
-    == read(with_omitted("yes"))
+    == read(with_omitted("yes", "2027-03-09,2A,1"))
   expect refusal(with_omitted("yes", "n/a,2A,1"))
     == `schedule.csv, line 5: "date" should be a date such as 2027-03-01, not "n/a"`
   expect refusal(with_omitted("yes", "2027-03-09,2A,n/a"))

@@ -254,13 +254,17 @@ test "an omitted scene is no delay and no saving, and adds only what it has cost
   world: World,
   today: Day,
   cut: model.SceneRow,
+  is_scheduled: Bool,
   deposit: Cents,
 ) {
   // It comes first, so that it would get any odd cent, and both rentals list it.
   var files = world.files()
   files.scenes =
     files.scenes.replace("omitted\n", "omitted\nCut,{cut.first.1}/8,{cut.budget},yes\n")
-  files.schedule += "{march(cut.first.0)},Cut,\n{march(cut.second.0 + 7)},Cut,{cut.second.1}/8\n"
+  if is_scheduled {
+    files.schedule += "{march(cut.first.0)},Cut,\n{march(cut.second.0 + 7)},Cut,{cut.second.1}/8\n"
+  }
+
   files.rentals = files.rentals.lines()
     .map(row => match row.split(',').list() {
       [name, budget, served, days] if name != "rental" => "{name},{budget},Cut;{served},{days}\n"
@@ -271,8 +275,15 @@ test "an omitted scene is no delay and no saving, and adds only what it has cost
   files.invoices += "Deposit,{march(0)},,Cut,{deposit},\n"
 
   (before, after) = (world.report(today), of(books.read(files).production, march(today)))
-  expect (after.pace, after.calendar) == (before.pace, before.calendar)
   expect after.curves.plan == before.curves.plan
+  expect is_scheduled or (after.pace, after.calendar) == (before.pace, before.calendar)
+
+  // Its rows can only make days off, once the other scenes' have run out.
+  expect Pace { ..after.pace, elapsed: before.pace.elapsed, wrap: before.pace.wrap } == before.pace
+  expect min(before.pace.elapsed, before.pace.scheduled)
+    <= after.pace.elapsed
+    <= before.pace.elapsed
+  expect after.pace.wrap >= before.pace.wrap
 
   (was, spent) = (in_cents(before.now), deposit * 100)
   expect in_cents(after.now)

@@ -15,7 +15,8 @@ pub data Scene {
   filming: List<Filming> = [],
   costs: Ledger = Ledger {},
   is_omitted: Bool = false,
-  omitted_budget: Allowance = 0,  // The own budget that left the plan with it.
+  omitted_budget: Allowance = 0,   // The own budget that left the plan with it.
+  omitted_dates: List<Date> = [],  // The days that it had on the schedule.
 } where not is_omitted or (budget == 0 and schedule.is_empty() and filming.is_empty())
 
 // Pages that the original schedule gives to one day.
