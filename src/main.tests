@@ -923,3 +923,23 @@ test "omitting a second scene doesn't bring back the first one's day" with scena
   film.scenes = "scene,pages,budget,omitted\n1,1,100,\n2,1,100,yes\n3,1,100,{each("no", "yes")}"
   expect chart_of(film, "--as-of 2027-03-02").contains("Schedule: 1 shooting day behind.")
 }
+
+// One scene of $3,000, which is filmed, and this for invoices.csv.
+fn invoiced(invoices: Str) -> books.Files {
+  books.Files { ..books_of("1,8/8,3000.00", "2026-10-05,1,8/8", "2026-10-05,1,8/8,", ""), invoices }
+}
+
+test "two ditto marks can't swallow an invoice" with scenarios {
+  film = invoiced("""
+    invoice,vendor,date,order,for,amount
+    I1,Payroll,2026-10-05,,1,1000.00
+    I2,",2026-10-05,,1,1200.00
+    I3,",2026-10-05,,1,900.00
+    """)
+
+  with_books(film, () => {
+    refused = run_command("film --format scenes")
+    expect refused.exit_code == 1 and refused.stdout == ""
+    expect refused.stderr.starts_with("shootcost: invoices.csv, line 3: ")
+  })
+}
