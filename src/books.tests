@@ -238,6 +238,39 @@ fn with_columns(text: Str, headings: [Str]) -> Text {
   rows.join("\n")
 }
 
+test "two ditto marks in any column of any file are refused, at the first one's line" {
+  (file, column) = (each(checked_columns).0, each(0..8))
+  lines = each((1, 2), (1, 3), (2, 3))
+  ending = each("\n", "\r\n")
+  files = with_changed(file, text => {
+    var marked = with_columns(text, ["notes", ""])
+    for line in [lines.0, lines.1] {
+      marked = with_cells(marked, line, (edit cells) => cells[column % cells.size] = "\"")
+    }
+
+    marked.replace("\n", ending)
+  })
+
+  expect refusal(files).starts_with("{file}, line {lines.0}: a cell has a line break and ")
+}
+
+test "a cell is refused just when it has both a line break and a whole row's commas" {
+  (file, line) = (each(checked_columns).0, each(1, 2, 3))
+  (gap, spare) = (each(" ", "\n", "\r\n", "\r"), each(-1, 0, 1))
+  files = with_changed(
+    file,
+    text => with_cells(with_columns(text, ["notes"]), line, (edit cells) => {
+      cells[0] = "\"{",".repeat(cells.size - 1 + spare)}{gap}\""
+    }),
+  )
+
+  if gap != " " and spare >= 0 {
+    expect refusal(files).starts_with("{file}, line {line}: a cell has a line break and ")
+  } else {
+    expect read(files).production == read(valid()).production
+  }
+}
+
 test "columns that aren't used change nothing, whatever they're called" {
   file = each(checked_columns).0
   headings = [each("", "notes", " Notes", "code"), each("", "notes", " Notes", "code")]
