@@ -44,6 +44,10 @@ refusal.
 Dates are written as 2026-10-05, pages as `2 3/8` or `2.375`, and amounts as `1250.50`, `1,250.50`,
 `-80` or `(80.00)`. `12,50` and `25.000` could be misread, and are refused.
 
+No cell, in any column, may hold both a line break and at least as many commas as separate its file's
+headings. That's how a row looks when two ditto marks (`"`) have swallowed it, so it's refused, by
+the line where its row begins.
+
 On an invoice for a rental with days, 0 days mark an extra, such as overtime, and a blank marks an
 advance. A credit note takes its days back. An amount of 0 with days writes off days that won't be
 charged.

@@ -34,6 +34,7 @@ pub fn Sheet.open(file: Str, text: Str, columns: [Str], optional: [Str] = []) ->
   headings = reader.row.map(cell => unicode.name_key(cell))
   ignored = other_headings(reader.row, columns + optional)
   sheet = Sheet { file, reader, headings, ignored }
+  sheet.refuse_joined_rows()
   for column in columns {
     if sheet.count(column) == 0 { fail sheet.mistake("there's no \"{column}\" column") }
   }
@@ -58,6 +59,15 @@ fn other_headings(row: [Text], used: [Str]) -> List<Text> {
 
 fn Sheet.count(self, column: Str) -> Size { @headings.count(heading => heading == column) }
 
+// Two ditto marks in a column quote all that's between them. That's valid CSV, but loses a row.
+fn Sheet.refuse_joined_rows(self) {
+  for cell in @reader.row {
+    if (cell.has('\n') or cell.has('\r')) and cell.count(",") >= @headings.size - 1 {
+      fail @mistake(`a cell has a line break and a whole row's commas, so look for a stray "`)
+    }
+  }
+}
+
 fn not_csv(file: Str, error: csv.ParseError) -> Mistake {
   Mistake { file, line: error.line, message: "{error.kind.message()}" }
 }
@@ -67,6 +77,7 @@ pub fn Sheet.next(edit self) -> Bool {
   loop {
     has_row = @reader.next() catch e { fail not_csv(@file, e) }
     if not has_row { return false }
+    @refuse_joined_rows()
     if @reader.row.size != @headings.size {
       fail @mistake("a row has a different number of cells than the header")
     }
