@@ -943,3 +943,19 @@ test "two ditto marks can't swallow an invoice" with scenarios {
     expect refused.stderr.starts_with("shootcost: invoices.csv, line 3: ")
   })
 }
+
+test "a column with no heading is named by its position, if anything is in it" with scenarios {
+  film = invoiced("""
+    invoice,date,order,for,amount,notes,,
+    I1,2026-10-05,,1,1000.00,"Cast, crew
+    and extras",,
+    I2,2026-10-05,,1,1200.00,,paid,
+    I3,2026-10-05,,1,900.00,,,
+    """)
+
+  stdout = scenes_table(["1,,3000.00,3000.00,3000.00,3100.00,0.00,100.00"])
+  stderr = "shootcost: invoices.csv: ignored columns: \"notes\", column 7\n"
+  with_books(film, () => {
+    expect run_command("film --format scenes") == CommandResult { stdout, stderr }
+  })
+}
