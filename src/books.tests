@@ -278,6 +278,22 @@ test "columns that aren't used change nothing, whatever they're called" {
     == read(valid()).production
 }
 
+test "blanking any heading is refused or reported, if its column has anything in it" {
+  (file, column) = (each(checked_columns).0, each(0..6))
+  var position = 0
+  files = with_changed(file, text => with_cells(text, 1, (edit cells) => {
+    position = column % cells.size + 1
+    cells[position - 1] = ""
+  }))
+
+  reading = read(files) catch mistake {
+    expect mistake.file == file
+    return
+  }
+
+  expect reading.ignored.map(each => each.text()) == ["{file}: ignored columns: column {position}"]
+}
+
 test "a column that's used can't be there twice, even if it's optional" {
   file = each(checked_columns).0
   column = each(0..6)  // The widest file has six, and a narrower one goes round again.

@@ -285,12 +285,27 @@ test "a misnamed column is reported as ignored" with scenarios {
   })
 }
 
+// Which of an added column's cells are filled.
+type Fill = all | first | last | nothing | spaces
+
 // Adds a column to one of the files for each of `headings`, in front of those that it has.
 fn add_columns(file: Str, headings: [Str]) {
+  add_filled_columns(file, headings.map(heading => (heading, Fill.all)))
+}
+
+fn add_filled_columns(file: Str, columns: [(Str, Fill)]) {
   text = read_file("film/{file}") else panic("the film has every file")
   var rows = List<Text>()
   for at, row in text.lines() {
-    cells = headings.map(heading => if at == 0 { "\"{heading}\"," } else { "9," })
+    cells = columns.map(((heading, fill)) => match fill {
+      _ if at == 0 => "\"{heading}\","
+      :all => "9,"
+      :first if at == 1 => "9,"
+      :last if at == text.lines().size - 1 => "9,"
+      :spaces => " \u{a0},"
+      else => ","
+    })
+
     rows.push(cells.join("") + row)
   }
 
@@ -313,7 +328,7 @@ table Extra   | written: Str       | shown: Str         | group: Int {
   split_cafe  | "cafe\u{301}, bar" | "cafe\u{301}, bar" | 3
 }
 
-type Extras = List<Extra> where it.size <= 5
+type Extras = List<(Extra, Fill)> where it.size <= 5
 
 test "each column that isn't used is named once, and changes nothing else" (
   extras: [Extras; 6],
@@ -323,11 +338,12 @@ test "each column that isn't used is named once, and changes nothing else" (
     var wanted = run_command("film --format {format.name}")
     expect wanted.exit_code == 0 and wanted.stderr == ""
     for at, file in file_names {
-      add_columns(file, extras[at].map(extra => extra.written))
+      add_filled_columns(file, extras[at].map(((extra, fill)) => (extra.written, fill)))
 
       var groups = Set.of([0]), names = List<Text>()
-      for extra in extras[at] {
+      for index, (extra, fill) in extras[at] {
         if groups.add(extra.group) { names.push("\"{extra.shown}\"") }
+        if extra.group == 0 and fill is :all | :first | :last { names.push("column {index + 1}") }
       }
 
       if not names.is_empty() {
