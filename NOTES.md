@@ -111,9 +111,10 @@
 - The warning about missing costs also counts a begun scene, or a rental without days that serves
   one, that has a budget and no cost, even if it hasn't earned a cent yet. A net refund is less than
   half of nothing, so it counts on a begun scene with no budget, and on a rental that isn't in use.
-- Ignored headings are given in the file's order, as written but trimmed. Blank ones are left out,
-  and so is one that matches an earlier one. A line break or a terminal's code in one is escaped, as
-  in `\x0a`. They're named before the output is written, so also when it can't be.
+- Ignored columns are given in the file's order, with their headings as written but trimmed. One
+  whose heading matches an earlier one's is left out, and so is one with only spaces in its heading
+  and its cells. A line break or a terminal's code in a heading is escaped, as in `\x0a`. They're
+  named before the output is written, so also when it can't be.
 - The table of scenes quotes every cell of a row that has a negative amount. The table of rentals
   quotes only a name that needs it. A spreadsheet reads them alike.
 - A file that isn't UTF-8 is a mistake in the records, and is refused by its first such line.

@@ -27,10 +27,10 @@ the output can't be written.
 ## What the accountant supplies
 A folder of six UTF-8 CSV files, as in example/. One with nothing to list needs only its heading
 row. Columns in brackets may be left out. Any that aren't listed here are ignored, and named on
-standard error, with a line for each file, in the order below. A run that's refused prints only its
-refusal.
+standard error, with a line for each file, in the order below. One with no heading is named by its
+position from 1, if any cell in it is filled. A run that's refused prints only its refusal.
 
-    shootcost: orders.csv: ignored columns: "Date closed", "notes"
+    shootcost: orders.csv: ignored columns: "Date closed", "notes", column 7
 
 | File | Columns | |
 |-|-|-|

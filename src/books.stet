@@ -22,12 +22,10 @@ pub data Files {
 // What the files came to, and what was passed over in them, in the order of `Files`.
 pub data Reading { production: Production, ignored: List<IgnoredColumns> }
 
-pub data IgnoredColumns { file: Text, headings: List<Text> }
+pub data IgnoredColumns { file: Text, columns: List<Text> }
 
 IgnoredColumns is Shown {
-  fn text(self) -> Text {
-    "{@file}: ignored columns: {@headings.map(heading => "\"{heading}\"").join(", ")}"
-  }
+  fn text(self) -> Text { "{@file}: ignored columns: {@columns.join(", ")}" }
 }
 
 pub fn read(files: Files) -> Reading {
@@ -60,18 +58,14 @@ type Books {
   days_read: Int = 0,
 }
 
-// Opens a sheet as `Sheet.open` does, and notes the columns that it ignores.
-fn Books.open(edit self, file: Str, text: Str, columns: [Str], optional: [Str] = []) -> Sheet {
-  sheet = Sheet.open(file, text, columns, optional)
-  if not sheet.ignored.is_empty() {
-    @ignored.push(IgnoredColumns { file, headings: sheet.ignored })
-  }
-
-  sheet
+// Notes the columns that a sheet has ignored, once all its rows are read.
+fn Books.close(edit self, sheet: Sheet) {
+  columns = sheet.ignored()
+  if not columns.is_empty() { @ignored.push(IgnoredColumns { file: sheet.file, columns }) }
 }
 
 fn Books.read_scenes(edit self, text: Str) {
-  var sheet = @open("scenes.csv", text, ["scene", "pages", "budget"], ["title", "omitted"])
+  var sheet = Sheet.open("scenes.csv", text, ["scene", "pages", "budget"], ["title", "omitted"])
   while sheet.next() {
     name = sheet.name("scene")
     if name_key(name) == "all" or name.has(';') {  // A rental's list would take it for others.
@@ -94,6 +88,7 @@ fn Books.read_scenes(edit self, text: Str) {
     @production.scenes.push(scene)
   }
 
+  @close(sheet)
   if @production.scenes.is_empty() { fail sheet.mistake("there are no scenes") }
   if @production.scenes.all(scene => scene.is_omitted) {
     fail sheet.mistake("every scene is omitted")
@@ -101,7 +96,7 @@ fn Books.read_scenes(edit self, text: Str) {
 }
 
 fn Books.read_schedule(edit self, text: Str) {
-  var sheet = @open("schedule.csv", text, ["date", "scene"], ["pages"])
+  var sheet = Sheet.open("schedule.csv", text, ["date", "scene"], ["pages"])
   var unscheduled = @production.scenes.map(scene => scene.pages_to_film())
   while sheet.next() {
     at = @find_scene(sheet, sheet.name("scene"))
@@ -127,6 +122,7 @@ fn Books.read_schedule(edit self, text: Str) {
     scene.schedule.push(Slot { date: sheet.date("date"), pages: length })
   }
 
+  @close(sheet)
   if unscheduled.find_where(left => left > 0) is some(at) {
     name = @production.scenes[at].name
     message = "scene {name} has {pages.show(unscheduled[at])} pages that aren't in schedule.csv"
@@ -135,7 +131,7 @@ fn Books.read_schedule(edit self, text: Str) {
 }
 
 fn Books.read_filmed(edit self, text: Str) {
-  var sheet = @open("filmed.csv", text, ["date", "scene", "pages", "reshoot"])
+  var sheet = Sheet.open("filmed.csv", text, ["date", "scene", "pages", "reshoot"])
   while sheet.next() {
     at = @find_scene(sheet, sheet.name("scene"))
     if @production.scenes[at].is_omitted {
@@ -150,10 +146,12 @@ fn Books.read_filmed(edit self, text: Str) {
 
     @production.scenes[at].filming.push(filming)
   }
+
+  @close(sheet)
 }
 
 fn Books.read_rentals(edit self, text: Str) {
-  var sheet = @open("rentals.csv", text, ["rental", "budget", "scenes"], ["days"])
+  var sheet = Sheet.open("rentals.csv", text, ["rental", "budget", "scenes"], ["days"])
   while sheet.next() {
     name = sheet.name("rental")
     @add_account(sheet, name, :rental(@production.rentals.size))
@@ -173,6 +171,8 @@ fn Books.read_rentals(edit self, text: Str) {
     @count_extra_days(sheet, rental)
     @production.rentals.push(rental)
   }
+
+  @close(sheet)
 }
 
 // Days that are used beyond those that a budget pays for cost money that no file gives.
@@ -206,7 +206,7 @@ fn Books.read_served(self, sheet: Sheet) -> List<Size> {
 }
 
 fn Books.read_orders(edit self, text: Str) {
-  var sheet = @open("orders.csv", text, ["order", "date", "for", "amount"], ["closed"])
+  var sheet = Sheet.open("orders.csv", text, ["order", "date", "for", "amount"], ["closed"])
   while sheet.next() {
     number = sheet.name("order")
     if @orders.has(name_key(number)) { fail sheet.mistake("order {number} is listed twice") }
@@ -221,11 +221,13 @@ fn Books.read_orders(edit self, text: Str) {
     @orders[name_key(number)] = (account, @ledger(account).orders.size)
     @ledger(account).orders.push(order)
   }
+
+  @close(sheet)
 }
 
 fn Books.read_invoices(edit self, text: Str) {
   columns = ["invoice", "date", "order", "for", "amount"]
-  var sheet = @open("invoices.csv", text, columns, ["vendor", "days"])
+  var sheet = Sheet.open("invoices.csv", text, columns, ["vendor", "days"])
   var seen = Set<(Text, Text)>()
   while sheet.next() {
     number = sheet.name("invoice")
@@ -245,6 +247,8 @@ fn Books.read_invoices(edit self, text: Str) {
       @ledger(account).orders[at].invoices.push(Invoice { date, amount, days })
     }
   }
+
+  @close(sheet)
 }
 
 fn Books.read_billed_days(edit self, sheet: Sheet, account: Account) -> BilledDays? {

@@ -20,10 +20,10 @@ pub fn decode(file: Str, contents: [u8]) -> Text {
 }
 
 pub type Sheet {
-  file: Text,
+  pub readonly file: Text,
   reader: csv.Reader,
   headings: List<Text>,
-  pub readonly ignored: List<Text>,  // The headings of the columns that aren't used.
+  ignored_as: List<Text?>,  // What to call each column, if it's to be reported as ignored.
 }
 
 // The sheet has to have each of `columns` once, in any order or case, and may have each of
@@ -32,8 +32,8 @@ pub fn Sheet.open(file: Str, text: Str, columns: [Str], optional: [Str] = []) ->
   var reader = csv.reader(text, ',')
   _ = reader.next() catch e { fail not_csv(file, e) }
   headings = reader.row.map(cell => unicode.name_key(cell))
-  ignored = other_headings(reader.row, columns + optional)
-  sheet = Sheet { file, reader, headings, ignored }
+  ignored_as = other_headings(reader.row, columns + optional)
+  sheet = Sheet { file, reader, headings, ignored_as }
   sheet.refuse_joined_rows()
   for column in columns {
     if sheet.count(column) == 0 { fail sheet.mistake("there's no \"{column}\" column") }
@@ -46,16 +46,26 @@ pub fn Sheet.open(file: Str, text: Str, columns: [Str], optional: [Str] = []) ->
   sheet
 }
 
-// Returns each heading as it was first written, unless it's blank or one of `used`.
-fn other_headings(row: [Text], used: [Str]) -> List<Text> {
-  var seen = Set.of(used.map(column => "{column}")), others = List<Text>()
-  for cell in row {
+// Returns each heading in quotes, or none if it's blank, a repeat or one of `used`.
+fn other_headings(row: [Text], used: [Str]) -> List<Text?> {
+  var seen = Set.of(used.map(column => "{column}"))
+  row.map(cell => {
     heading = unicode.trim(cell)
-    if not heading.is_empty() and seen.add(unicode.name_key(heading)) { others.push(heading) }
-  }
-
-  others
+    is_new = not heading.is_empty() and seen.add(unicode.name_key(heading))
+    if is_new { some("\"{heading}\"") } else { none }
+  })
 }
+
+// A column with no heading is ignored too, but that only matters once something is in it.
+fn Sheet.note_unheaded_cells(edit self) {
+  for at, heading in @headings {
+    is_lost = heading.is_empty() and not unicode.trim(@reader.row[at]).is_empty()
+    if is_lost and @ignored_as[at] is none { @ignored_as[at] = "column {at + 1}" }
+  }
+}
+
+// Names the columns that aren't used, in order. Ask once every row has been read.
+pub fn Sheet.ignored(self) -> List<Text> { @ignored_as.filter_map(name => name) }
 
 fn Sheet.count(self, column: Str) -> Size { @headings.count(heading => heading == column) }
 
@@ -82,6 +92,7 @@ pub fn Sheet.next(edit self) -> Bool {
       fail @mistake("a row has a different number of cells than the header")
     }
 
+    @note_unheaded_cells()
     if @reader.row.any(cell => not cell.is_blank()) { return true }
   }
 }
