@@ -8,9 +8,6 @@
   off. So omitting the whole last week frees only its last day, and the likely wrap may be later
   than the crew would need. If rule 16 only compares with the film that has no omissions, they'd all
   be shooting days.
-- What should become of a rental once every scene that it lists is omitted? Its budget has no scene
-  to be divided among. For now it's accepted, so that a scene is still struck out in one place. Its
-  budget leaves the film's, as the chart says, and whatever it has cost is overspending.
 
 ## Rules that must always hold
 1. Nothing counts twice: an invoice replaces the part of the purchase order that it settles. So one
@@ -88,8 +85,9 @@
     in schedule.csv, be that all, some or none.
   - In all else those rows count as deleted, so their pages needn't add up. But by rule 7, a date or
     a length there that can't be understood is refused, as is one in its row of scenes.csv.
-  - A rental serves only those of its scenes that remain. If none does, its budget is 0, in the
-    table of rentals too, and its cost goes by pages to the omitted scenes that it lists.
+  - A rental serves only those of its scenes that remain. If none does, it's still accepted. Its
+    budget leaves the film's, and is 0 in the table of rentals too. Whatever it has cost is
+    overspending, and goes by pages to the omitted scenes that it lists.
   - A row for it in filmed.csv is refused even if it's dated after the report.
 - Names and numbers are matched without regard to case. A scene and a rental can't share a name.
 - A scene can't be called `all`, or have a semicolon in its name. A rental's list may use commas for
