@@ -120,6 +120,18 @@ assert len(table) == 101
 for row in table[1:11]:
     assert row[1:5] + row[6:] == "400.00,400,300,100,100.00,0.00,200.00,60.00,0.00".split(","), row
 
+# Each of 1,000 days has a scene that's a third filmed, and no two have the same length. The 1,000
+# scenes after them are omitted, and leave only their last day as a shooting day.
+write(
+    "thirds",
+    has_omitted=True,
+    scenes=[(at, "", 3 * (10**12 + at), 1, "yes" if at >= 1000 else "") for at in range(2000)],
+    schedule=[(day(at), at) for at in range(2000)],
+    filmed=[(day(999), at, 10**12 + at, "") for at in range(1000)],
+)
+chart, wrap = check_chart("thirds"), day(1999 + 666)
+assert "with 666.7 days to make up" in chart and f"Likely wrap {wrap.day} {wrap:%b}<" in chart
+
 write("free", scenes=[(1, "<&\x01>", 1, 0)], schedule=[("0000-01-01", 1)])
 check_chart("free")
 
