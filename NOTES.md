@@ -5,9 +5,9 @@
   that the last three days are Monday to Wednesday, with a scene each. Omit Tuesday's, and Tuesday
   is a day off. Omit Wednesday's too, and Tuesday would be a shooting day both with and without the
   omitted rows, but rule 16 forbids it to become one again. For now rule 16 wins, and it stays a day
-  off. So omitting the whole last week frees only its last day, and the likely wrap may be later
-  than the crew would need. If rule 16 only compares with the film that has no omissions, they'd all
-  be shooting days.
+  off. So if the whole last week is omitted, only its last day is a shooting day, and the likely
+  wrap may be later than the crew would need. If rule 16 is only meant to compare with the film that
+  has no omissions, all five would be shooting days.
 
 ## Rules that must always hold
 1. Nothing counts twice: an invoice replaces the part of the purchase order that it settles. So one

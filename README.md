@@ -44,9 +44,9 @@ position from 1, if any cell in it is filled. A run that's refused prints only i
 Dates are written as 2026-10-05, pages as `2 3/8` or `2.375`, and amounts as `1250.50`, `1,250.50`,
 `-80` or `(80.00)`. `12,50` and `25.000` could be misread, and are refused.
 
-No cell, in any column, may hold both a line break and at least as many commas as separate its file's
-headings. That's how a row looks when two ditto marks (`"`) have swallowed it, so it's refused, by
-the line where its row begins.
+No cell, in any column, may hold both a line break and at least as many commas as separate its
+file's headings. That's how a row looks when two ditto marks (`"`) have swallowed it, so it's
+refused, by the line where its row begins.
 
 On an invoice for a rental with days, 0 days mark an extra, such as overtime, and a blank marks an
 advance. A credit note takes its days back. An amount of 0 with days writes off days that won't be
@@ -61,11 +61,14 @@ row. The other files can stay as they are.
     7,Storm at sea,3 1/8,118000,yes
 
 Whatever the report's date, its budget and pages then leave the film's, and its rows in the schedule
-count as deleted, except that a day off stays one: omitting a scene never makes a shooting day. So
-leave its rows where they are. Each rental is divided among the scenes that remain, and the shoot
-wraps once those are filmed. The line under the chart's title says how many scenes are omitted, and
-what that took off the budget. A rental with no scene left loses its budget too, which that line
-gives apart.
+count as deleted, except in deciding the shooting days. Each rental is divided among the scenes that
+remain, and the shoot wraps once those are filmed. The line under the chart's title says how many
+scenes are omitted, and what that took off the budget. A rental with no scene left loses its budget
+too, which that line gives apart.
+
+Omitting a scene never turns a date into a shooting day, so a break before it stays a break. A day
+that had only omitted scenes is a day off too if another scene comes after it, even an omitted one.
+The likely wrap passes over those days.
 
 The scene keeps its row in the table of scenes, with a budget of 0.00. So whatever is invoiced or on
 order for it, or for a rental with no scene left, is overspending. Close an order that's canceled.
