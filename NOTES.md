@@ -1,57 +1,61 @@
 # Notes
 
-## Open questions
-- When several scenes at the schedule's end are omitted, should their days be shooting days? Say
-  that the last three days are Monday to Wednesday, with a scene each. Omit Tuesday's, and Tuesday
-  is a day off. Omit Wednesday's too, and Tuesday would be a shooting day both with and without the
-  omitted rows, but rule 16 forbids it to become one again. For now rule 16 wins, and it stays a day
-  off. So if the whole last week is omitted, only its last day is a shooting day, and the likely
-  wrap may be later than the crew would need. If rule 16 is only meant to compare with the film that
-  has no omissions, all five would be shooting days.
-
 ## Rules that must always hold
-1. Nothing counts twice: an invoice replaces the part of the purchase order that it settles. So one
-   that's within its open order changes neither what's overspent nor any forecast, unless it gives
-   days.
+1. Nothing counts twice. An invoice replaces the part of the purchase order that it settles, and the
+   accrual for the days that it bills. So one that's within its open order changes neither what's
+   overspent nor any forecast, unless it gives days. Once a rental's scenes are finished and every
+   day used is billed, nothing is accrued.
 2. A scene never earns more than its budget.
 3. A reshoot adds only cost: it earns nothing, and never lowers the whole film's real cost or
    overspend. One scene's share of a rental with days, or an upper forecast, may fall.
 4. Shared costs are divided to the cent, among only the scenes that they serve.
-5. Postponing a scene never looks like a saving, and overspending never looks like a delay. But on a
-   rental with days, a day used is a cost, so using fewer may save money.
+5. Postponing a scene never looks like a saving, and overspending never looks like a delay. But
+   postponing can hide an overrun that's within a scene's budget. And on a rental with days, a day
+   used is a cost, so using fewer may save money.
 6. No final cost is forecast below what's already invoiced or on order.
 7. A record that can't be understood is refused by file and line, and never skipped.
-8. If a scene's only cost is a deposit within its budget, filming its pages never shows it as
-   overspending.
-9. Cost beyond a scene's whole budget always shows, and a deposit never hides anything once its
+8. Cost beyond a scene's whole budget always shows. If its only cost is a deposit within that
+   budget, filming its pages never shows it as overspending, but a deposit hides nothing once the
    scene is finished.
-10. While pages are left to film, no closing date changes the report's default date or its days
-    behind.
-11. While a rental with days has pages left to film, unbilled days never read as a saving, and
+9. While pages are left to film, no closing date changes the report's default date or its days
+   behind.
+10. While a rental with days has pages left to film, unbilled days never read as a saving, and
     whatever invoices with days charge above the worth of the days billed shows, net of credit
     notes.
-12. An invoice replaces the accrual for the days that it bills. Once a rental's scenes are finished
-    and every day used is billed, nothing is accrued.
-13. An omitted scene never counts as delay, and its own budget never reads as a saving.
-14. With no scene omitted, the `omitted` column changes no figure.
-15. On a given date, no budget or cost changes the likely wrap or the days to make up.
-16. Omitting a scene never turns a date into a shooting day.
+11. An omitted scene never counts as delay, and its own budget never reads as a saving. Omitting a
+    scene never turns a date into a shooting day, whichever others are omitted.
+12. On a given date, no budget or cost changes the likely wrap or the days to make up.
 
 ## Other rules
-- Part of a scene earns in proportion to its pages, rounded down to the cent. Pages logged beyond
-  its length earn nothing. Of two equal shares of a rental, the earlier scene gets the odd cent.
-- Before a scene begins, all its costs are committed ahead, as far as its budget goes. Once it has
-  begun, its deposit and its ordered money are, as far as its unearned budget goes. That includes an
-  order for a reshoot. Invoices with no order from the first page's day on, and whatever is billed
-  beyond an order, are set against what it has earned. So a credit note from that day on offsets
-  those, and doesn't lower the deposit.
+
+### Scenes
+- Pages that are logged beyond a scene's length earn nothing.
+- Once a scene has begun, an order counts as committed ahead even if it's for a reshoot. Invoices
+  with no order from the first page's day on, and whatever is billed beyond an order, are set
+  against what the scene has earned. So a credit note from that day on offsets those, and doesn't
+  lower the deposit.
 - An invoice within its order is treated as the order was. So overspending within an order or a
   deposit shows only once the scene passes its budget or is finished.
+- An added scene can go on the schedule's last day with a budget of 0. It then takes a share of each
+  rental for `all`, which moves the plan and the days behind.
+
+### Omitted scenes
+- A date is a shooting day only if it would be one whichever of the omitted scenes kept their rows
+  in schedule.csv, be that all, some or none. So if the whole last week is omitted, only its last
+  day is a shooting day.
+- The pages in those rows needn't add up. But a date or a length there that can't be understood is
+  refused, as is one in the scene's row of scenes.csv.
+- A rental with no scene left has a budget of 0 in the table of rentals. Its cost goes by pages to
+  the omitted scenes that it lists.
+- A row for an omitted scene in filmed.csv is refused even if it's dated after the report.
+
+### Rentals
 - A rental's budget is divided by the pages of the scenes served, and what's committed ahead by
   what each has still to earn of it. Of the remaining cost, real cost's excess over the budget goes
   by pages, and the rest by what each scene has earned of it. If nothing is earned, or the remaining
   cost is negative, it all goes by pages. So a high rate may put unbegun scenes over budget while a
   rental with days has earned nothing.
+- Of two equal shares, the earlier scene gets the odd cent.
 - On a rental without days, cost beyond what's earned is committed ahead, as far as the budget goes.
   So if it's billed above its rate, that shows only once it passes its budget.
 - On a rental with days, as of any date:
@@ -67,34 +71,18 @@
     has earned beyond the cost of the days used, if anything.
   - Its real cost is the cost of the days used, or earned plus overspend if that's more. The part
     above booked is accrued. Committed ahead is real cost less earned and overspend.
+
+### Orders and invoices
 - An advance stays as cover until it's credited. So an invoice that deducts one is entered in full,
   with its days, beside a credit note for the advance, with none.
-- `days` is written in digits alone, so `2.0`, `+2` and `1,000` are refused, and so is `-1` on a
-  credit note. Even 0 is refused on an invoice that isn't for a rental with days.
 - A credit note reopens its order, since it undoes part of an invoice. A refund that won't be billed
   again needs the order closed, or no order on the credit. If the order has no invoice to undo, more
   is shown as on order than was ordered.
-- The plan is the original one, so every scene that isn't omitted has to be on the schedule. An
-  added scene can go on its last day with a budget of 0. It then takes a share of each rental for
-  `all`, which moves the plan and the days behind.
-- An omitted scene is out of the plan on every date, so it changes a report for an earlier one too.
-  - Orders and invoices may still be for it. Its budget is 0, so all that it has cost is
-    overspending, even a deposit or an open order, and only a net refund is a saving. It has no part
-    in the rate of the middle forecast.
-  - A date is a shooting day only if it would be one whichever of the omitted scenes kept their rows
-    in schedule.csv, be that all, some or none.
-  - In all else those rows count as deleted, so their pages needn't add up. But by rule 7, a date or
-    a length there that can't be understood is refused, as is one in its row of scenes.csv.
-  - A rental serves only those of its scenes that remain. If none does, it's still accepted. Its
-    budget leaves the film's, and is 0 in the table of rentals too. Whatever it has cost is
-    overspending, and goes by pages to the omitted scenes that it lists.
-  - A row for it in filmed.csv is refused even if it's dated after the report.
-- Names and numbers are matched without regard to case. A scene and a rental can't share a name.
-- A scene can't be called `all`, or have a semicolon in its name. A rental's list may use commas for
-  semicolons, but an entry that's a scene's whole name, such as `23, 24`, means that scene.
-- A vendor's invoice number may appear once, so an invoice that's split needs a suffix on each line.
 - An invoice counts from its own date, even if that's before its order's or after the order closed.
   From its date on, an order covers its invoices up to its amount, even once it's closed.
+- A vendor's invoice number may appear once, so an invoice that's split needs a suffix on each line.
+
+### Days, forecasts and warnings
 - Shooting days are those of the original schedule. After its end they go on, except on weekdays
   that it passed over and on a weekend it didn't use, unless something other than a reshoot was
   filmed that day. Other days are shaded. The count stops when the last page is filmed.
@@ -102,13 +90,22 @@
 - For the work left, each scheduled day is shared equally among its pages, and a scene's filmed
   pages use up its earliest-dated rows first. The unfilmed shares are added exactly, and the sum is
   rounded up to a tenth of a day. The likely wrap rounds that up to whole shooting days.
-- Until the scenes begun have both earned and cost something, the middle forecast equals the first.
-  A scene that has earned nothing, such as an added one with no budget, has no part in its rate.
-  A range's figures are rounded up to whole units of currency.
 - If nothing has been filmed, ordered or invoiced, the default date is the eve of the shoot.
-- The warning about missing costs also counts a begun scene, or a rental without days that serves
-  one, that has a budget and no cost, even if it hasn't earned a cent yet. A net refund is less than
-  half of nothing, so it counts on a begun scene with no budget, and on a rental that isn't in use.
+- Until the scenes begun have both earned and cost something, the middle forecast equals the first.
+  A scene that has earned nothing, such as an omitted one, has no part in its rate. An added scene
+  with no budget does have a part, once it earns a share of a rental.
+- The figures in a range of final costs are rounded up to whole units of currency.
+- The warning that costs may be understated also counts a begun scene, or a rental without days that
+  serves one, that has a budget and no cost, even if it hasn't earned a cent yet. A net refund is
+  less than half of nothing, so it counts on a begun scene with no budget, and on a rental that
+  isn't in use.
+
+### Files
+- Names and numbers are matched without regard to case. A scene and a rental can't share a name.
+- A scene can't be called `all`, or have a semicolon in its name. A rental's list may use commas for
+  semicolons, but an entry that's a scene's whole name, such as `23, 24`, means that scene.
+- `days` is written in digits alone, so `2.0`, `+2` and `1,000` are refused, and so is `-1` on a
+  credit note. Even 0 is refused on an invoice that isn't for a rental with days.
 - Ignored columns are given in the file's order, with their headings as written but trimmed. One
   whose heading matches an earlier one's is left out, and so is one with only spaces in its heading
   and its cells. A line break or a terminal's code in a heading is escaped, as in `\x0a`. They're
