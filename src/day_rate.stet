@@ -41,7 +41,7 @@ spec fn Rental.worth(self, count: Int) -> Money {
 spec fn Rental.worth_billed(self, day: Date) -> Money { @worth(max(@costs.net_days(day), 0)) }
 
 spec fn Rental.cost_of(self, count: Int, day: Date) -> Money {
-  booked = @costs.real_cost(day)
+  booked = @costs.booked(day)
   cover = max(booked - @costs.invoiced_with_days(day), 0)
   booked + max(@worth(count) - @worth_billed(day) - cover, 0)
 }
@@ -73,9 +73,9 @@ pub fn Rental.days_used(self, scenes: [Scene], day: Date) -> Size {
 
 // Returns the part of the real cost that's neither invoiced nor on order.
 pub fn Rental.accrued(self, scenes: [Scene], day: Date) -> Money {
-  claim result == @real_cost(scenes, day) - @costs.real_cost(day)
+  claim result == @real_cost(scenes, day) - @costs.booked(day)
 
-  figures.total(@shares(scenes, day)).cost - @costs.cost(day)
+  figures.total(@shares(scenes, day)).cost - @costs.booked_by(day)
 }
 
 // Returns the real cost of a rental that has `earned` this much, and the part of it that's
@@ -102,7 +102,7 @@ fn Rental.cost_of_days(self, count: Int, day: Date) -> Money {
   proved require @days is not none
   claim result == @cost_of(count, day)
 
-  (booked, billed) = (@costs.cost(day), @costs.days_billed(day))
+  (booked, billed) = (@costs.booked_by(day), @costs.days_billed(day))
   if count <= billed { return booked }  // Their worth isn't needed, and may be too much to count.
   cover = max(booked - @costs.charged_for_days(day), 0)
   booked + max(@value_of(count) - @value_of(billed) - cover, 0)

@@ -2,8 +2,8 @@
 import time { Date }
 import ./money { Allowance, Money }
 
-// All that's booked to one scene or one rental. That's its real cost, unless it's a rental with
-// days, which may have accrued more.
+// All that's booked to one scene or one rental, which means invoiced or on order. A rental's real
+// cost adds what it has accrued, which no ledger holds.
 pub data Ledger {
   orders: List<Order> = [],
   invoices: List<Invoice> = [],  // Only those that have no order.
@@ -47,7 +47,7 @@ spec fn Order.agreed(self, day: Date) -> Money {
   if @date <= day { max(min(@counted_once(day), @amount), 0) } else { 0 }
 }
 
-pub spec fn Ledger.real_cost(self, day: Date) -> Money {
+pub spec fn Ledger.booked(self, day: Date) -> Money {
   billed(@invoices, day) + @orders.sum(order => order.counted_once(day))
 }
 
@@ -57,7 +57,7 @@ pub spec fn Ledger.invoiced(self, day: Date) -> Money {
 
 // Returns what's been invoiced without an order, or beyond one.
 pub spec fn Ledger.unordered(self, day: Date) -> Money {
-  @real_cost(day) - @orders.sum(order => order.agreed(day))
+  @booked(day) - @orders.sum(order => order.agreed(day))
 }
 
 spec fn days_in(invoices: [Invoice], day: Date) -> Int {
@@ -130,33 +130,37 @@ fn Order.unsettled(self, day: Date) -> Allowance {
   if @is_open(day) { max(@amount - total_by(@invoices, day), 0) } else { 0 }
 }
 
-fn Order.cost(self, day: Date) -> Money {
+fn Order.booked_by(self, day: Date) -> Money {
   claim result == @counted_once(day)
 
   total_by(@invoices, day) + @unsettled(day)
 }
 
-// Returns the real cost: every invoice, and what's still unsettled of the open orders.
-pub fn Ledger.cost(self, day: Date) -> Money {
-  claim result == @real_cost(day)
+// Returns what's booked: every invoice, and what's still unsettled of the open orders.
+pub fn Ledger.booked_by(self, day: Date) -> Money {
+  claim result == @booked(day)
 
-  total_by(@invoices, day) + @orders.sum(order => order.cost(day))
+  total_by(@invoices, day) + @orders.sum(order => order.booked_by(day))
 }
 
-// Returns the part of the real cost that hasn't been invoiced yet.
+// Returns the part of what's booked that hasn't been invoiced yet.
 pub fn Ledger.on_order(self, day: Date) -> Money {
-  claim result == @real_cost(day) - @invoiced(day)
+  claim result == @booked(day) - @invoiced(day)
   claim result >= 0
 
   @orders.sum(order => order.unsettled(day))
 }
 
-// Returns the part of the real cost that orders cover, invoiced or not.
+// Returns the part of what's booked that orders cover, invoiced or not.
 pub fn Ledger.ordered(self, day: Date) -> Money {
-  claim result == @real_cost(day) - @unordered(day)
+  claim result == @booked(day) - @unordered(day)
   claim result >= 0
 
-  @orders.sum(order => if order.date <= day { order.cost(day).clamp(0, order.amount) } else { 0 })
+  @orders.sum(order => if order.date <= day {
+    order.booked_by(day).clamp(0, order.amount)
+  } else {
+    0
+  })
 }
 
 pub fn Ledger.days_billed(self, day: Date) -> BilledDays {
@@ -193,7 +197,7 @@ pub proof fn an_invoice_within_its_order_costs_nothing_more(
   require after.date == before.date, after.amount == before.amount, after.closed == before.closed
   require after.invoices == before.invoices + [invoice]
   require before.is_open(day), 0 <= invoice.amount <= before.unsettled(day)
-  claim after.cost(day) == before.cost(day)
+  claim after.booked_by(day) == before.booked_by(day)
 }
 
 // The same goes for a whole ledger, wherever the order and the invoice are listed. Only what's
@@ -219,6 +223,6 @@ pub proof fn an_invoice_replaces_what_it_settles(
   require order.stands(day), invoice.date <= day, invoice.amount >= 0
 
   spec left = max(order.amount - billed(order.invoices, day), 0)
-  claim after.cost(day) == before.cost(day) + max(invoice.amount - left, 0)
+  claim after.booked_by(day) == before.booked_by(day) + max(invoice.amount - left, 0)
   claim after.on_order(day) == before.on_order(day) - min(invoice.amount, left)
 }

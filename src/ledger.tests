@@ -6,9 +6,9 @@ fn crane(invoices: [(Int, Int)], closed: Date? = none) -> Ledger {
   Ledger { orders: [Order { date: march(2), amount: 1000, closed, invoices: billed }] }
 }
 
-// Returns the cost on each day from the 1st to the 5th.
+// Returns what's booked on each day from the 1st to the 5th.
 fn costs(ledger: Ledger) -> List<Int> {
-  [1, 2, 3, 4, 5].map(day => ledger.cost(march(day)).to_int(:down))
+  [1, 2, 3, 4, 5].map(day => ledger.booked_by(march(day)).to_int(:down))
 }
 
 test "invoices replace an order part by part" {

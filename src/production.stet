@@ -11,14 +11,13 @@ pub data Production { scenes: List<Scene>, rentals: List<Rental> = [] }
 
 // The rules, as the claims state them. They call none of the code below.
 pub spec fn Production.real_cost(self, day: Date) -> Money {
-  @scenes.sum(scene => scene.costs.real_cost(day))
+  @scenes.sum(scene => scene.costs.booked(day))
     + @rentals.sum(rental => rental.real_cost(@scenes, day))
 }
 
 // Returns what's invoiced or on order, which leaves out what rentals with days have accrued.
 pub spec fn Production.booked(self, day: Date) -> Money {
-  @scenes.sum(scene => scene.costs.real_cost(day))
-    + @rentals.sum(rental => rental.costs.real_cost(day))
+  @scenes.sum(scene => scene.costs.booked(day)) + @rentals.sum(rental => rental.costs.booked(day))
 }
 
 pub spec fn Production.invoiced(self, day: Date) -> Money {
@@ -40,7 +39,7 @@ pub spec fn Production.has_entry_on(self, day: Date) -> Bool {
 // Returns whether a scene, or a rental that serves it, was refunded more than it has cost.
 pub spec fn Production.has_net_refund(self, at: Int, day: Date) -> Bool {
   scene = @scenes.get(at) else return false
-  scene.costs.real_cost(day) < 0
+  scene.costs.booked(day) < 0
     or any rental in @rentals { rental.serves.has(at) and rental.real_cost(@scenes, day) < 0 }
 }
 
@@ -48,7 +47,7 @@ pub spec fn Production.has_net_refund(self, at: Int, day: Date) -> Bool {
 // overrun.
 pub spec fn Production.has_overrun(self, at: Int, day: Date) -> Bool {
   scene = @scenes.get(at) else return false
-  scene.costs.real_cost(day) > scene.budget
+  scene.costs.booked(day) > scene.budget
     or any rental in @rentals { rental.serves.has(at) and rental.has_overrun(@scenes, day) }
 }
 
@@ -98,7 +97,7 @@ pub fn Production.by_scene(self, day: Date) -> List<Figures> {
   // A scene pays its own costs, and its shares of only those rentals that serve it.
   claim every at, scene in @scenes {
     result[at].cost
-      == scene.costs.real_cost(day) + @rentals.sum(rental => {
+      == scene.costs.booked(day) + @rentals.sum(rental => {
         if rental.serves.find(at) is some(index) {
           rental.shares(@scenes, day)[index].cost
         } else {
@@ -148,7 +147,7 @@ pub fn Production.by_scene(self, day: Date) -> List<Figures> {
       == @scenes.sum(scene => scene.budget) + @rentals[..done].sum(each => each.budget)
     invariant every at, scene in @scenes {
       totals[at].cost
-        == scene.costs.real_cost(day) + @rentals[..done].sum(each => {
+        == scene.costs.booked(day) + @rentals[..done].sum(each => {
           if each.serves.find(at) is some(index) {
             each.shares(@scenes, day)[index].cost
           } else {

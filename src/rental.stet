@@ -53,7 +53,7 @@ pub spec fn Rental.earned(self, scenes: [Scene], day: Date) -> Money {
 // overspent only what it has cost beyond its whole budget.
 pub spec fn Rental.overspent(self, scenes: [Scene], day: Date) -> Money {
   if @days is none {
-    cost = @costs.real_cost(day)
+    cost = @costs.booked(day)
     return min(cost - @earned(scenes, day), 0) + max(cost - @budget, 0)
   }
 
@@ -63,9 +63,9 @@ pub spec fn Rental.overspent(self, scenes: [Scene], day: Date) -> Money {
 }
 
 pub spec fn Rental.real_cost(self, scenes: [Scene], day: Date) -> Money {
-  claim result >= @costs.real_cost(day)
+  claim result >= @costs.booked(day)
 
-  if @days is none { return @costs.real_cost(day) }
+  if @days is none { return @costs.booked(day) }
   max(
     @cost_of(@dates_used(scenes, day).size(), day),
     @earned(scenes, day) + @overspent(scenes, day),
@@ -185,7 +185,7 @@ pub fn Rental.shares(self, scenes: [Scene], day: Date) -> List<Figures> {
   prove 0 <= earned <= @budget
   proof @stays_in_bounds(scenes, day)
   (cost, ahead) = if @days is none {
-    booked = @costs.cost(day)
+    booked = @costs.booked_by(day)
     (booked, (booked - earned).clamp(0, @budget - earned))
   } else {
     @cost_by_day(scenes, earned, day)

@@ -62,7 +62,7 @@ spec fn Scene.has_only_deposit(self) -> Bool {
 
 // Returns what's overspent of the scene's own budget, in which its schedule has no part.
 pub spec fn Scene.overspent(self, day: Date) -> Money {
-  (cost, earned) = (@costs.real_cost(day), @worth(@done_by(day), @budget))
+  (cost, earned) = (@costs.booked(day), @worth(@done_by(day), @budget))
   if cost < earned { return cost - earned }
   billed_over = if @done_by(day) > 0 { @costs.unordered(day) - @paid_down() - earned } else { 0 }
   max(max(cost - @budget, billed_over), 0)
@@ -140,7 +140,7 @@ pub fn Scene.work(self, budget: Allowance, day: Date) -> Figures {
 
 // Returns the scene's figures without its shares of the rentals.
 pub fn Scene.own_figures(self, day: Date) -> Figures {
-  claim result.budget == @budget and result.cost == @costs.real_cost(day)
+  claim result.budget == @budget and result.cost == @costs.booked(day)
   claim result.planned == @worth(@due_by(day), @budget)
   claim result.earned == @worth(@done_by(day), @budget)
   claim result.excess() == @overspent(day)
@@ -172,10 +172,10 @@ pub fn Scene.own_figures(self, day: Date) -> Figures {
   }
 
   // Once it has begun, every invoice from before then is in the past, and is in the deposit.
-  prove if @has_only_deposit() and @done_by(day) > 0 { @costs.real_cost(day) <= @paid_down() }
+  prove if @has_only_deposit() and @done_by(day) > 0 { @costs.booked(day) <= @paid_down() }
 
   work = @work(@budget, day)
-  cost = @costs.cost(day)
+  cost = @costs.booked_by(day)
 
   // Until filming begins, any cost can be for the pages still to come. After that, only the deposit
   // and what was ordered can, and an order's invoice doesn't change that.

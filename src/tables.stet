@@ -69,7 +69,7 @@ pub fn by_rental(production: Production, as_of: Date) -> Text {
 
     whole = figures.total(rental.shares(production.scenes, as_of))
     on_order = rental.costs.on_order(as_of)
-    invoiced = rental.costs.cost(as_of) - on_order
+    invoiced = rental.costs.booked_by(as_of) - on_order
     accrued = rental.accrued(production.scenes, as_of)
     amounts = [whole.earned, invoiced, on_order, accrued, whole.ahead, whole.overspend()]
     row = [guarded(rental.name), whole.budget.text()] + days + amounts.map(amount => amount.text())

@@ -11,14 +11,14 @@ pub proof fn unbilled_days_are_no_saving(rental: Rental, scenes: [Scene], day: D
   }
 
   spec charged = rental.costs.invoiced_with_days(day)
-  spec credited = max(charged - rental.costs.real_cost(day), 0)
+  spec credited = max(charged - rental.costs.booked(day), 0)
   claim rental.overspent(scenes, day) >= charged - rental.worth_billed(day) - credited
 }
 
 pub proof fn nothing_accrues_once_all_is_billed(rental: Rental, scenes: [Scene], day: Date) {
   require rental.is_finished(scenes, day)
   require rental.costs.net_days(day) >= rental.dates_used(scenes, day).size()
-  claim rental.real_cost(scenes, day) == rental.costs.real_cost(day)
+  claim rental.real_cost(scenes, day) == rental.costs.booked(day)
 
   rental.earns_within_its_budget(scenes, day)
   spec used = rental.dates_used(scenes, day).size()
@@ -43,9 +43,9 @@ pub proof fn an_invoice_replaces_its_accrual(
 
   require billed >= 0
   require invoice.amount == before.worth(billed + (invoice.days else 0)) - before.worth(billed)
-  require invoice.amount <= before.cost_of(used, day) - before.costs.real_cost(day)
+  require invoice.amount <= before.cost_of(used, day) - before.costs.booked(day)
 
-  claim after.costs.real_cost(day) == before.costs.real_cost(day) + invoice.amount
+  claim after.costs.booked(day) == before.costs.booked(day) + invoice.amount
   claim after.real_cost(scenes, day) == before.real_cost(scenes, day)
   claim after.overspent(scenes, day) == before.overspent(scenes, day)
 
