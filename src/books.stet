@@ -58,8 +58,8 @@ type Books {
   days_read: Int = 0,
 }
 
-// Notes the columns that a sheet has ignored, once all its rows are read.
-fn Books.close(edit self, sheet: Sheet) {
+// Call this once all the sheet's rows are read, since any may fill a column with no heading.
+fn Books.note_ignored_columns(edit self, sheet: Sheet) {
   columns = sheet.ignored()
   if not columns.is_empty() { @ignored.push(IgnoredColumns { file: sheet.file, columns }) }
 }
@@ -88,7 +88,7 @@ fn Books.read_scenes(edit self, text: Str) {
     @production.scenes.push(scene)
   }
 
-  @close(sheet)
+  @note_ignored_columns(sheet)
   if @production.scenes.is_empty() { fail sheet.mistake("there are no scenes") }
   if @production.scenes.all(scene => scene.is_omitted) {
     fail sheet.mistake("every scene is omitted")
@@ -122,7 +122,7 @@ fn Books.read_schedule(edit self, text: Str) {
     scene.schedule.push(Slot { date: sheet.date("date"), pages: length })
   }
 
-  @close(sheet)
+  @note_ignored_columns(sheet)
   if unscheduled.find_where(left => left > 0) is some(at) {
     name = @production.scenes[at].name
     message = "scene {name} has {pages.show(unscheduled[at])} pages that aren't in schedule.csv"
@@ -147,7 +147,7 @@ fn Books.read_filmed(edit self, text: Str) {
     @production.scenes[at].filming.push(filming)
   }
 
-  @close(sheet)
+  @note_ignored_columns(sheet)
 }
 
 fn Books.read_rentals(edit self, text: Str) {
@@ -172,7 +172,7 @@ fn Books.read_rentals(edit self, text: Str) {
     @production.rentals.push(rental)
   }
 
-  @close(sheet)
+  @note_ignored_columns(sheet)
 }
 
 // Days that are used beyond those that a budget pays for cost money that no file gives.
@@ -222,7 +222,7 @@ fn Books.read_orders(edit self, text: Str) {
     @ledger(account).orders.push(order)
   }
 
-  @close(sheet)
+  @note_ignored_columns(sheet)
 }
 
 fn Books.read_invoices(edit self, text: Str) {
@@ -248,7 +248,7 @@ fn Books.read_invoices(edit self, text: Str) {
     }
   }
 
-  @close(sheet)
+  @note_ignored_columns(sheet)
 }
 
 fn Books.read_billed_days(edit self, sheet: Sheet, account: Account) -> BilledDays? {

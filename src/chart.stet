@@ -74,11 +74,11 @@ fn legend(report: Report) -> List<Html> {
   var parts = List<Text>()
   if report.on_order > 0 { parts.push("{report.show(report.on_order)} on order") }
   if report.accrued > 0 { parts.push("{report.show(report.accrued)} accrued") }
-  unbilled = if parts.is_empty() { "" } else { ", with {parts.join(" and ")}" }
+  uninvoiced = if parts.is_empty() { "" } else { ", with {parts.join(" and ")}" }
   entries: List<(Color, F64, Text)> = [
     (:plan, 4.5, "Planned: {report.show(report.now.planned)}"),
     (:earned, 3.0, "Filmed, at budget: {report.show(report.now.earned)}"),
-    (:cost, 2.0, "Real cost: {report.show(report.now.cost)}{unbilled}"),
+    (:cost, 2.0, "Real cost: {report.show(report.now.cost)}{uninvoiced}"),
     (:ahead_fill, 12.0, "Committed ahead of filming"),
   ]
 

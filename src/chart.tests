@@ -98,8 +98,8 @@ test "the chart warns of just the scenes and rentals that have billed too little
   half = world.earned_and_booked(account, today).0 / 2
   edges = [0, 1, half - 1, half, half + 1].map(cents => with_costs(world, today, account, cents))
   for film in edges + [world] {
-    scenes = [0, 1, 2].count(at => film.seems_unbilled(at, today))
-    rentals = [3, 4].count(at => film.seems_unbilled(at, today))
+    scenes = [0, 1, 2].count(at => film.is_underbilled(at, today))
+    rentals = [3, 4].count(at => film.is_underbilled(at, today))
     shapes = picture.read(draw(film.report(today))).shapes
     warning = shapes.first_where(shape => shape.words().ends_with("so costs may be understated."))
     expect (warning is not none) == (scenes + rentals > 0)

@@ -875,7 +875,7 @@ test "a film that reads as ahead may still have days to make up" with scenarios 
   expect drawn.contains("Final cost: $55,000 to $67,834.")
 }
 
-test "a small receipt doesn't turn off the warning about missing costs" with scenarios {
+test "a small receipt doesn't hide that a scene or a rental is underbilled" with scenarios {
   var film = books_of(
     scenes: "1,8/8,10000.00\n2,8/8,1000.00\n3,16/8,1000.00",
     schedule: "2026-10-05,1,8/8\n2026-10-05,2,8/8\n2026-10-06,3,16/8",

@@ -417,8 +417,8 @@ pub fn World.earned_and_booked(self, account: Int, today: Int) -> (Int, Int) {
   (added(parts).earned, invoiced + on_order)
 }
 
-// Returns whether the warning about missing costs counts this account.
-pub fn World.seems_unbilled(self, account: Int, today: Int) -> Bool {
+// Returns whether the warning that costs may be understated counts this account.
+pub fn World.is_underbilled(self, account: Int, today: Int) -> Bool {
   scenes = if account < 3 { [account] } else { @rentals[account - 3].served() }
   is_used = scenes.any(at => @eighths_filmed(at, today) > 0)
   is_watched = if account < 3 { is_used } else { @rentals[account - 3].days is none }

@@ -59,7 +59,7 @@ pub fn of(production: Production, as_of: Date, title: Str = "", currency: Str = 
     production.booked(as_of) <= production.real_cost(as_of) <= result.forecast.low()
   }
 
-  // With no warning about missing costs, no filmed scene has saved more than half of what it has
+  // If none is counted as underbilled, no filmed scene has saved more than half of what it has
   // earned of its own budget, and nor has a rental without days.
   claim if succeeds and result.underbilled_scenes == 0 {
     underbilled.scenes_save_at_most_half(production, as_of)

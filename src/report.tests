@@ -103,12 +103,12 @@ test "a reshoot on a day off, past the schedule's end, isn't a day of delay" {
 }
 
 test "no invoice changes the gap in days" (world: World, today: Day) {
-  unbilled = World {
+  uninvoiced = World {
     ..world,
     entries: world.entries.filter(entry => entry is :filmed(_, _, _) | :reshot(_, _, _)),
   }
 
-  expect unbilled.report(today).pace == world.report(today).pace
+  expect uninvoiced.report(today).pace == world.report(today).pace
 }
 
 // Returns `world` with these invoices for its orders, in place of those that it had.

@@ -104,11 +104,11 @@ pub fn estimate(report: Report, amount: Money) -> Text {
 pub fn cautions(report: Report) -> List<Text> {
   var sentences = List<Text>()
   if against_plan(report) is some(sentence) { sentences.push(sentence) }
-  if missing_paperwork(report) is some(sentence) { sentences.push(sentence) }
+  if underbilled_warning(report) is some(sentence) { sentences.push(sentence) }
   sentences
 }
 
-fn missing_paperwork(report: Report) -> Text? {
+fn underbilled_warning(report: Report) -> Text? {
   (scenes, rentals) = (report.underbilled_scenes, report.underbilled_rentals)
   var subjects = List<Text>()
   if scenes > 0 {

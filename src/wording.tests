@@ -51,10 +51,10 @@ test "before the shoot and after the wrap, the final cost is one exact figure" {
 const understated =
   "orders and invoices for less than half of the work done, " + "so costs may be understated."
 
-test "a saving that may only be missing paperwork comes with a warning" {
-  unbilled = short_film("2027-03-01,1,1,", "A,2027-03-02,,1,1000")
-  expect cautions(report.of(unbilled, march(1))) == ["1 filmed scene has {understated}"]
-  expect not cautions(report.of(unbilled, march(2))).join(" ").contains("understated")
+test "a scene that's underbilled comes with a warning" {
+  film = short_film("2027-03-01,1,1,", "A,2027-03-02,,1,1000")
+  expect cautions(report.of(film, march(1))) == ["1 filmed scene has {understated}"]
+  expect not cautions(report.of(film, march(2))).join(" ").contains("understated")
 }
 
 test "a rental that's in use but isn't billed yet comes with a warning too" {
