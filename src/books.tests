@@ -1,14 +1,22 @@
-import ./samples { march }
+import ./samples { books_of, march }
+
+const valid_scenes = "1,Harbor,1 4/8,\"1,000\"\n2A,Storm,2,500.25\n"
+const valid_schedule = "2027-03-01,1,\n2027-03-01,2A,1\n2027-03-02,2A,1\n"
+const valid_filmed = "2027-03-02,1,1 4/8,\n2027-03-03,1,3/8,yes\n"
+const valid_rentals = "Crane,300,2a; 1\nVan,70,ALL\n"
+const valid_orders = "P1,2027-03-01,crane,300,\nP2,2027-03-01,1,90,2027-03-04\n"
+const valid_invoices = "7,Ace,2027-03-02,p1,,120\n7,Bay,2027-03-03,,2A,(5)\n"
 
 fn valid() -> Files {
-  Files {
-    scenes: "scene,title,pages,budget\n1,Harbor,1 4/8,\"1,000\"\n2A,Storm,2,500.25\n",
-    schedule: "date,scene,pages\n2027-03-01,1,\n2027-03-01,2A,1\n2027-03-02,2A,1\n",
-    filmed: "date,scene,pages,reshoot\n2027-03-02,1,1 4/8,\n2027-03-03,1,3/8,yes\n",
-    rentals: "rental,budget,scenes\nCrane,300,2a; 1\nVan,70,ALL\n",
-    orders: "order,date,for,amount,closed\nP1,2027-03-01,crane,300,\nP2,2027-03-01,1,90,2027-03-04\n",
-    invoices: "invoice,vendor,date,order,for,amount\n7,Ace,2027-03-02,p1,,120\n7,Bay,2027-03-03,,2A,(5)\n",
-  }
+  books_of(
+    valid_scenes,
+    valid_schedule,
+    valid_filmed,
+    valid_rentals,
+    valid_orders,
+    valid_invoices,
+    columns: [:title, :slot_pages, :closed, :vendor],
+  )
 }
 
 fn refusal(files: Files) -> Text {
@@ -121,14 +129,11 @@ test "mistakes in the rentals" {
 
 // Returns files with scenes 1, 2 and `name`, and one rental that serves those `listed`.
 fn with_third_scene(name: Str, listed: Str) -> Files {
-  Files {
-    scenes: "scene,pages,budget\n1,1,0\n2,1,0\n\"{name}\",1,0",
-    schedule: "date,scene\n2027-03-01,1\n2027-03-01,2\n2027-03-01,\"{name}\"",
-    filmed: "date,scene,pages,reshoot",
-    rentals: "rental,budget,scenes\nVan,400,\"{listed}\"",
-    orders: "order,date,for,amount",
-    invoices: "invoice,date,order,for,amount",
-  }
+  books_of(
+    scenes: "1,1,0\n2,1,0\n\"{name}\",1,0",
+    schedule: "2027-03-01,1\n2027-03-01,2\n2027-03-01,\"{name}\"",
+    rentals: "Van,400,\"{listed}\"",
+  )
 }
 
 test "a rental can list a scene that has a comma in its name" {
@@ -307,12 +312,15 @@ test "a column that's used can't be there twice, even if it's optional" {
 
 // Returns the valid files, with days on the crane and none on the van, and these further rows.
 fn with_days(rentals: Str = "", invoices: Str = "") -> Files {
-  Files {
-    ..valid(),
-    rentals: "rental,budget,scenes,days\nCrane,300,2a; 1,3\nVan,70,ALL,\n{rentals}",
-    orders: valid().orders + "P3,2027-03-01,Van,70,\n",
-    invoices: "invoice,date,order,for,amount,days\n{invoices}",
-  }
+  books_of(
+    valid_scenes,
+    valid_schedule,
+    valid_filmed,
+    rentals: "Crane,300,2a; 1,3\nVan,70,ALL,\n{rentals}",
+    orders: "{valid_orders}P3,2027-03-01,Van,70,\n",
+    invoices: invoices,
+    columns: [:title, :slot_pages, :rental_days, :closed, :invoice_days],
+  )
 }
 
 test "a rental and its invoices may give days" {
@@ -370,12 +378,15 @@ test "a rental is refused if its days used are worth more than can be counted" {
 
 // Returns the valid files, with this in scene 2A's `omitted` cell, and these further rows.
 fn with_omitted(cell: Str, schedule: Str = "", rentals: Str = "") -> Files {
-  Files {
-    ..valid(),
-    scenes: "scene,title,pages,budget,omitted\n1,Harbor,1 4/8,1000,\n2A,Storm,2,500.25,{cell}\n",
-    schedule: valid().schedule + schedule,
-    rentals: valid().rentals + rentals,
-  }
+  books_of(
+    scenes: "1,Harbor,1 4/8,1000,\n2A,Storm,2,500.25,{cell}\n",
+    schedule: valid_schedule + schedule,
+    filmed: valid_filmed,
+    rentals: valid_rentals + rentals,
+    orders: valid_orders,
+    invoices: valid_invoices,
+    columns: [:title, :omitted, :slot_pages, :closed, :vendor],
+  )
 }
 
 test "`omitted` takes the values that `reshoot` does, and a no changes nothing" {

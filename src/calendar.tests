@@ -1,5 +1,5 @@
 import ./books
-import ./samples { march }
+import ./samples { books_of, march }
 
 // Each scene has a page on each of two days, and may be omitted.
 data Row { first: DueDay, second: DueDay, is_omitted: Bool }
@@ -8,15 +8,7 @@ type Later = Int where 1 <= it <= 4
 
 // Returns the shooting days of six weeks. Scene 0 is never omitted, and is begun on `begun`.
 fn shooting_days(rows: [Row], begun: DueDay) -> Set<Date> {
-  var files = books.Files {
-    scenes: "scene,pages,budget,omitted\n",
-    schedule: "date,scene,pages\n",
-    filmed: "date,scene,pages,reshoot\n{march(begun)},0,1,",
-    rentals: "rental,budget,scenes",
-    orders: "order,date,for,amount",
-    invoices: "invoice,date,order,for,amount",
-  }
-
+  var files = books_of(filmed: "{march(begun)},0,1,", columns: [:omitted, :slot_pages])
   for at, row in rows {
     files.scenes += "{at},2,100,{at > 0 and row.is_omitted}\n"
     files.schedule += "{march(row.first)},{at},1\n{march(row.second)},{at},1\n"

@@ -1,25 +1,35 @@
 // These tests run the real main on a simulated machine.
 import server/scenarios { CommandResult, check_all_or_nothing, read_file, run_command, write_file }
+import ./samples { Column, books_of }
 
-// The storm, which is the expensive scene, is postponed, and the harbor runs over.
-fn with_film(scene: fn()) {
+fn with_books(film: books.Files, scene: fn()) {
   files: List<(Str, [u8])> = [
-    ("film/scenes.csv", "scene,title,pages,budget\n1,Harbor,1,1000\n2,Storm,2,5000\n3,Inn,1,800\n"),
-    ("film/schedule.csv", "date,scene\n2027-03-01,1\n2027-03-02,2\n2027-03-03,3\n"),
-    ("film/filmed.csv", "date,scene,pages,reshoot\n2027-03-01,1,1,\n2027-03-02,1,4/8,yes\n"),
-    ("film/rentals.csv", "rental,budget,scenes\nBoat,100,1;2\n"),
-    ("film/orders.csv", "order,date,for,amount\nP1,2027-02-26,Boat,100\nP2,2027-03-01,1,1000\n"),
-    (
-      "film/invoices.csv",
-      "invoice,date,order,for,amount\nA,2027-03-02,P2,,600\nB,2027-03-02,,1,250\n",
-    ),
+    ("film/scenes.csv", film.scenes),
+    ("film/schedule.csv", film.schedule),
+    ("film/filmed.csv", film.filmed),
+    ("film/rentals.csv", film.rentals),
+    ("film/orders.csv", film.orders),
+    ("film/invoices.csv", film.invoices),
   ]
 
   scenarios.run(main, autostart: false, files: files, scene)
 }
 
+// The storm, which is the expensive scene, is postponed, and the harbor runs over.
+fn harbor_film() -> books.Files {
+  books_of(
+    scenes: "1,Harbor,1,1000\n2,Storm,2,5000\n3,Inn,1,800\n",
+    schedule: "2027-03-01,1\n2027-03-02,2\n2027-03-03,3\n",
+    filmed: "2027-03-01,1,1,\n2027-03-02,1,4/8,yes\n",
+    rentals: "Boat,100,1;2\n",
+    orders: "P1,2027-02-26,Boat,100\nP2,2027-03-01,1,1000\n",
+    invoices: "A,2027-03-02,P2,,600\nB,2027-03-02,,1,250\n",
+    columns: [:title],
+  )
+}
+
 test "the table by day has each curve's points" with scenarios {
-  with_film(() => {
+  with_books(harbor_film(), () => {
     expect run_command("film --format days").stdout.lines() == [
       "date,planned,earned,real_cost,committed_ahead,overspend",
       "2027-02-26,0.00,0.00,100.00,100.00,0.00",
@@ -31,7 +41,7 @@ test "the table by day has each curve's points" with scenarios {
 }
 
 test "the table by scene includes shares of the rentals" with scenarios {
-  with_film(() => {
+  with_books(harbor_film(), () => {
     expect run_command("film --format scenes").stdout.lines()[1..] == [
       "1,Harbor,1033.33,1033.33,1033.33,1283.33,0.00,250.00",
       "2,Storm,5066.67,5066.67,0.00,66.67,66.67,0.00",
@@ -41,21 +51,21 @@ test "the table by scene includes shares of the rentals" with scenarios {
 }
 
 test "a rental without days has none in the table by rental, and accrues nothing" with scenarios {
-  with_film(() => {
+  with_books(harbor_film(), () => {
     expect run_command("film --format rentals").stdout.lines()[1..]
       == ["Boat,100.00,,,,33.33,0.00,100.00,0.00,66.67,0.00"]
   })
 }
 
 test "--as-of leaves out later records" with scenarios {
-  with_film(() => {
+  with_books(harbor_film(), () => {
     expect run_command("film --format days --as-of 2027-02-28").stdout.lines()[2..4]
       == ["2027-02-28,0.00,0.00,100.00,100.00,0.00", "2027-03-01,1033.33,,,,"]
   })
 }
 
 test "--out saves what would be printed, whole or not at all" with scenarios {
-  with_film(() => {
+  with_books(harbor_film(), () => {
     expect run_command("film -o saved") == CommandResult {}
     expect read_file("saved") == run_command("film").stdout
     check_all_or_nothing("film --format scenes -o saved")
@@ -63,7 +73,7 @@ test "--out saves what would be printed, whole or not at all" with scenarios {
 }
 
 test "a run that's refused says why, and writes nothing" with scenarios {
-  with_film(() => {
+  with_books(harbor_film(), () => {
     expect run_command("film -o film/orders.csv")
       == CommandResult { exit_code: 2, stderr: "shootcost: --out is one of the input files\n" }
     expect run_command("other").exit_code == 2
@@ -78,7 +88,7 @@ test "a run that's refused says why, and writes nothing" with scenarios {
 }
 
 test "a record that isn't UTF-8 is refused by file and line" with scenarios {
-  with_film(() => {
+  with_books(harbor_film(), () => {
     write_file("film/rentals.csv", concat([
       "rental,budget,scenes\nBoat,100,1\nCaf",
       [0xe9],
@@ -90,7 +100,7 @@ test "a record that isn't UTF-8 is refused by file and line" with scenarios {
 }
 
 test "a forecast that can't be counted is refused" with scenarios {
-  with_film(() => {
+  with_books(harbor_film(), () => {
     write_file(
       "film/invoices.csv",
       "invoice,date,order,for,amount\nA,2027-03-01,,1,9{"0".repeat(16)}",
@@ -98,37 +108,6 @@ test "a forecast that can't be counted is refused" with scenarios {
     stderr = "shootcost: the forecast is more than can be counted\n"
     expect run_command("film") == CommandResult { exit_code: 1, stderr }
   })
-}
-
-// Each argument has rows of the file of that name. There are no rentals.
-fn books_of(
-  scenes: Str,
-  schedule: Str,
-  filmed: Str,
-  invoices: Str,
-  orders: Str = "",
-) -> books.Files {
-  books.Files {
-    scenes: "scene,pages,budget\n{scenes}",
-    schedule: "date,scene,pages\n{schedule}",
-    filmed: "date,scene,pages,reshoot\n{filmed}",
-    rentals: "rental,budget,scenes\n",
-    orders: "order,date,for,amount,closed\n{orders}",
-    invoices: "invoice,date,order,for,amount\n{invoices}",
-  }
-}
-
-fn with_books(film: books.Files, scene: fn()) {
-  files: List<(Str, [u8])> = [
-    ("film/scenes.csv", film.scenes),
-    ("film/schedule.csv", film.schedule),
-    ("film/filmed.csv", film.filmed),
-    ("film/rentals.csv", film.rentals),
-    ("film/orders.csv", film.orders),
-    ("film/invoices.csv", film.invoices),
-  ]
-
-  scenarios.run(main, autostart: false, files: files, scene)
 }
 
 // Each of these returns a table that has these rows.
@@ -147,6 +126,7 @@ test "a deposit is still committed ahead once its scene has begun" with scenario
     schedule: "2027-03-01,1,16/8\n2027-03-02,2,1/8\n2027-03-03,2,31/8",
     filmed: "2027-03-01,1,16/8,\n2027-03-02,2,1/8,",
     invoices: "A,2027-02-22,,2,90000.00\nB,2027-03-01,,1,52000.00",
+    columns: [:slot_pages],
   )
 
   stdout = days_table([
@@ -168,6 +148,7 @@ test "invoices from the first page's day on aren't part of the deposit" with sce
     schedule: "2027-03-01,1,8/8\n2027-03-02,1,8/8\n2027-03-03,1,16/8",
     filmed: "2027-03-01,1,8/8,\n2027-03-02,1,8/8,\n2027-03-03,1,16/8,",
     invoices: "A,2027-02-26,,1,4000.00\nB,2027-03-01,,1,3000.00\nC,2027-03-02,,1,4500.00",
+    columns: [:slot_pages],
   )
 
   stdout = days_table([
@@ -188,6 +169,7 @@ test "a deposit is net of credits, outlasts a reshoot, and has no order" with sc
     scenes: numbers.map(scene => "{scene},32/8,10000.00\n").join(""),
     schedule: numbers.map(scene => "2027-03-03,{scene},32/8\n").join(""),
     filmed: numbers.map(scene => "2027-03-03,{scene},8/8,\n").join("") + "2027-03-01,3,8/8,yes",
+    orders: "PO-1,2027-03-01,4,2000.00,",
     invoices: """
       A,2027-03-01,,1,5000.00
       B,2027-03-02,,1,-1000.00
@@ -197,7 +179,7 @@ test "a deposit is net of credits, outlasts a reshoot, and has no order" with sc
       F,2027-03-02,,3,6000.00
       G,2027-03-02,PO-1,,5500.00
       """,
-    orders: "PO-1,2027-03-01,4,2000.00,",
+    columns: [:slot_pages, :closed],
   )
 
   stdout = scenes_table([
@@ -218,8 +200,9 @@ fn half_shot(closed: Str) -> books.Files {
     scenes: [1, 2, 3, 4].map(scene => "{scene},8/8,4000.00\n").join(""),
     schedule: [1, 2, 3, 4].map(scene => "2027-03-0{scene},{scene},8/8\n").join(""),
     filmed: "2027-03-01,1,8/8,\n2027-03-02,2,8/8,\n",
-    invoices: "A,2027-03-01,,1,4000.00\nB,2027-03-02,PO-1,,4000.00\n",
     orders: "PO-1,2027-03-01,2,5000.00,{closed}\n",
+    invoices: "A,2027-03-01,,1,4000.00\nB,2027-03-02,PO-1,,4000.00\n",
+    columns: [:slot_pages, :closed],
   )
 }
 
@@ -334,7 +317,7 @@ test "each column that isn't used is named once, and changes nothing else" (
   extras: [Extras; 6],
   format: Format,
 ) with scenarios {
-  with_film(() => {
+  with_books(harbor_film(), () => {
     var wanted = run_command("film --format {format.name}")
     expect wanted.exit_code == 0 and wanted.stderr == ""
     for at, file in file_names {
@@ -356,7 +339,7 @@ test "each column that isn't used is named once, and changes nothing else" (
 }
 
 test "a column that only another file uses is ignored too" with scenarios {
-  with_film(() => {
+  with_books(harbor_film(), () => {
     add_columns("scenes.csv", ["Vendor"])
     add_columns("invoices.csv", ["Vendor", "closed"])
     expect run_command("film -o saved").stderr.lines() == [
@@ -367,7 +350,7 @@ test "a column that only another file uses is ignored too" with scenarios {
 }
 
 test "a file's ignored columns take one whole line, whatever their headings" with scenarios {
-  with_film(() => {
+  with_books(harbor_film(), () => {
     many = List.filled_by(200, at => "Cost code {at}")
     add_columns("orders.csv", many.map(heading => heading[..]) + ["Date\nclosed", "\u{1b}[31mred"])
     listed = many.map(heading => "\"{heading}\", ").join("")
@@ -377,7 +360,7 @@ test "a file's ignored columns take one whole line, whatever their headings" wit
 }
 
 test "ignored columns are named even if the output can't be written" with scenarios {
-  with_film(() => {
+  with_books(harbor_film(), () => {
     add_columns("filmed.csv", ["notes"])
     failed = run_command("film -o nowhere/saved")
     expect failed.exit_code == 3
@@ -397,7 +380,7 @@ test "a run that's refused says nothing of ignored columns" with scenarios {
     ("film", huge[..]),
   )
 
-  with_film(() => {
+  with_books(harbor_film(), () => {
     write_file("film/invoices.csv", invoices)
     refusal = run_command(arguments)
     add_columns("scenes.csv", ["notes"])
@@ -426,11 +409,8 @@ fn renting(
     schedule += "2027-03-0{at + 1},{name},{eighths[at]}/8\n"
   }
 
-  books.Files {
-    ..books_of(scenes, schedule, filmed, "", orders),
-    rentals: "rental,budget,scenes,days\n{rentals}",
-    invoices: "invoice,date,order,for,amount,days\n{invoices}",
-  }
+  columns = [Column.slot_pages, :rental_days, :closed, :invoice_days]
+  books_of(scenes, schedule, filmed, rentals, orders, invoices, columns)
 }
 
 const a_and_b = "2027-03-01,A,8/8,\n2027-03-02,B,8/8,"
@@ -654,23 +634,19 @@ test "a reshoot may lower one scene's share of a rental, as the film's cost rise
   })
 }
 
-// Scene 2 is omitted, but still has its day on the schedule. Scenes 1 and 3 are filmed on time.
-fn without_scene_2() -> books.Files {
-  books.Files {
-    ..books_of(
-      scenes: "",
-      schedule: "2027-03-01,1,8/8\n2027-03-02,2,16/8\n2027-03-03,3,8/8\n2027-03-04,4,8/8\n",
-      filmed: "2027-03-01,1,8/8,\n2027-03-03,3,8/8,\n",
-      invoices: "I1,2027-03-01,,1,1000.00\nI2,2027-03-03,,3,2100.00\n",
-    ),
-    scenes: """
-      scene,pages,budget,omitted
-      1,8/8,1000.00,
-      2,16/8,9000.00,yes
-      3,8/8,2000.00,no
-      4,8/8,3000.00,
-      """,
-  }
+// Scene 2 is omitted, but still has its day on the schedule. Scenes 1 and 3 are filmed on time. The
+// `invoices` have to suit any further `columns`.
+fn without_scene_2(
+  invoices: Str = "I1,2027-03-01,,1,1000.00\nI2,2027-03-03,,3,2100.00\n",
+  columns: [Column] = [],
+) -> books.Files {
+  books_of(
+    scenes: "1,8/8,1000.00,\n2,16/8,9000.00,yes\n3,8/8,2000.00,no\n4,8/8,3000.00,",
+    schedule: "2027-03-01,1,8/8\n2027-03-02,2,16/8\n2027-03-03,3,8/8\n2027-03-04,4,8/8\n",
+    filmed: "2027-03-01,1,8/8,\n2027-03-03,3,8/8,\n",
+    invoices: invoices,
+    columns: columns + [:omitted, :slot_pages, :closed],
+  )
 }
 
 test "an omitted scene's budget, pages and day leave the plan" with scenarios {
@@ -706,16 +682,15 @@ test "a rental is divided among the scenes that remain" with scenarios {
 }
 
 test "a rental with days is finished once its remaining scenes are" with scenarios {
-  var film = without_scene_2()
-  film.filmed += "2027-03-04,4,8/8,\n"
-  film.rentals = "rental,budget,scenes,days\nCrew,4000.00,1; 2; 3; 4,4\n"
-  film.invoices = """
-    invoice,date,order,for,amount,days
+  invoices = """
     I1,2027-03-01,,1,1000.00,
     I2,2027-03-03,,3,2100.00,
     I3,2027-03-04,,Crew,2000.00,2
     """
 
+  var film = without_scene_2(invoices, columns: [:rental_days, :invoice_days])
+  film.filmed += "2027-03-04,4,8/8,\n"
+  film.rentals += "Crew,4000.00,1; 2; 3; 4,4\n"
   stdout = rentals_table(["Crew,4000.00,4,3,2,4000.00,2000.00,0.00,1000.00,0.00,-1000.00"])
   with_books(film, () => {
     expect run_command("film --format rentals") == CommandResult { stdout }
@@ -759,8 +734,8 @@ test "an omitted scene needn't be on the schedule, and is out of an earlier repo
 }
 
 test "what an omitted scene has cost is overspending, with any rental for it alone" with scenarios {
-  var film = without_scene_2()
-  film.rentals = "rental,budget,scenes,days\nBoat,600.00,2,\nDivers,800.00,2,2\n"
+  var film = without_scene_2(columns: [:rental_days])
+  film.rentals += "Boat,600.00,2,\nDivers,800.00,2,2\n"
   film.orders += "P1,2027-03-01,2,50.00,\nP2,2027-03-01,Divers,300.00,\n"
   film.invoices += "I3,2027-02-26,,2,4000.00\nI4,2027-02-26,,Boat,200.00\n"
   stdout = rentals_table([
@@ -798,12 +773,7 @@ test "a scene is either omitted or not" with scenarios {
 }
 
 test "a film with every scene omitted is refused" with scenarios {
-  film = books.Files {
-    ..books_of("", "", "", ""),
-    scenes: "scene,pages,budget,omitted\n1,1,1000.00,yes\n",
-    schedule: "date,scene\n2027-03-01,1\n",
-  }
-
+  film = books_of(scenes: "1,1,1000.00,yes\n", schedule: "2027-03-01,1\n", columns: [:omitted])
   expect_refusal(film, "scenes.csv, line 2: every scene is omitted")
 }
 
@@ -823,7 +793,7 @@ fn chart_of(film: books.Files, options: Str = "") -> Text {
 fn ten_days(costly: Int, filmed: [Int]) -> books.Files {
   dates = [5, 6, 7, 8, 9, 12, 13, 14, 15, 16].map(day => "2026-10-{day.zero_pad(2)}")
   budgets = List.filled_by(10, at => if at + 1 == costly { "90000.00" } else { "10000.00" })
-  var film = books_of("", "", "", "")
+  var film = books_of(columns: [:slot_pages])
   for at, date in dates {
     film.scenes += "{at + 1},32/8,{budgets[at]}\n"
     film.schedule += "{date},{at + 1},32/8\n"
@@ -867,6 +837,7 @@ test "a film that reads as ahead may still have days to make up" with scenarios 
         """,
       filmed: "2026-10-05,2,8/8,\n2026-10-06,3,16/8,",
       invoices: "I1,2026-10-05,,2,1000.00\nI2,2026-10-06,,3,50000.00",
+      columns: [:slot_pages],
     )
   )
 
@@ -876,14 +847,15 @@ test "a film that reads as ahead may still have days to make up" with scenarios 
 }
 
 test "a small receipt doesn't hide that a scene or a rental is underbilled" with scenarios {
-  var film = books_of(
+  film = books_of(
     scenes: "1,8/8,10000.00\n2,8/8,1000.00\n3,16/8,1000.00",
     schedule: "2026-10-05,1,8/8\n2026-10-05,2,8/8\n2026-10-06,3,16/8",
     filmed: "2026-10-05,1,8/8,\n2026-10-05,2,8/8,",
+    rentals: "Crane,20000.00,1; 2; 3",
     invoices: "I1,2026-10-05,,1,50.00\nI2,2026-10-05,,2,500.00\nI3,2026-10-05,,Crane,50.00",
+    columns: [:slot_pages],
   )
 
-  film.rentals += "Crane,20000.00,1; 2; 3"
   drawn = chart_of(film)
   expect drawn.contains("Schedule: On schedule. Spending: $20,400 under budget.")
   expect drawn.contains("Final cost: $915 to $11,600.") and drawn.contains(">Likely wrap 6 Oct<")
@@ -900,6 +872,7 @@ test "saving a dollar doesn't remove the warning about postponed work" with scen
       schedule: "2026-10-05,1,8/8\n2026-10-05,2,8/8",
       filmed: "2026-10-05,1,8/8,",
       invoices: "I1,2026-10-05,,1,999.00",
+      columns: [:slot_pages],
     )
   )
 
@@ -913,20 +886,13 @@ test "saving a dollar doesn't remove the warning about postponed work" with scen
 }
 
 test "omitting the scene after a long break adds no days behind" with scenarios {
-  var film = books_of(
-    scenes: "",
+  film = books_of(
+    scenes: "1,8/8,1000.00,\n2,8/8,1000.00,\n3,8/8,1000.00,\n4,8/8,1000.00,yes",
     schedule: "2026-10-05,1,8/8\n2026-10-06,2,8/8\n2026-10-07,3,8/8\n2026-11-30,4,8/8",
     filmed: "2026-10-05,1,8/8,\n2026-10-06,2,8/8,",
     invoices: "I1,2026-10-05,,1,1000.00\nI2,2026-10-06,,2,1000.00",
+    columns: [:omitted, :slot_pages],
   )
-
-  film.scenes = """
-    scene,pages,budget,omitted
-    1,8/8,1000.00,
-    2,8/8,1000.00,
-    3,8/8,1000.00,
-    4,8/8,1000.00,yes
-    """
 
   drawn = chart_of(film, "--as-of 2026-10-30")
   expect drawn.contains("Schedule: 1 shooting day behind.")
@@ -935,25 +901,34 @@ test "omitting the scene after a long break adds no days behind" with scenarios 
 }
 
 test "omitting a second scene doesn't bring back the first one's day" with scenarios {
-  var film = books_of("", "2027-03-01,1,\n2027-03-02,2,\n2027-03-03,3,", "", "")
-  film.scenes = "scene,pages,budget,omitted\n1,1,100,\n2,1,100,yes\n3,1,100,{each("no", "yes")}"
+  film = books_of(
+    scenes: "1,1,100,\n2,1,100,yes\n3,1,100,{each("no", "yes")}",
+    schedule: "2027-03-01,1,\n2027-03-02,2,\n2027-03-03,3,",
+    columns: [:omitted, :slot_pages],
+  )
+
   expect chart_of(film, "--as-of 2027-03-02").contains("Schedule: 1 shooting day behind.")
 }
 
-// One scene of $3,000, which is filmed, and this for invoices.csv.
-fn invoiced(invoices: Str) -> books.Files {
-  books.Files { ..books_of("1,8/8,3000.00", "2026-10-05,1,8/8", "2026-10-05,1,8/8,", ""), invoices }
+// One scene of $3,000, which is filmed.
+fn one_scene(invoices: Str = "", columns: [Column] = []) -> books.Files {
+  books_of(
+    scenes: "1,8/8,3000.00",
+    schedule: "2026-10-05,1,8/8",
+    filmed: "2026-10-05,1,8/8,",
+    invoices: invoices,
+    columns: columns + [:slot_pages],
+  )
 }
 
 test "two ditto marks can't swallow an invoice" with scenarios {
-  film = invoiced("""
-    invoice,vendor,date,order,for,amount
+  invoices = """
     I1,Payroll,2026-10-05,,1,1000.00
     I2,",2026-10-05,,1,1200.00
     I3,",2026-10-05,,1,900.00
-    """)
+    """
 
-  with_books(film, () => {
+  with_books(one_scene(invoices, columns: [:vendor]), () => {
     refused = run_command("film --format scenes")
     expect refused.exit_code == 1 and refused.stdout == ""
     expect refused.stderr.starts_with("shootcost: invoices.csv, line 3: ")
@@ -961,13 +936,14 @@ test "two ditto marks can't swallow an invoice" with scenarios {
 }
 
 test "a column with no heading is named by its position, if anything is in it" with scenarios {
-  film = invoiced("""
+  var film = one_scene()
+  film.invoices = """
     invoice,date,order,for,amount,notes,,
     I1,2026-10-05,,1,1000.00,"Cast, crew
     and extras",,
     I2,2026-10-05,,1,1200.00,,paid,
     I3,2026-10-05,,1,900.00,,,
-    """)
+    """
 
   stdout = scenes_table(["1,,3000.00,3000.00,3000.00,3100.00,0.00,100.00"])
   stderr = "shootcost: invoices.csv: ignored columns: \"notes\", column 7\n"

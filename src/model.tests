@@ -3,7 +3,7 @@
 import ./books
 import ./figures { Figures }
 import ./report { Report }
-import ./samples { march }
+import ./samples { books_of, march }
 
 // The schedule spans at most one weekend. Records and reports run from before it to past the next.
 pub type DueDay = Int where 1 <= it <= 9
@@ -109,15 +109,7 @@ pub fn shown(cents: Int) -> Text {
 }
 
 pub fn World.files(self) -> books.Files {
-  var files = books.Files {
-    scenes: "scene,pages,budget,omitted\n",
-    schedule: "date,scene,pages\n",
-    filmed: "date,scene,pages,reshoot\n",
-    rentals: "rental,budget,scenes,days\n",
-    orders: "order,date,for,amount,closed\n",
-    invoices: "invoice,date,order,for,amount,days\n",
-  }
-
+  var files = books_of(columns: [:omitted, :slot_pages, :rental_days, :closed, :invoice_days])
   for at, scene in @scenes {
     files.scenes += "{at},{scene.length()}/8,{dollars(scene.budget)},{@is_omitted(at)}\n"
     for (day, length) in [scene.first, scene.second] {
