@@ -1,4 +1,4 @@
-import ./samples { books_of, march }
+import ./samples { add_columns, books_of, march }
 
 const valid_scenes = "1,Harbor,1 4/8,\"1,000\"\n2A,Storm,2,500.25\n"
 const valid_schedule = "2027-03-01,1,\n2027-03-01,2A,1\n2027-03-02,2A,1\n"
@@ -24,20 +24,13 @@ fn refusal(files: Files) -> Text {
   "accepted"
 }
 
-// Each of these returns what's said when `row` is added to one of the valid files.
-fn with_scene(row: Str) -> Text { refusal(Files { ..valid(), scenes: valid().scenes + row }) }
-
-fn with_slot(row: Str) -> Text {
-  refusal(Files { ..valid(), schedule: valid().schedule + row })
-}
-
-fn with_filming(row: Str) -> Text { refusal(Files { ..valid(), filmed: valid().filmed + row }) }
-fn with_rental(row: Str) -> Text { refusal(Files { ..valid(), rentals: valid().rentals + row }) }
-fn with_order(row: Str) -> Text { refusal(Files { ..valid(), orders: valid().orders + row }) }
-
-fn with_invoice(row: Str) -> Text {
-  refusal(Files { ..valid(), invoices: valid().invoices + row })
-}
+// Each of these returns the valid files, with `row` added to one of them.
+fn with_scene(row: Str) -> Files { Files { ..valid(), scenes: valid().scenes + row } }
+fn with_slot(row: Str) -> Files { Files { ..valid(), schedule: valid().schedule + row } }
+fn with_filming(row: Str) -> Files { Files { ..valid(), filmed: valid().filmed + row } }
+fn with_rental(row: Str) -> Files { Files { ..valid(), rentals: valid().rentals + row } }
+fn with_order(row: Str) -> Files { Files { ..valid(), orders: valid().orders + row } }
+fn with_invoice(row: Str) -> Files { Files { ..valid(), invoices: valid().invoices + row } }
 
 test "a scene gets its budget, its schedule and its filming" {
   scene = read(valid()).production.scenes[0]
@@ -68,40 +61,41 @@ test "two columns that aren't used may have the same heading" {
 }
 
 test "mistakes in the scenes" {
-  expect with_scene("2a,,1,5") == `scenes.csv, line 4: the name "2a" is already used`
-  expect with_scene(",,1,5") == `scenes.csv, line 4: "scene" can't be blank`
-  expect with_scene("3,,1,-5") == `scenes.csv, line 4: "budget" should be 0 or more, not "-5"`
-  expect with_scene("3,,1,tbd")
+  expect refusal(with_scene("2a,,1,5")) == `scenes.csv, line 4: the name "2a" is already used`
+  expect refusal(with_scene(",,1,5")) == `scenes.csv, line 4: "scene" can't be blank`
+  expect refusal(with_scene("3,,1,-5"))
+    == `scenes.csv, line 4: "budget" should be 0 or more, not "-5"`
+  expect refusal(with_scene("3,,1,tbd"))
     == `scenes.csv, line 4: "budget" should be an amount such as 1250.50, not "tbd"`
-  expect with_scene("3,,1,92233720368547758")
+  expect refusal(with_scene("3,,1,92233720368547758"))
     == "scenes.csv, line 4: the amounts add up to more than can be counted"
-  expect with_scene("3,,1152921504606846975 1/8,0")
+  expect refusal(with_scene("3,,1152921504606846975 1/8,0"))
     == "scenes.csv, line 4: the pages add up to more than can be counted"
   expect refusal(Files { ..valid(), scenes: "scene,pages,budget\n" })
     == "scenes.csv, line 1: there are no scenes"
 }
 
 test "an amount with a point for its thousands is refused" {
-  expect with_invoice("8,Ace,2027-03-09,,1,25.000")
+  expect refusal(with_invoice("8,Ace,2027-03-09,,1,25.000"))
     == `invoices.csv, line 4: "amount" should be an amount such as 1250.50, not "25.000"`
 }
 
 test "the schedule has to hold each scene exactly" {
-  expect with_scene("3,,2,5")
+  expect refusal(with_scene("3,,2,5"))
     == "scenes.csv, line 4: scene 3 has 2 pages that aren't in schedule.csv"
-  expect with_slot("2027-03-03,1,1/8")
+  expect refusal(with_slot("2027-03-03,1,1/8"))
     == "schedule.csv, line 5: scene 1 has only 0 pages left to schedule"
-  expect with_slot("2027-03-03,9,") == `schedule.csv, line 5: there's no scene "9"`
+  expect refusal(with_slot("2027-03-03,9,")) == `schedule.csv, line 5: there's no scene "9"`
 }
 
 test "mistakes in what was filmed" {
-  expect with_filming("3/4/27,1,1,")
+  expect refusal(with_filming("3/4/27,1,1,"))
     == `filmed.csv, line 4: "date" should be a date such as 2027-03-01, not "3/4/27"`
-  expect with_filming("2027-03-04,1,1/3,")
+  expect refusal(with_filming("2027-03-04,1,1/3,"))
     == `filmed.csv, line 4: "pages" should be a length in eighths such as 2 3/8, not "1/3"`
-  expect with_filming("2027-03-04,1,1,maybe")
+  expect refusal(with_filming("2027-03-04,1,1,maybe"))
     == `filmed.csv, line 4: "reshoot" should be yes, no or blank, not "maybe"`
-  expect with_filming("2027-03-04,\"1") == "filmed.csv, line 4: a quote isn't closed"
+  expect refusal(with_filming("2027-03-04,\"1")) == "filmed.csv, line 4: a quote isn't closed"
 }
 
 test "a misspelled column can't turn a reshoot into new work" {
@@ -121,10 +115,10 @@ test "each cost goes to its scene or rental, and each invoice to its order" {
 }
 
 test "mistakes in the rentals" {
-  expect with_rental("2A,5,1") == `rentals.csv, line 4: the name "2A" is already used`
-  expect with_rental("Boat,5,") == `rentals.csv, line 4: "scenes" can't be blank`
-  expect with_rental("Boat,5,1;Van") == `rentals.csv, line 4: there's no scene "Van"`
-  expect with_rental("Boat,5,\"1, 1\"") == "rentals.csv, line 4: scene 1 is listed twice"
+  expect refusal(with_rental("2A,5,1")) == `rentals.csv, line 4: the name "2A" is already used`
+  expect refusal(with_rental("Boat,5,")) == `rentals.csv, line 4: "scenes" can't be blank`
+  expect refusal(with_rental("Boat,5,1;Van")) == `rentals.csv, line 4: there's no scene "Van"`
+  expect refusal(with_rental("Boat,5,\"1, 1\"")) == "rentals.csv, line 4: scene 1 is listed twice"
 }
 
 // Returns files with scenes 1, 2 and `name`, and one rental that serves those `listed`.
@@ -156,20 +150,23 @@ test "a rental serves just the scenes that it lists, whatever they're called" {
 }
 
 test "mistakes in the orders" {
-  expect with_order("p2,2027-03-01,1,5,") == "orders.csv, line 4: order p2 is listed twice"
-  expect with_order("P3,2027-03-01,Boat,5,")
+  expect refusal(with_order("p2,2027-03-01,1,5,")) == "orders.csv, line 4: order p2 is listed twice"
+  expect refusal(with_order("P3,2027-03-01,Boat,5,"))
     == `orders.csv, line 4: there's no scene or rental "Boat"`
-  expect with_order("P3,2027-03-02,1,5,2027-03-01")
+  expect refusal(with_order("P3,2027-03-02,1,5,2027-03-01"))
     == "orders.csv, line 4: order P3 is closed before its date"
 }
 
 test "an invoice that could count twice, or nowhere, is refused" {
-  expect with_invoice("7,ACE,2027-03-09,,1,120")
+  expect refusal(with_invoice("7,ACE,2027-03-09,,1,120"))
     == "invoices.csv, line 4: invoice 7 is listed twice"
-  expect with_invoice("8,Ace,2027-03-09,P9,1,5") == `invoices.csv, line 4: there's no order "P9"`
-  expect with_invoice("8,Ace,2027-03-09,P1,1,5") == `invoices.csv, line 4: order P1 isn't for "1"`
-  expect with_invoice("8,Ace,2027-03-09,,,5") == `invoices.csv, line 4: "for" can't be blank`
-  expect with_invoice("8,Ace,2027-03-09,P1,Crane,5") == "accepted"
+  expect refusal(with_invoice("8,Ace,2027-03-09,P9,1,5"))
+    == `invoices.csv, line 4: there's no order "P9"`
+  expect refusal(with_invoice("8,Ace,2027-03-09,P1,1,5"))
+    == `invoices.csv, line 4: order P1 isn't for "1"`
+  expect refusal(with_invoice("8,Ace,2027-03-09,,,5"))
+    == `invoices.csv, line 4: "for" can't be blank`
+  expect refusal(with_invoice("8,Ace,2027-03-09,P1,Crane,5")) == "accepted"
   expect refusal(Files { ..valid(), invoices: "invoice,date,po,for,amount\n" })
     == `invoices.csv, line 1: there's no "order" column`
 }
@@ -190,7 +187,7 @@ fn with_changed(file: Str, change: fn(Str) -> Text) -> Files {
 }
 
 // Returns `text` with the cells of one line changed. Lines count from 1, as in a refusal.
-fn with_cells(text: Str, line: Int, change: fn(edit List<Text>)) -> Text {
+fn change_cells(text: Str, line: Int, change: fn(edit List<Text>)) -> Text {
   var rows = text.lines().map(row => row.split(',').map(cell => "{cell}"))
   change(edit rows[line - 1])
   rows.map(cells => cells.join(",")).join("\n")
@@ -209,13 +206,14 @@ const checked_columns: List<(Text, List<Int>)> = [
 test "nonsense in any cell is refused by file and line" {
   (file, columns) = each(checked_columns)
   (line, column) = (each(2, 3), each(columns))
-  files = with_changed(file, text => with_cells(text, line, (edit cells) => cells[column] = "n/a"))
+  files =
+    with_changed(file, text => change_cells(text, line, (edit cells) => cells[column] = "n/a"))
   expect refusal(files).starts_with("{file}, line {line}: ") and refusal(files).contains("n/a")
 }
 
 test "a row with a cell too many or too few is refused, as when 1,250 isn't quoted" {
   (file, line, is_long) = (each(checked_columns).0, each(2, 3), each(true, false))
-  files = with_changed(file, text => with_cells(text, line, (edit cells) => {
+  files = with_changed(file, text => change_cells(text, line, (edit cells) => {
     if is_long { cells.push("250") } else { cells.truncate(cells.size - 1) }
   }))
 
@@ -224,8 +222,9 @@ test "a row with a cell too many or too few is refused, as when 1,250 isn't quot
 }
 
 test "a row that's nearly blank is refused, and blank ones hide nothing after them" {
-  expect with_invoice("\n,,,,,\n,,,,,5") == `invoices.csv, line 6: "invoice" can't be blank`
-  expect with_filming(",,,\n2027-03-04,,,") == `filmed.csv, line 5: "scene" can't be blank`
+  expect refusal(with_invoice("\n,,,,,\n,,,,,5"))
+    == `invoices.csv, line 6: "invoice" can't be blank`
+  expect refusal(with_filming(",,,\n2027-03-04,,,")) == `filmed.csv, line 5: "scene" can't be blank`
 }
 
 test "a heading row that can't be understood is refused" {
@@ -233,24 +232,14 @@ test "a heading row that can't be understood is refused" {
     == "orders.csv, line 1: two columns have the same name"
 }
 
-// Returns `text` with a column put in front for each of `headings`.
-fn with_columns(text: Str, headings: [Str]) -> Text {
-  var rows = List<Text>()
-  for at, row in text.lines() {
-    rows.push(headings.map(heading => if at == 0 { "{heading}," } else { "9," }).join("") + row)
-  }
-
-  rows.join("\n")
-}
-
 test "two ditto marks in any column of any file are refused, at the first one's line" {
   (file, column) = (each(checked_columns).0, each(0..8))
   lines = each((1, 2), (1, 3), (2, 3))
   ending = each("\n", "\r\n")
   files = with_changed(file, text => {
-    var marked = with_columns(text, ["notes", ""])
+    var marked = add_columns(text, ["notes", ""])
     for line in [lines.0, lines.1] {
-      marked = with_cells(marked, line, (edit cells) => cells[column % cells.size] = "\"")
+      marked = change_cells(marked, line, (edit cells) => cells[column % cells.size] = "\"")
     }
 
     marked.replace("\n", ending)
@@ -264,7 +253,7 @@ test "a cell is refused just when it has both a line break and a whole row's com
   (gap, spare) = (each(" ", "\n", "\r\n", "\r"), each(-1, 0, 1))
   files = with_changed(
     file,
-    text => with_cells(with_columns(text, ["notes"]), line, (edit cells) => {
+    text => change_cells(add_columns(text, ["notes"]), line, (edit cells) => {
       cells[0] = "\"{",".repeat(cells.size - 1 + spare)}{gap}\""
     }),
   )
@@ -279,14 +268,14 @@ test "a cell is refused just when it has both a line break and a whole row's com
 test "columns that aren't used change nothing, whatever they're called" {
   file = each(checked_columns).0
   headings = [each("", "notes", " Notes", "code"), each("", "notes", " Notes", "code")]
-  expect read(with_changed(file, text => with_columns(text, headings))).production
+  expect read(with_changed(file, text => add_columns(text, headings))).production
     == read(valid()).production
 }
 
 test "blanking any heading is refused or reported, if its column has anything in it" {
   (file, column) = (each(checked_columns).0, each(0..6))
   var position = 0
-  files = with_changed(file, text => with_cells(text, 1, (edit cells) => {
+  files = with_changed(file, text => change_cells(text, 1, (edit cells) => {
     position = column % cells.size + 1
     cells[position - 1] = ""
   }))
@@ -304,7 +293,7 @@ test "a column that's used can't be there twice, even if it's optional" {
   column = each(0..6)  // The widest file has six, and a narrower one goes round again.
   files = with_changed(file, text => {
     headings = text.lines()[0].split(',').list()
-    with_columns(text, [headings[column % headings.size]])
+    add_columns(text, [headings[column % headings.size]])
   })
 
   expect refusal(files) == "{file}, line 1: two columns have the same name"

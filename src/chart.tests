@@ -2,6 +2,9 @@ import ./model { Account, Cents, Day, World, shown }
 import ./picture { Picture, Shape }
 import ./samples { march, postponed_storm }
 
+// Returns the finished chart, read back.
+pub fn drawn(world: World, today: Int) -> Picture { picture.read(draw(world.report(today))) }
+
 fn storm_chart(title: Str = "Storm") -> Text { draw(report.of(postponed_storm(), march(2), title)) }
 
 test "the chart states its findings and today's totals" {
@@ -25,7 +28,7 @@ test "the legend gives the model's totals, and what's on order or accrued" (
   world: World,
   today: Day,
 ) {
-  (seen, now) = (picture.read(draw(world.report(today))), world.totals(today))
+  (seen, now) = (drawn(world, today), world.totals(today))
   ending = match (world.on_order(today), world.accrued(today)) {
     (0, 0) => ""
     (on_order, 0) => ", with {shown(on_order)} on order"
@@ -39,7 +42,7 @@ test "the legend gives the model's totals, and what's on order or accrued" (
 }
 
 test "the three cards give the model's findings" (world: World, today: Day) {
-  seen = picture.read(draw(world.report(today)))
+  seen = drawn(world, today)
   headlines =
     ["SCHEDULE", "SPENDING", "FINAL COST"].map(topic => seen.shapes[seen.find(topic) + 1].words())
 
@@ -60,7 +63,7 @@ test "the three cards give the model's findings" (world: World, today: Day) {
 
 // Returns what the chart says of the time that's left.
 fn outlook(world: World, today: Int) -> List<Text> {
-  labels = picture.read(draw(world.report(today))).shapes.map(shape => "{shape.words()}")
+  labels = drawn(world, today).shapes.map(shape => "{shape.words()}")
   labels.filter(words => ["Likely wrap", "Wrapped", "to make up"].any(key => words.contains(key)))
 }
 
@@ -100,7 +103,7 @@ test "the chart warns of just the scenes and rentals that have billed too little
   for film in edges + [world] {
     scenes = [0, 1, 2].count(at => film.is_underbilled(at, today))
     rentals = [3, 4].count(at => film.is_underbilled(at, today))
-    shapes = picture.read(draw(film.report(today))).shapes
+    shapes = drawn(film, today).shapes
     warning = shapes.first_where(shape => shape.words().ends_with("so costs may be understated."))
     expect (warning is not none) == (scenes + rentals > 0)
 
@@ -124,7 +127,7 @@ test "whatever real cost is below the plan, beyond what's saved, is put down to 
   film = with_costs(world, today, account, earned + each(-100, -1, 0, 1))
   now = film.totals(today)
   (below, saved) = (now.planned - now.cost, max(-now.overspend, 0))
-  said = warnings(picture.read(draw(film.report(today))))
+  said = warnings(drawn(film, today))
     .map(shape => shape.words().replace("&#39;", "'"))
     .filter(words => words.contains("below the plan"))
 
@@ -143,7 +146,7 @@ test "the warnings fit at full size, clear of the cards, the legend and each oth
   world: World,
   today: Day,
 ) {
-  seen = picture.read(draw(world.report(today)))
+  seen = drawn(world, today)
   card = seen.shapes[seen.find("SCHEDULE") - 1]
   var floor = card.number("y") + card.number("height")
   for line in warnings(seen) {
@@ -160,7 +163,7 @@ test "the chart counts the omitted scenes, and accounts for all that the budget 
   world: World,
   today: Day,
 ) {
-  seen = picture.read(draw(world.report(today)))
+  seen = drawn(world, today)
   omitted = [0, 1, 2].filter(at => world.is_omitted(at))
   own = omitted.sum(at => Int(world.scenes[at].budget))
   budget = world.totals(today).budget

@@ -1,6 +1,6 @@
 // These tests run the real main on a simulated machine.
 import server/scenarios { CommandResult, check_all_or_nothing, read_file, run_command, write_file }
-import ./samples { Column, books_of }
+import ./samples { Column, Fill, add_columns, add_filled_columns, books_of }
 
 fn with_books(film: books.Files, scene: fn()) {
   files: List<(Str, [u8])> = [
@@ -268,31 +268,9 @@ test "a misnamed column is reported as ignored" with scenarios {
   })
 }
 
-// Which of an added column's cells are filled.
-type Fill = all | first | last | nothing | spaces
-
-// Adds a column to one of the files for each of `headings`, in front of those that it has.
-fn add_columns(file: Str, headings: [Str]) {
-  add_filled_columns(file, headings.map(heading => (heading, Fill.all)))
-}
-
-fn add_filled_columns(file: Str, columns: [(Str, Fill)]) {
+fn change_file(file: Str, change: fn(Str) -> Text) {
   text = read_file("film/{file}") else panic("the film has every file")
-  var rows = List<Text>()
-  for at, row in text.lines() {
-    cells = columns.map(((heading, fill)) => match fill {
-      _ if at == 0 => "\"{heading}\","
-      :all => "9,"
-      :first if at == 1 => "9,"
-      :last if at == text.lines().size - 1 => "9,"
-      :spaces => " \u{a0},"
-      else => ","
-    })
-
-    rows.push(cells.join("") + row)
-  }
-
-  write_file("film/{file}", rows.join("\n"))
+  write_file("film/{file}", change(text))
 }
 
 // In the order of README.md.
@@ -321,7 +299,8 @@ test "each column that isn't used is named once, and changes nothing else" (
     var wanted = run_command("film --format {format.name}")
     expect wanted.exit_code == 0 and wanted.stderr == ""
     for at, file in file_names {
-      add_filled_columns(file, extras[at].map(((extra, fill)) => (extra.written, fill)))
+      columns = extras[at].map(((extra, fill)) => ("\"{extra.written}\"", fill))
+      change_file(file, text => add_filled_columns(text, columns))
 
       var groups = Set.of([0]), names = List<Text>()
       for index, (extra, fill) in extras[at] {
@@ -340,8 +319,8 @@ test "each column that isn't used is named once, and changes nothing else" (
 
 test "a column that only another file uses is ignored too" with scenarios {
   with_books(harbor_film(), () => {
-    add_columns("scenes.csv", ["Vendor"])
-    add_columns("invoices.csv", ["Vendor", "closed"])
+    change_file("scenes.csv", text => add_columns(text, ["Vendor"]))
+    change_file("invoices.csv", text => add_columns(text, ["Vendor", "closed"]))
     expect run_command("film -o saved").stderr.lines() == [
       `shootcost: scenes.csv: ignored columns: "Vendor"`,
       `shootcost: invoices.csv: ignored columns: "closed"`,
@@ -352,7 +331,8 @@ test "a column that only another file uses is ignored too" with scenarios {
 test "a file's ignored columns take one whole line, whatever their headings" with scenarios {
   with_books(harbor_film(), () => {
     many = List.filled_by(200, at => "Cost code {at}")
-    add_columns("orders.csv", many.map(heading => heading[..]) + ["Date\nclosed", "\u{1b}[31mred"])
+    headings = many.map(heading => heading[..]) + ["\"Date\nclosed\"", "\u{1b}[31mred"]
+    change_file("orders.csv", text => add_columns(text, headings))
     listed = many.map(heading => "\"{heading}\", ").join("")
     expect run_command("film").stderr
       == "shootcost: orders.csv: ignored columns: {listed}\"Date\\x0aclosed\", \"\\x1b[31mred\"\n"
@@ -361,7 +341,7 @@ test "a file's ignored columns take one whole line, whatever their headings" wit
 
 test "ignored columns are named even if the output can't be written" with scenarios {
   with_books(harbor_film(), () => {
-    add_columns("filmed.csv", ["notes"])
+    change_file("filmed.csv", text => add_columns(text, ["notes"]))
     failed = run_command("film -o nowhere/saved")
     expect failed.exit_code == 3
     expect failed.stderr.starts_with(
@@ -383,7 +363,7 @@ test "a run that's refused says nothing of ignored columns" with scenarios {
   with_books(harbor_film(), () => {
     write_file("film/invoices.csv", invoices)
     refusal = run_command(arguments)
-    add_columns("scenes.csv", ["notes"])
+    change_file("scenes.csv", text => add_columns(text, ["notes"]))
     expect refusal.exit_code != 0 and run_command(arguments) == refusal
   })
 }
@@ -584,11 +564,10 @@ test "days on an invoice are refused if its order is for a rental without days" 
     orders: "P1,2027-03-01,Van,4000.00,",
   )
 
-  with_books(film, () => {
-    refused = run_command("film --format scenes")
-    expect refused.exit_code == 1 and refused.stdout == ""
-    expect refused.stderr.starts_with("shootcost: invoices.csv, line 3: \"days\" ")
-  })
+  expect_refusal(
+    film,
+    `invoices.csv, line 3: "days" has to be blank, unless the invoice is for a rental with days`,
+  )
 }
 
 test "a rental of 0 days is refused" with scenarios {
@@ -598,11 +577,7 @@ test "a rental of 0 days is refused" with scenarios {
     invoices: "",
   )
 
-  with_books(film, () => {
-    refused = run_command("film --format scenes")
-    expect refused.exit_code == 1 and refused.stdout == ""
-    expect refused.stderr.starts_with("shootcost: rentals.csv, line 3: \"days\" ")
-  })
+  expect_refusal(film, `rentals.csv, line 3: "days" should be a whole number, 1 or more, not "0"`)
 }
 
 test "the chart shows unbilled days as accrued, and doesn't warn of them" with scenarios {
@@ -755,7 +730,7 @@ test "what an omitted scene has cost is overspending, with any rental for it alo
 
 fn expect_refusal(film: books.Files, message: Str) {
   with_books(film, () => {
-    expect run_command("film --format days {each("", "--as-of 2027-03-01")}")
+    expect run_command("film --format {each("days", "scenes")} {each("", "--as-of 2027-03-01")}")
       == CommandResult { exit_code: 1, stderr: "shootcost: {message}\n" }
   })
 }
@@ -928,11 +903,10 @@ test "two ditto marks can't swallow an invoice" with scenarios {
     I3,",2026-10-05,,1,900.00
     """
 
-  with_books(one_scene(invoices, columns: [:vendor]), () => {
-    refused = run_command("film --format scenes")
-    expect refused.exit_code == 1 and refused.stdout == ""
-    expect refused.stderr.starts_with("shootcost: invoices.csv, line 3: ")
-  })
+  expect_refusal(
+    one_scene(invoices, columns: [:vendor]),
+    `invoices.csv, line 3: a cell has a line break and a whole row's commas, so look for a stray "`,
+  )
 }
 
 test "a column with no heading is named by its position, if anything is in it" with scenarios {

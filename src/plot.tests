@@ -1,10 +1,8 @@
 // Reads the plot back from the finished chart, and compares it with the model.
-import ./chart
+import ./chart { drawn }
 import ./model { Day, World }
 import ./picture { Picture, is_near }
 import ./samples { march }
-
-fn drawn(world: World, today: Int) -> Picture { picture.read(chart.draw(world.report(today))) }
 
 test "each curve is drawn through its own amounts, on every day" (world: World, today: Day) {
   seen = drawn(world, today)

@@ -46,6 +46,32 @@ pub fn books_of(
   }
 }
 
+// Which of an added column's cells are filled.
+pub type Fill = all | first | last | nothing | spaces
+
+// Returns a file's text with these columns in front. Each heading is written just as it's given.
+pub fn add_filled_columns(text: Str, columns: [(Text, Fill)]) -> Text {
+  var rows = List<Text>()
+  for at, row in text.lines() {
+    cells = columns.map(((heading, fill)) => match fill {
+      _ if at == 0 => "{heading},"
+      :all => "9,"
+      :first if at == 1 => "9,"
+      :last if at == text.lines().size - 1 => "9,"
+      :spaces => " \u{a0},"
+      else => ","
+    })
+
+    rows.push(cells.join("") + row)
+  }
+
+  rows.join("\n")
+}
+
+pub fn add_columns(text: Str, headings: [Str]) -> Text {
+  add_filled_columns(text, headings.map(heading => ("{heading}", Fill.all)))
+}
+
 // Four one-page scenes with budgets of 1,000, 5,000, 1,000 and 1,000, due on the 1st to the 4th.
 // Each argument has rows of the file of that name.
 pub fn short_film(filmed: Str, invoices: Str, orders: Str = "", rentals: Str = "") -> Production {
