@@ -26,7 +26,7 @@ data Options {
   currency: Text = "$",                    // what the chart writes before an amount
 }
 
-type Format = chart | days | scenes | rentals
+pub type Format = chart | days | scenes | rentals
 
 Options is cli.Cli {
   folder as "FOLDER", out as "-o --out FILE", as_of as "--as-of DATE", format as "--format"

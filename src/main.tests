@@ -1,8 +1,10 @@
-// These tests run the real main on a simulated machine.
+// These tests run the real main on a simulated machine. Here are the helpers for that, and the
+// tests of its options and exit codes. Each other subject has a file in command/.
 import server/scenarios { CommandResult, check_all_or_nothing, read_file, run_command, write_file }
 import ./samples { Column, Fill, add_columns, add_filled_columns, books_of }
 
-fn with_books(film: books.Files, scene: fn()) {
+// Runs `scene` with the files in the folder film/.
+pub fn with_books(film: books.Files, scene: fn()) {
   files: List<(Str, [u8])> = [
     ("film/scenes.csv", film.scenes),
     ("film/schedule.csv", film.schedule),
@@ -15,8 +17,47 @@ fn with_books(film: books.Files, scene: fn()) {
   scenarios.run(main, autostart: false, files: files, scene)
 }
 
+pub fn change_file(file: Str, change: fn(Str) -> Text) {
+  text = read_file("film/{file}") else panic("the film has every file")
+  write_file("film/{file}", change(text))
+}
+
+// Returns the chart that the command saves.
+pub fn chart_of(film: books.Files, options: Str = "") -> Text {
+  var saved = ""
+  with_books(film, () => {
+    expect run_command("film --out chart.svg {options}") == CommandResult {}
+    saved = read_file("chart.svg") else panic("the chart was saved")
+  })
+
+  saved
+}
+
+pub fn expect_refusal(film: books.Files, message: Str) {
+  with_books(film, () => {
+    expect run_command("film --format {each("days", "scenes")} {each("", "--as-of 2027-03-01")}")
+      == CommandResult { exit_code: 1, stderr: "shootcost: {message}\n" }
+  })
+}
+
+// Each of these returns a table that has these rows.
+pub fn days_table(rows: [Str]) -> Text {
+  "date,planned,earned,real_cost,committed_ahead,overspend\n{rows.join("\n")}\n"
+}
+
+pub fn scenes_table(rows: [Str]) -> Text {
+  heading = "scene,title,budget,planned,earned,real_cost,committed_ahead,overspend"
+  "\u{feff}{heading}\n{rows.join("\n")}\n"
+}
+
+pub fn rentals_table(rows: [Str]) -> Text {
+  heading = "rental,budget,days,days_used,days_billed,"
+    + "earned,invoiced,on_order,accrued,committed_ahead,overspend"
+  "\u{feff}{heading}\n{rows.join("\n")}\n"
+}
+
 // The storm, which is the expensive scene, is postponed, and the harbor runs over.
-fn harbor_film() -> books.Files {
+pub fn harbor_film() -> books.Files {
   books_of(
     scenes: "1,Harbor,1,1000\n2,Storm,2,5000\n3,Inn,1,800\n",
     schedule: "2027-03-01,1\n2027-03-02,2\n2027-03-03,3\n",
@@ -108,270 +149,6 @@ test "a forecast that can't be counted is refused" with scenarios {
     stderr = "shootcost: the forecast is more than can be counted\n"
     expect run_command("film") == CommandResult { exit_code: 1, stderr }
   })
-}
-
-// Each of these returns a table that has these rows.
-fn days_table(rows: [Str]) -> Text {
-  "date,planned,earned,real_cost,committed_ahead,overspend\n{rows.join("\n")}\n"
-}
-
-fn scenes_table(rows: [Str]) -> Text {
-  heading = "scene,title,budget,planned,earned,real_cost,committed_ahead,overspend"
-  "\u{feff}{heading}\n{rows.join("\n")}\n"
-}
-
-test "a deposit is still committed ahead once its scene has begun" with scenarios {
-  film = books_of(
-    scenes: "1,16/8,52000.00\n2,32/8,100000.00",
-    schedule: "2027-03-01,1,16/8\n2027-03-02,2,1/8\n2027-03-03,2,31/8",
-    filmed: "2027-03-01,1,16/8,\n2027-03-02,2,1/8,",
-    invoices: "A,2027-02-22,,2,90000.00\nB,2027-03-01,,1,52000.00",
-    columns: [:slot_pages],
-  )
-
-  stdout = days_table([
-    "2027-02-22,0.00,0.00,90000.00,90000.00,0.00",
-    "2027-03-01,52000.00,52000.00,142000.00,90000.00,0.00",
-    "2027-03-02,55125.00,55125.00,142000.00,86875.00,0.00",
-    "2027-03-03,152000.00,,,,",
-  ])
-
-  with_books(film, () => {
-    expect run_command("film --format days") == CommandResult { stdout }
-    expect run_command("film").stdout.contains("Spending: On budget. Final cost: $152,000.")
-  })
-}
-
-test "invoices from the first page's day on aren't part of the deposit" with scenarios {
-  film = books_of(
-    scenes: "1,32/8,10000.00",
-    schedule: "2027-03-01,1,8/8\n2027-03-02,1,8/8\n2027-03-03,1,16/8",
-    filmed: "2027-03-01,1,8/8,\n2027-03-02,1,8/8,\n2027-03-03,1,16/8,",
-    invoices: "A,2027-02-26,,1,4000.00\nB,2027-03-01,,1,3000.00\nC,2027-03-02,,1,4500.00",
-    columns: [:slot_pages],
-  )
-
-  stdout = days_table([
-    "2027-02-26,0.00,0.00,4000.00,4000.00,0.00",
-    "2027-03-01,2500.00,2500.00,7000.00,4000.00,500.00",
-    "2027-03-02,5000.00,5000.00,11500.00,4000.00,2500.00",
-    "2027-03-03,10000.00,10000.00,11500.00,0.00,1500.00",
-  ])
-
-  with_books(film, () => {
-    expect run_command("film --format days") == CommandResult { stdout }
-  })
-}
-
-test "a deposit is net of credits, outlasts a reshoot, and has no order" with scenarios {
-  numbers = [1, 2, 3, 4]
-  film = books_of(
-    scenes: numbers.map(scene => "{scene},32/8,10000.00\n").join(""),
-    schedule: numbers.map(scene => "2027-03-03,{scene},32/8\n").join(""),
-    filmed: numbers.map(scene => "2027-03-03,{scene},8/8,\n").join("") + "2027-03-01,3,8/8,yes",
-    orders: "PO-1,2027-03-01,4,2000.00,",
-    invoices: """
-      A,2027-03-01,,1,5000.00
-      B,2027-03-02,,1,-1000.00
-      C,2027-03-03,,1,3000.00
-      D,2027-03-02,,2,-1000.00
-      E,2027-03-03,,2,4000.00
-      F,2027-03-02,,3,6000.00
-      G,2027-03-02,PO-1,,5500.00
-      """,
-    columns: [:slot_pages, :closed],
-  )
-
-  stdout = scenes_table([
-    "1,,10000.00,10000.00,2500.00,7000.00,4000.00,500.00",
-    "2,,10000.00,10000.00,2500.00,3000.00,0.00,500.00",
-    "3,,10000.00,10000.00,2500.00,6000.00,3500.00,0.00",
-    "4,,10000.00,10000.00,2500.00,5500.00,2000.00,1000.00",
-  ])
-
-  with_books(film, () => {
-    expect run_command("film --format scenes") == CommandResult { stdout }
-  })
-}
-
-// Two days into a four-day shoot that's on time. The order has 1,000 that isn't invoiced.
-fn half_shot(closed: Str) -> books.Files {
-  books_of(
-    scenes: [1, 2, 3, 4].map(scene => "{scene},8/8,4000.00\n").join(""),
-    schedule: [1, 2, 3, 4].map(scene => "2027-03-0{scene},{scene},8/8\n").join(""),
-    filmed: "2027-03-01,1,8/8,\n2027-03-02,2,8/8,\n",
-    orders: "PO-1,2027-03-01,2,5000.00,{closed}\n",
-    invoices: "A,2027-03-01,,1,4000.00\nB,2027-03-02,PO-1,,4000.00\n",
-    columns: [:slot_pages, :closed],
-  )
-}
-
-test "a closing date that's still to come isn't the report's date" with scenarios {
-  stdout = days_table([
-    "2027-03-01,4000.00,4000.00,9000.00,4000.00,1000.00",
-    "2027-03-02,8000.00,8000.00,9000.00,0.00,1000.00",
-    "2027-03-03,12000.00,,,,",
-    "2027-03-04,16000.00,,,,",
-  ])
-
-  with_books(half_shot(closed: "2027-04-30"), () => {
-    expect run_command("film --format days") == CommandResult { stdout }
-    drawn = run_command("film").stdout
-    expect drawn.contains("As of Tue 2 Mar 2027") and drawn.contains("Schedule: On schedule.")
-  })
-}
-
-test "--as-of can reach a closing date while pages are left" with scenarios {
-  stdout = scenes_table([
-    "1,,4000.00,4000.00,4000.00,4000.00,0.00,0.00",
-    "2,,4000.00,4000.00,4000.00,4000.00,0.00,0.00",
-    "3,,4000.00,4000.00,0.00,0.00,0.00,0.00",
-    "4,,4000.00,4000.00,0.00,0.00,0.00,0.00",
-  ])
-
-  with_books(half_shot(closed: "2027-04-30"), () => {
-    expect run_command("film --format scenes --as-of 2027-04-30") == CommandResult { stdout }
-  })
-}
-
-test "once every page is filmed, the last report releases what wasn't spent" with scenarios {
-  var film = half_shot(closed: "2027-03-12")
-  film.filmed += "2027-03-03,3,8/8,\n2027-03-04,4,8/8,\n"
-  film.invoices += "C,2027-03-03,,3,4000.00\nD,2027-03-04,,4,4000.00\n"
-  stdout = days_table([
-    "2027-03-01,4000.00,4000.00,9000.00,4000.00,1000.00",
-    "2027-03-02,8000.00,8000.00,9000.00,0.00,1000.00",
-    "2027-03-03,12000.00,12000.00,13000.00,0.00,1000.00",
-    "2027-03-04,16000.00,16000.00,17000.00,0.00,1000.00",
-    "2027-03-12,16000.00,16000.00,16000.00,0.00,0.00",
-  ])
-
-  with_books(film, () => {
-    expect run_command("film --format days") == CommandResult { stdout }
-  })
-}
-
-test "a misnamed column is reported as ignored" with scenarios {
-  var film = half_shot(closed: "")
-  film.orders =
-    "order,date,for,amount,Date closed,notes,Notes,\nPO-1,2027-03-01,2,5000.00,2027-03-02,crane,,\n"
-  stdout = scenes_table([
-    "1,,4000.00,4000.00,4000.00,4000.00,0.00,0.00",
-    "2,,4000.00,4000.00,4000.00,5000.00,0.00,1000.00",
-    "3,,4000.00,0.00,0.00,0.00,0.00,0.00",
-    "4,,4000.00,0.00,0.00,0.00,0.00,0.00",
-  ])
-
-  stderr = "shootcost: orders.csv: ignored columns: \"Date closed\", \"notes\"\n"
-  with_books(film, () => {
-    expect run_command("film --format scenes") == CommandResult { stdout, stderr }
-  })
-}
-
-fn change_file(file: Str, change: fn(Str) -> Text) {
-  text = read_file("film/{file}") else panic("the film has every file")
-  write_file("film/{file}", change(text))
-}
-
-// In the order of README.md.
-const file_names: List<Text> = [
-  "scenes.csv", "schedule.csv", "filmed.csv", "rentals.csv", "orders.csv", "invoices.csv",
-]
-
-// Headings that no file uses. Those of one `group` match each other.
-table Extra   | written: Str       | shown: Str         | group: Int {
-  empty       | ""                 | ""                 | 0
-  spaces      | " \u{a0}"          | ""                 | 0
-  notes       | "notes"            | "notes"            | 1
-  loud_notes  | "\u{a0}NOTES "     | "NOTES"            | 1
-  date_closed | " Date closed"     | "Date closed"      | 2
-  cafe        | "Caf\u{e9}, bar"   | "Caf\u{e9}, bar"   | 3
-  split_cafe  | "cafe\u{301}, bar" | "cafe\u{301}, bar" | 3
-}
-
-type Extras = List<(Extra, Fill)> where it.size <= 5
-
-test "each column that isn't used is named once, and changes nothing else" (
-  extras: [Extras; 6],
-  format: Format,
-) with scenarios {
-  with_books(harbor_film(), () => {
-    var wanted = run_command("film --format {format.name}")
-    expect wanted.exit_code == 0 and wanted.stderr == ""
-    for at, file in file_names {
-      columns = extras[at].map(((extra, fill)) => ("\"{extra.written}\"", fill))
-      change_file(file, text => add_filled_columns(text, columns))
-
-      var groups = Set.of([0]), names = List<Text>()
-      for index, (extra, fill) in extras[at] {
-        if groups.add(extra.group) { names.push("\"{extra.shown}\"") }
-        if extra.group == 0 and fill is :all | :first | :last { names.push("column {index + 1}") }
-      }
-
-      if not names.is_empty() {
-        wanted.stderr += "shootcost: {file}: ignored columns: {names.join(", ")}\n"
-      }
-    }
-
-    expect run_command("film --format {format.name}") == wanted
-  })
-}
-
-test "a column that only another file uses is ignored too" with scenarios {
-  with_books(harbor_film(), () => {
-    change_file("scenes.csv", text => add_columns(text, ["Vendor"]))
-    change_file("invoices.csv", text => add_columns(text, ["Vendor", "closed"]))
-    expect run_command("film -o saved").stderr.lines() == [
-      `shootcost: scenes.csv: ignored columns: "Vendor"`,
-      `shootcost: invoices.csv: ignored columns: "closed"`,
-    ]
-  })
-}
-
-test "a file's ignored columns take one whole line, whatever their headings" with scenarios {
-  with_books(harbor_film(), () => {
-    many = List.filled_by(200, at => "Cost code {at}")
-    headings = many.map(heading => heading[..]) + ["\"Date\nclosed\"", "\u{1b}[31mred"]
-    change_file("orders.csv", text => add_columns(text, headings))
-    listed = many.map(heading => "\"{heading}\", ").join("")
-    expect run_command("film").stderr
-      == "shootcost: orders.csv: ignored columns: {listed}\"Date\\x0aclosed\", \"\\x1b[31mred\"\n"
-  })
-}
-
-test "ignored columns are named even if the output can't be written" with scenarios {
-  with_books(harbor_film(), () => {
-    change_file("filmed.csv", text => add_columns(text, ["notes"]))
-    failed = run_command("film -o nowhere/saved")
-    expect failed.exit_code == 3
-    expect failed.stderr.starts_with(
-      "shootcost: filmed.csv: ignored columns: \"notes\"\nshootcost: the output wasn't written"
-    )
-  })
-}
-
-test "a run that's refused says nothing of ignored columns" with scenarios {
-  huge = "invoice,date,order,for,amount\nA,2027-03-01,,1,9{"0".repeat(16)}"
-  (arguments, invoices) = each(
-    ("film -o film/orders.csv", "invoice,date,order,for,amount"),
-    ("film --as-of tomorrow", "invoice,date,order,for,amount"),
-    ("film --as-of 9999-12-31", "invoice,date,order,for,amount"),
-    ("film", "invoice,date,po,for,amount"),
-    ("film", huge[..]),
-  )
-
-  with_books(harbor_film(), () => {
-    write_file("film/invoices.csv", invoices)
-    refusal = run_command(arguments)
-    change_file("scenes.csv", text => add_columns(text, ["notes"]))
-    expect refusal.exit_code != 0 and run_command(arguments) == refusal
-  })
-}
-
-fn rentals_table(rows: [Str]) -> Text {
-  heading = "rental,budget,days,days_used,days_billed,"
-    + "earned,invoiced,on_order,accrued,committed_ahead,overspend"
-  "\u{feff}{heading}\n{rows.join("\n")}\n"
 }
 
 // Scenes A to D have no budgets of their own, and are due on the 1st to the 4th. The texts have
@@ -728,13 +505,6 @@ test "what an omitted scene has cost is overspending, with any rental for it alo
   })
 }
 
-fn expect_refusal(film: books.Files, message: Str) {
-  with_books(film, () => {
-    expect run_command("film --format {each("days", "scenes")} {each("", "--as-of 2027-03-01")}")
-      == CommandResult { exit_code: 1, stderr: "shootcost: {message}\n" }
-  })
-}
-
 test "an omitted scene can't be filmed, or even reshot" with scenarios {
   var film = without_scene_2()
   film.filmed += "2027-03-03,2,1/8,{each("yes", "")}\n"
@@ -750,17 +520,6 @@ test "a scene is either omitted or not" with scenarios {
 test "a film with every scene omitted is refused" with scenarios {
   film = books_of(scenes: "1,1,1000.00,yes\n", schedule: "2027-03-01,1\n", columns: [:omitted])
   expect_refusal(film, "scenes.csv, line 2: every scene is omitted")
-}
-
-// Returns the chart that the command saves.
-fn chart_of(film: books.Files, options: Str = "") -> Text {
-  var saved = ""
-  with_books(film, () => {
-    expect run_command("film --out chart.svg {options}") == CommandResult {}
-    saved = read_file("chart.svg") else panic("the chart was saved")
-  })
-
-  saved
 }
 
 // Ten scenes have a weekday each, from 5 October. Those `filmed` take the first of those days, and
@@ -883,45 +642,4 @@ test "omitting a second scene doesn't bring back the first one's day" with scena
   )
 
   expect chart_of(film, "--as-of 2027-03-02").contains("Schedule: 1 shooting day behind.")
-}
-
-// One scene of $3,000, which is filmed.
-fn one_scene(invoices: Str = "", columns: [Column] = []) -> books.Files {
-  books_of(
-    scenes: "1,8/8,3000.00",
-    schedule: "2026-10-05,1,8/8",
-    filmed: "2026-10-05,1,8/8,",
-    invoices: invoices,
-    columns: columns + [:slot_pages],
-  )
-}
-
-test "two ditto marks can't swallow an invoice" with scenarios {
-  invoices = """
-    I1,Payroll,2026-10-05,,1,1000.00
-    I2,",2026-10-05,,1,1200.00
-    I3,",2026-10-05,,1,900.00
-    """
-
-  expect_refusal(
-    one_scene(invoices, columns: [:vendor]),
-    `invoices.csv, line 3: a cell has a line break and a whole row's commas, so look for a stray "`,
-  )
-}
-
-test "a column with no heading is named by its position, if anything is in it" with scenarios {
-  var film = one_scene()
-  film.invoices = """
-    invoice,date,order,for,amount,notes,,
-    I1,2026-10-05,,1,1000.00,"Cast, crew
-    and extras",,
-    I2,2026-10-05,,1,1200.00,,paid,
-    I3,2026-10-05,,1,900.00,,,
-    """
-
-  stdout = scenes_table(["1,,3000.00,3000.00,3000.00,3100.00,0.00,100.00"])
-  stderr = "shootcost: invoices.csv: ignored columns: \"notes\", column 7\n"
-  with_books(film, () => {
-    expect run_command("film --format scenes") == CommandResult { stdout, stderr }
-  })
 }
