@@ -98,6 +98,89 @@ test "a rental without days has none in the table by rental, and accrues nothing
   })
 }
 
+// Scenes 1 to 3 are due on the 1st to the 3rd, and the first two are filmed on time.
+const three_days = "2027-03-01,1,8/8\n2027-03-02,2,8/8\n2027-03-03,3,8/8\n"
+const two_filmed = "2027-03-01,1,8/8,\n2027-03-02,2,8/8,\n"
+
+test "the table by scene quotes a whole row that has a minus or a formula" with scenarios {
+  film = books_of(
+    scenes: "1,Pier,1,1000\n2,\"The Anchor, night\",1,1000\n3,=1+1,1,1000\n",
+    schedule: three_days,
+    filmed: two_filmed,
+    invoices: "A,2027-03-01,,1,900.00\nB,2027-03-02,,2,1100.00\n",
+    columns: [:title, :slot_pages],
+  )
+
+  stdout = scenes_table([
+    `"1","Pier","1000.00","1000.00","1000.00","900.00","0.00","-100.00"`,
+    `2,"The Anchor, night",1000.00,1000.00,1000.00,1100.00,0.00,100.00`,
+    `"3","'=1+1","1000.00","0.00","0.00","0.00","0.00","0.00"`,
+  ])
+
+  with_books(film, () => {
+    expect run_command("film --format scenes") == CommandResult { stdout }
+  })
+}
+
+test "the table by rental quotes only a name that needs it" with scenarios {
+  film = books_of(
+    scenes: "1,8/8,1000.00\n2,8/8,1000.00\n3,8/8,1000.00\n",
+    schedule: three_days,
+    filmed: two_filmed,
+    rentals: "\"Van, large\",600.00,1; 2,\n=Crane,300.00,1; 2; 3,3\nBoat,200.00,1,\n",
+    invoices: "A,2027-03-02,,\"Van, large\",500.00\nB,2027-03-02,,Boat,150.00\n",
+    columns: [:slot_pages, :rental_days],
+  )
+
+  stdout = rentals_table([
+    `"Van, large",600.00,,,,600.00,500.00,0.00,0.00,0.00,-100.00`,
+    `"'=Crane",300.00,3,2,0,200.00,0.00,0.00,200.00,0.00,0.00`,
+    "Boat,200.00,,,,200.00,150.00,0.00,0.00,0.00,-50.00",
+  ])
+
+  with_books(film, () => {
+    expect run_command("film --format rentals") == CommandResult { stdout }
+  })
+}
+
+test "before the shoot, the table by day has its eve and then the plan" with scenarios {
+  film = books_of(
+    scenes: "1,8/8,1000.00\n2,8/8,500.00\n3,8/8,0.00\n",
+    schedule: three_days,
+    rentals: "Van,100,\"3, 2, 1\"\n",
+    columns: [:slot_pages],
+  )
+
+  stdout = days_table([
+    "2027-02-28,0.00,0.00,0.00,0.00,0.00",
+    "2027-03-01,1033.34,,,,",
+    "2027-03-02,1566.67,,,,",
+    "2027-03-03,1600.00,,,,",
+  ])
+
+  with_books(film, () => {
+    expect run_command("film --format days") == CommandResult { stdout }
+  })
+}
+
+test "files may be written as a spreadsheet saves them" with scenarios {
+  var film = books_of(
+    filmed: "2027-03-01,12a,2.375,N\r\n2027-03-02,13,0.5,false\r\n2027-03-02,12A,3/8,Y\r\n",
+    invoices: "A,2027-03-01,,12a,\"2,100.00\"\r\nB,2027-03-02,,12A,(80.00)\r\nC,2027-03-02,,13,500",
+  )
+
+  film.scenes = "\u{feff}Budget, Scene ,PAGES\r\n\"1,900\",12A,2 3/8\r\n,,\r\n\"1,250.50\",13,1 1/2"
+  film.schedule = "Scene,Date\r\n12a,2027-03-01\r\n13,2027-03-02\r\n"
+  stdout = days_table([
+    "2027-03-01,1900.00,1900.00,2100.00,0.00,200.00",
+    "2027-03-02,3150.50,2316.83,2520.00,0.00,203.17",
+  ])
+
+  with_books(film, () => {
+    expect run_command("film --format days") == CommandResult { stdout }
+  })
+}
+
 test "--as-of leaves out later records" with scenarios {
   with_books(harbor_film(), () => {
     expect run_command("film --format days --as-of 2027-02-28").stdout.lines()[2..4]

@@ -60,3 +60,32 @@ test "once every page is filmed, the last report releases what wasn't spent" wit
     expect run_command("film --format days") == CommandResult { stdout }
   })
 }
+
+test "an invoice counts before its order's date and after it has closed" with scenarios {
+  film = books_of(
+    scenes: "1,8/8,1000.00",
+    schedule: "2027-03-01,1,8/8",
+    filmed: "2027-03-01,1,8/8,",
+    orders: "P1,2027-03-02,1,1000.00,2027-03-05",
+    invoices: """
+      A,2027-03-01,P1,,400.00
+      B,2027-03-03,P1,,600.00
+      C,2027-03-04,P1,,-200.00
+      D,2027-03-08,P1,,50.00
+      """,
+    columns: [:slot_pages, :closed],
+  )
+
+  stdout = days_table([
+    "2027-03-01,1000.00,1000.00,400.00,0.00,-600.00",
+    "2027-03-02,1000.00,1000.00,1000.00,0.00,0.00",
+    "2027-03-03,1000.00,1000.00,1000.00,0.00,0.00",
+    "2027-03-04,1000.00,1000.00,1000.00,0.00,0.00",
+    "2027-03-05,1000.00,1000.00,800.00,0.00,-200.00",
+    "2027-03-08,1000.00,1000.00,850.00,0.00,-150.00",
+  ])
+
+  with_books(film, () => {
+    expect run_command("film --format days") == CommandResult { stdout }
+  })
+}

@@ -123,6 +123,28 @@ test "what an omitted scene has cost is overspending, with any rental for it alo
   })
 }
 
+test "a rental with no scene left is charged by pages to those that it lists" with scenarios {
+  film = books_of(
+    scenes: "1,8/8,1000.00,\n2,8/8,9000.00,yes\n3,16/8,4000.00,yes",
+    schedule: "2027-03-01,1,8/8\n2027-03-02,2,8/8\n2027-03-03,3,16/8",
+    filmed: "2027-03-01,1,8/8,",
+    rentals: "Boat,600.00,2; 3",
+    orders: "P1,2027-03-01,3,50.00,",
+    invoices: "A,2027-02-26,,2,4000.00\nB,2027-02-26,,Boat,200.00\nC,2027-03-01,,1,1000.00",
+    columns: [:omitted, :slot_pages, :closed],
+  )
+
+  stdout = scenes_table([
+    "1,,1000.00,1000.00,1000.00,1000.00,0.00,0.00",
+    "2,,0.00,0.00,0.00,4066.67,0.00,4066.67",
+    "3,,0.00,0.00,0.00,183.33,0.00,183.33",
+  ])
+
+  with_books(film, () => {
+    expect run_command("film --format scenes") == CommandResult { stdout }
+  })
+}
+
 test "an omitted scene can't be filmed, or even reshot" with scenarios {
   var film = without_scene_2()
   film.filmed += "2027-03-03,2,1/8,{each("yes", "")}\n"
@@ -163,4 +185,22 @@ test "omitting a second scene doesn't bring back the first one's day" with scena
   )
 
   expect chart_of(film, "--as-of 2027-03-02").contains("Schedule: 1 shooting day behind.")
+}
+
+test "with the last two days' scenes omitted, the wrap passes over the first" with scenarios {
+  var film = books_of(
+    filmed: "2026-10-05,1,32/8,\n2026-10-07,2,32/8,\n2026-10-09,3,32/8,",
+    invoices: "I1,2026-10-05,,1,10000.00\nI2,2026-10-07,,2,10000.00\nI3,2026-10-09,,3,10000.00",
+    columns: [:omitted, :slot_pages],
+  )
+
+  for at, day in [5, 6, 7, 8, 9, 12, 13, 14, 15, 16] {
+    film.scenes += "{at + 1},32/8,10000.00,{if day >= 15 { "yes" } else { "" }}\n"
+    film.schedule += "2026-10-{day.zero_pad(2)},{at + 1},32/8\n"
+  }
+
+  drawn = chart_of(film)
+  expect drawn.contains("Schedule: 2 shooting days behind.")
+  expect drawn.contains("Final cost: $80,000 to $100,000.")
+  expect drawn.contains(">Likely wrap 19 Oct<")
 }
