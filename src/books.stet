@@ -73,15 +73,12 @@ fn Books.read_scenes(edit self, text: Str) {
     }
 
     @add_account(sheet, name, :scene(@production.scenes.size))
-    (length, budget) = (@read_pages(sheet), @read_allowance(sheet, "budget"))
-    is_omitted = sheet.is_yes("omitted")
     scene = Scene {
       name,
       title: sheet.cell("title"),
-      pages: length,
-      budget: if is_omitted { 0 } else { budget },
-      is_omitted,
-      omitted_budget: if is_omitted { budget } else { 0 },
+      pages: @read_pages(sheet),
+      listed_budget: @read_allowance(sheet, "budget"),
+      is_omitted: sheet.is_yes("omitted"),
     }
 
     @scene_lines.push(sheet.line())
@@ -106,20 +103,19 @@ fn Books.read_schedule(edit self, text: Str) {
       sheet.pages("pages")
     }
 
+    // An omitted scene's rows needn't add up, since only their dates are used.
     edit scene = @production.scenes[at]
-    if scene.is_omitted {
-      scene.omitted_dates.push(sheet.date("date"))  // Only the calendar looks at these.
-      continue
+    if not scene.is_omitted {
+      if length > unscheduled[at] {
+        fail sheet.mistake(
+          "scene {scene.name} has only {pages.show(unscheduled[at])} pages left to schedule"
+        )
+      }
+
+      unscheduled[at] -= length
     }
 
-    if length > unscheduled[at] {
-      fail sheet.mistake(
-        "scene {scene.name} has only {pages.show(unscheduled[at])} pages left to schedule"
-      )
-    }
-
-    unscheduled[at] -= length
-    scene.schedule.push(Slot { date: sheet.date("date"), pages: length })
+    scene.listed_schedule.push(Slot { date: sheet.date("date"), pages: length })
   }
 
   @note_ignored_columns(sheet)

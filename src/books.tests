@@ -1,3 +1,4 @@
+import ./report
 import ./samples { add_columns, books_of, march }
 
 const valid_scenes = "1,Harbor,1 4/8,\"1,000\"\n2A,Storm,2,500.25\n"
@@ -35,8 +36,8 @@ fn with_invoice(row: Str) -> Files { Files { ..valid(), invoices: valid().invoic
 test "a scene gets its budget, its schedule and its filming" {
   scene = read(valid()).production.scenes[0]
   expect (scene.name, scene.title, scene.pages) == ("1", "Harbor", 12)
-  expect scene.budget == 1000
-  expect scene.schedule == [Slot { date: march(1), pages: 12 }]
+  expect scene.budget() == 1000
+  expect scene.schedule() == [Slot { date: march(1), pages: 12 }]
   expect scene.filming == [
     Filming { date: march(2), pages: 12 },
     Filming { date: march(3), pages: 3, is_reshoot: true },
@@ -384,8 +385,14 @@ test "`omitted` takes the values that `reshoot` does, and a no changes nothing" 
 }
 
 test "an omitted scene's rows in the schedule needn't add up, but have to be understood" {
-  expect read(with_omitted("yes", "2027-03-09,2A,{each("", "1/8", "99")}"))
-    == read(with_omitted("yes", "2027-03-09,2A,1"))
+  var reading = read(with_omitted("yes", "2027-03-09,2A,{each("", "1/8", "99")}"))
+  whole = read(with_omitted("yes", "2027-03-09,2A,1"))
+  expect report.of(reading.production, march(9)) == report.of(whole.production, march(9))
+
+  // The row's own length is all that differs.
+  reading.production.scenes[1].listed_schedule[2].pages = 8
+  expect reading == whole
+
   expect refusal(with_omitted("yes", "n/a,2A,1"))
     == `schedule.csv, line 5: "date" should be a date such as 2027-03-01, not "n/a"`
   expect refusal(with_omitted("yes", "2027-03-09,2A,n/a"))

@@ -25,7 +25,8 @@ pub fn of(production: Production, as_of: Date) -> Calendar {
   var calendar = of_schedule(dates, filmed)
   for scene in production.scenes {
     if scene.is_omitted {
-      calendar.intersect(of_schedule(scene.omitted_dates + copy dates, filmed))
+      put_back = scene.listed_schedule.map(slot => slot.date)
+      calendar.intersect(of_schedule(put_back + copy dates, filmed))
     }
   }
 

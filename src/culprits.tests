@@ -3,7 +3,7 @@ import ./samples { march, postponed_storm }
 fn overspent(amounts: [Int]) -> List<Text> {
   scenes = amounts.map(amount => {
     figures = Figures.zero().with_cost(Money(amount), 0)
-    SceneLine { name: "s{amount}", title: "", pages: 8, pages_filmed: 8, figures }
+    SceneLine { name: "s{amount}", title: "", pages_to_film: 8, pages_filmed: 8, figures }
   })
 
   rows(scenes, each => each.overspend()).map(row => "{row.name}={row.amount.to_int(:down)}")

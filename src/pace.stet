@@ -10,7 +10,7 @@ import ./production { Production }
 pub type Days = Decimal(1)
 
 pub data Pace {
-  scheduled: Size,  // Shooting days in the original schedule.
+  scheduled: Size,  // The days that the schedule gives to scenes that aren't omitted.
   elapsed: Size,    // Shooting days so far. They stop adding up at the wrap.
   done: Days,       // How many days the schedule gave to as much work as has been filmed.
   work_left: Days,  // How many days it gave to the pages that haven't been.
@@ -59,7 +59,7 @@ fn work_left(production: Production, as_of: Date) -> Days {
   var loads = Map<Date, Load>()
   for scene in production.scenes {
     var filmed = scene.pages_filmed(as_of)
-    for slot in scene.schedule.sorted_by(each => each.date) {
+    for slot in scene.schedule().sorted_by(each => each.date) {
       used = min(filmed, slot.pages)
       filmed -= used
       edit load = loads.get_or_insert(slot.date, Load {})

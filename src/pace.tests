@@ -8,8 +8,8 @@ fn pace_on(day: Int, scenes: [(Size, Int, Int)]) -> Pace {
     scenes: scenes.map(((budget, due, filmed)) => Scene {
       name: "",
       pages: 8,
-      budget: Allowance(budget),
-      schedule: [Slot { date: march(due), pages: 8 }],
+      listed_budget: Allowance(budget),
+      listed_schedule: [Slot { date: march(due), pages: 8 }],
       filming: [Filming { date: march(filmed), pages: 8 }],
     }),
   }

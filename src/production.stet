@@ -47,14 +47,14 @@ pub spec fn Production.has_net_refund(self, at: Int, day: Date) -> Bool {
 // overrun.
 pub spec fn Production.has_overrun(self, at: Int, day: Date) -> Bool {
   scene = @scenes.get(at) else return false
-  scene.costs.booked(day) > scene.budget
+  scene.costs.booked(day) > scene.budget()
     or any rental in @rentals { rental.serves.has(at) and rental.has_overrun(@scenes, day) }
 }
 
 // Returns what `eighths` of a scene are worth, at its own budget and its shares of `rentals`.
 pub spec fn Production.worth(self, at: Int, eighths: Int, rentals: [Rental]) -> Money {
   scene = @scenes.get(at) else return 0
-  scene.worth(eighths, scene.budget)
+  scene.worth(eighths, scene.budget())
     + rentals.sum(rental => scene.worth(eighths, rental.budget_for(@scenes, at)))
 }
 
@@ -68,7 +68,7 @@ pub spec fn Production.earned(self, day: Date) -> Money {
 
 // Returns whether these are the whole film's figures on `day`.
 pub spec fn Production.comes_to(self, totals: Figures, day: Date) -> Bool {
-  totals.budget == @scenes.sum(scene => scene.budget) + @rentals.sum(rental => rental.budget)
+  totals.budget == @scenes.sum(scene => scene.budget()) + @rentals.sum(rental => rental.budget)
     and totals.planned == @planned(day)
     and totals.earned == @earned(day)
     and totals.cost == @real_cost(day)
@@ -91,7 +91,7 @@ pub fn Production.by_scene(self, day: Date) -> List<Figures> {
 
   // The scenes carry every budget and every cost exactly once.
   claim result.sum(each => each.budget)
-    == @scenes.sum(scene => scene.budget) + @rentals.sum(rental => rental.budget)
+    == @scenes.sum(scene => scene.budget()) + @rentals.sum(rental => rental.budget)
   claim result.sum(each => each.cost) == @real_cost(day)
 
   // A scene pays its own costs, and its shares of only those rentals that serve it.
@@ -144,7 +144,7 @@ pub fn Production.by_scene(self, day: Date) -> List<Figures> {
     }
 
     invariant totals.sum(each => each.budget)
-      == @scenes.sum(scene => scene.budget) + @rentals[..done].sum(each => each.budget)
+      == @scenes.sum(scene => scene.budget()) + @rentals[..done].sum(each => each.budget)
     invariant every at, scene in @scenes {
       totals[at].cost
         == scene.costs.booked(day) + @rentals[..done].sum(each => {
@@ -218,9 +218,9 @@ pub fn Production.accrued(self, day: Date) -> Money {
   @rentals.sum(rental => rental.accrued(@scenes, day))
 }
 
-// Returns the shooting days of the original schedule, in order.
+// Returns the days that the schedule gives to scenes that aren't omitted, in order.
 pub fn Production.scheduled_dates(self) -> List<Date> {
-  Set.of(@scenes.flat_map(scene => scene.schedule.map(slot => slot.date))).keys().sorted()
+  Set.of(@scenes.flat_map(scene => scene.schedule().map(slot => slot.date))).keys().sorted()
 }
 
 // Returns the date of everything that was filmed, ordered or invoiced, in no order.

@@ -9,7 +9,7 @@ import ./scene { Filming }
 fn sharing(take rentals: List<Rental>) -> Production {
   scenes = [(1, 8), (2, 8), (3, 16), (4, 8)].map(((day, length)) => {
     pages = Eighths(length)
-    Scene { name: "{day}", pages, budget: 0, filming: [Filming { date: march(day), pages }] }
+    Scene { name: "{day}", pages, listed_budget: 0, filming: [Filming { date: march(day), pages }] }
   })
 
   Production { scenes, rentals }

@@ -27,7 +27,13 @@ pub data Report {
   underbilled_rentals: Size,
 }
 
-pub data SceneLine { name: Text, title: Text, pages: Int, pages_filmed: Int, figures: Figures }
+pub data SceneLine {
+  name: Text,
+  title: Text,
+  pages_to_film: Int,
+  pages_filmed: Int,
+  figures: Figures,
+}
 
 // How many scenes are omitted, and the budgets that left the plan with them.
 pub data Omitted { scenes: Size, own_budgets: Money, rental_budgets: Money }
@@ -80,7 +86,7 @@ pub fn of(production: Production, as_of: Date, title: Str = "", currency: Str = 
     scenes.push(SceneLine {
       name: scene.name,
       title: scene.title,
-      pages: scene.pages_to_film(),
+      pages_to_film: scene.pages_to_film(),
       pages_filmed: scene.pages_filmed(as_of),
       figures: by_scene[at],
     })
@@ -104,7 +110,7 @@ pub fn of(production: Production, as_of: Date, title: Str = "", currency: Str = 
     scenes,
     omitted: Omitted {
       scenes: production.scenes.count(scene => scene.is_omitted),
-      own_budgets: production.scenes.sum(scene => scene.omitted_budget),
+      own_budgets: production.scenes.sum(scene => scene.listed_budget - scene.budget()),
       rental_budgets: production.rentals.sum(rental => rental.omitted_budget),
     },
     reshoot_dates: reshoots.keys().sorted(),

@@ -5,25 +5,41 @@ import ./ledger { Ledger }
 import ./money { Allowance, Money }
 import ./pages { Eighths }
 
-// An omitted scene is out of the plan, but may still be charged for.
+// The fields are as the files give them. An omitted scene is out of the plan, so `budget`,
+// `schedule` and `pages_to_film` have nothing for it, but it may still be charged for.
 pub data Scene {
   name: Text,
   title: Text = "",
   pages: Eighths,
-  budget: Allowance,  // Its own budget, without its shares of the rentals.
-  schedule: List<Slot> = [],
+  listed_budget: Allowance,
+  listed_schedule: List<Slot> = [],
   filming: List<Filming> = [],
   costs: Ledger = Ledger {},
   is_omitted: Bool = false,
-  omitted_budget: Allowance = 0,   // The own budget that left the plan with it.
-  omitted_dates: List<Date> = [],  // The days that it had on the schedule.
-} where not is_omitted or (budget == 0 and schedule.is_empty() and filming.is_empty())
+} where not is_omitted or filming.is_empty()
 
 // Pages that the original schedule gives to one day.
 pub data Slot { date: Date, pages: Eighths }
 
 // Pages that were completed on one day.
 pub data Filming { date: Date, pages: Eighths, is_reshoot: Bool = false }
+
+// Returns its own budget in the plan, without its shares of the rentals.
+pub fn Scene.budget(self) -> Allowance {
+  claim result == if @is_omitted { 0 } else { @listed_budget }
+
+  if @is_omitted { 0 } else { @listed_budget }
+}
+
+pub fn Scene.schedule(self) -> [Slot] {
+  claim if @is_omitted { result.is_empty() } else { result == @listed_schedule }
+
+  if @is_omitted { [] } else { @listed_schedule[..] }
+}
+
+pub fn Scene.pages_to_film(self) -> Int {
+  if @is_omitted { 0 } else { @pages }
+}
 
 // The rules, as the claims state them. They call none of the code below.
 pub spec fn Scene.without_reshoots(self) -> [Filming] {
@@ -39,7 +55,7 @@ pub spec fn Scene.done_by(self, day: Date) -> Int {
 pub spec fn Scene.due_by(self, day: Date) -> Int {
   claim 0 <= result <= @pages
 
-  min(@schedule.filter(slot => slot.date <= day).sum(slot => slot.pages), @pages)
+  min(@schedule().filter(slot => slot.date <= day).sum(slot => slot.pages), @pages)
 }
 
 // Part of a scene is worth that part of a budget, rounded down to the cent.
@@ -62,21 +78,17 @@ spec fn Scene.has_only_deposit(self) -> Bool {
 
 // Returns what's overspent of the scene's own budget, in which its schedule has no part.
 pub spec fn Scene.overspent(self, day: Date) -> Money {
-  (cost, earned) = (@costs.booked(day), @worth(@done_by(day), @budget))
+  (cost, earned) = (@costs.booked(day), @worth(@done_by(day), @budget()))
   if cost < earned { return cost - earned }
   billed_over = if @done_by(day) > 0 { @costs.unordered(day) - @paid_down() - earned } else { 0 }
-  max(max(cost - @budget, billed_over), 0)
-}
-
-pub fn Scene.pages_to_film(self) -> Int {
-  if @is_omitted { 0 } else { @pages }
+  max(max(cost - @budget(), billed_over), 0)
 }
 
 pub fn Scene.pages_due(self, day: Date) -> Int {
   claim result >= 0
   claim min(result, @pages) == @due_by(day)
 
-  @schedule.sum(slot => if slot.date <= day { slot.pages } else { 0 })
+  @schedule().sum(slot => if slot.date <= day { slot.pages } else { 0 })
 }
 
 // Pages that are logged beyond the scene's length don't count, and nor do reshoots.
@@ -140,9 +152,9 @@ pub fn Scene.work(self, budget: Allowance, day: Date) -> Figures {
 
 // Returns the scene's figures without its shares of the rentals.
 pub fn Scene.own_figures(self, day: Date) -> Figures {
-  claim result.budget == @budget and result.cost == @costs.booked(day)
-  claim result.planned == @worth(@due_by(day), @budget)
-  claim result.earned == @worth(@done_by(day), @budget)
+  claim result.budget == @budget() and result.cost == @costs.booked(day)
+  claim result.planned == @worth(@due_by(day), @budget())
+  claim result.earned == @worth(@done_by(day), @budget())
   claim result.excess() == @overspent(day)
 
   // A saving is only ever what the filmed pages have cost less than their budget.
@@ -152,19 +164,19 @@ pub fn Scene.own_figures(self, day: Date) -> Figures {
   claim if @pages_filmed(day) == 0 and result.cost >= 0 { result.overspend() >= 0 }
 
   // Nor is it over budget just for being late.
-  claim if @pages_filmed(day) == 0 and result.cost <= @budget { result.overspend() <= 0 }
+  claim if @pages_filmed(day) == 0 and result.cost <= @budget() { result.overspend() <= 0 }
 
   // Filming never turns a deposit that's within the budget into overspending.
-  claim if @has_only_deposit() and result.cost <= @budget { result.overspend() <= 0 }
+  claim if @has_only_deposit() and result.cost <= @budget() { result.overspend() <= 0 }
 
   // An omitted scene has no budget to save, and all that it has cost shows.
   claim if @is_omitted { result.budget == 0 and result.overspend() == result.cost }
 
   // Cost beyond the budget always shows, however little has been filmed.
-  claim result.overspend() >= result.cost - @budget
+  claim result.overspend() >= result.cost - @budget()
 
   // Once it's finished, nothing is excused as committed ahead.
-  claim if @done_by(day) == @pages { result.overspend() == result.cost - @budget }
+  claim if @done_by(day) == @pages { result.overspend() == result.cost - @budget() }
 
   // Once it has begun, what no order or deposit covers shows too, if it's more than was earned.
   claim if @done_by(day) > 0 {
@@ -174,7 +186,7 @@ pub fn Scene.own_figures(self, day: Date) -> Figures {
   // Once it has begun, every invoice from before then is in the past, and is in the deposit.
   prove if @has_only_deposit() and @done_by(day) > 0 { @costs.booked(day) <= @paid_down() }
 
-  work = @work(@budget, day)
+  work = @work(@budget(), day)
   cost = @costs.booked_by(day)
 
   // Until filming begins, any cost can be for the pages still to come. After that, only the deposit
@@ -200,8 +212,8 @@ pub proof fn a_reshoot_earns_nothing(before: Scene, after: Scene, reshoot: Filmi
 
 // The harm to rule out is that a scene goes over budget just because the paperwork arrived.
 pub proof fn settling_orders_moves_no_figure(before: Scene, after: Scene, day: Date) {
-  require after.pages == before.pages, after.budget == before.budget
-  require after.schedule == before.schedule, after.filming == before.filming
+  require after.pages == before.pages, after.budget() == before.budget()
+  require after.schedule() == before.schedule(), after.filming == before.filming
   require after.costs.differs_only_in_settling(before.costs, day)
   claim after.own_figures(day) == before.own_figures(day)
 }

@@ -6,8 +6,8 @@ fn chase() -> Scene {
   Scene {
     name: "7",
     pages: 24,
-    budget: 100,
-    schedule: [Slot { date: march(2), pages: 16 }, Slot { date: march(1), pages: 8 }],
+    listed_budget: 100,
+    listed_schedule: [Slot { date: march(2), pages: 16 }, Slot { date: march(1), pages: 8 }],
   }
 }
 
@@ -34,7 +34,7 @@ test "a reshoot doesn't finish an unfinished scene, and extra pages don't count"
 // Returns what's committed ahead and what's overspent, when the chase has these pages and costs.
 fn gaps(filmed: Int, invoiced: Int, on_order: Size) -> (Int, Int) {
   var scene = chase()
-  scene.budget = 900
+  scene.listed_budget = 900
   if Eighths.of(filmed) is some(pages) { scene.filming.push(Filming { date: march(1), pages }) }
   scene.costs.invoices.push(Invoice { date: march(1), amount: Money(invoiced) })
   scene.costs.orders.push(Order { date: march(1), amount: Allowance(on_order) })
@@ -57,7 +57,7 @@ test "from the first page's day, invoices with no order are set against what's e
 
 test "what's invoiced beyond an order is set against what's earned, and the rest isn't" {
   var scene = chase()
-  scene.budget = 900
+  scene.listed_budget = 900
   scene.filming = [Filming { date: march(1), pages: 8 }]
   invoices: List<Invoice> = [Invoice { date: march(1), amount: 750 }]
   scene.costs.orders = [Order { date: march(1), amount: 400, invoices }]

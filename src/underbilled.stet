@@ -9,7 +9,7 @@ import ./scene { Scene }
 pub spec fn scenes_save_at_most_half(production: Production, day: Date) -> Bool {
   every scene in production.scenes {
     done = scene.done_by(day)
-    done == 0 or -2 * scene.overspent(day).units <= scene.worth(done, scene.budget).units
+    done == 0 or -2 * scene.overspent(day).units <= scene.worth(done, scene.budget()).units
   }
 }
 

@@ -19,7 +19,7 @@ pub fn shooting_days(days: Days) -> Text {
 
 pub fn subtitle(report: Report) -> Text {
   filmed = pages.show(report.scenes.sum(scene => scene.pages_filmed))
-  all_pages = pages.show(report.scenes.sum(scene => scene.pages))
+  all_pages = pages.show(report.scenes.sum(scene => scene.pages_to_film))
   pace = report.pace
   stage = if pace.is_wrapped {
     "wrapped {short_date(pace.wrap)}"

@@ -9,8 +9,8 @@ spec fn Production.has_work_of(self, other: Production) -> Bool {
     and every at, scene in @scenes {
       twin = other.scenes[at]
       scene.pages == twin.pages
-        and scene.budget == twin.budget
-        and scene.schedule == twin.schedule
+        and scene.budget() == twin.budget()
+        and scene.schedule() == twin.schedule()
         and is_permutation(scene.without_reshoots(), twin.without_reshoots())
     }
     and every at, rental in @rentals {
@@ -60,7 +60,7 @@ spec fn Production.has_postponed(self, other: Production, day: Date) -> Bool {
   @scenes.size == other.scenes.size and @rentals == other.rentals and every at, scene in @scenes {
     twin = other.scenes[at]
     scene.pages == twin.pages
-      and scene.budget == twin.budget
+      and scene.budget() == twin.budget()
       and scene.costs == twin.costs
       and scene.done_by(day) <= twin.done_by(day)
   }
@@ -89,7 +89,7 @@ pub proof fn postponing_makes_no_saving(before: Production, after: Production, d
   prove every at, scene in before.scenes {
     max(-after.scenes[at].overspent(day), 0) <= max(-scene.overspent(day), 0)
   } by {
-    fewer_pages_are_worth_no_more(scene, after.scenes[at], scene.budget, day)
+    fewer_pages_are_worth_no_more(scene, after.scenes[at], scene.budget(), day)
   }
 
   prove every rental in before.rentals {
