@@ -152,18 +152,8 @@ fn Books.read_rentals(edit self, text: Str) {
     name = sheet.name("rental")
     @add_account(sheet, name, :rental(@production.rentals.size))
     (budget, listed) = (@read_allowance(sheet, "budget"), @read_served(sheet))
-    remaining = listed.filter(at => not @production.scenes[at].is_omitted)
-
-    // With no scene left, its budget is out of the plan too, but its cost still needs scenes.
-    is_omitted = remaining.is_empty()
-    rental = Rental {
-      name,
-      budget: if is_omitted { 0 } else { budget },
-      serves: if is_omitted { listed } else { remaining },
-      days: sheet.whole_number("days", least: 1).map(days => PaidDays(days)),
-      omitted_budget: if is_omitted { budget } else { 0 },
-    }
-
+    days = sheet.whole_number("days", least: 1).map(paid => PaidDays(paid))
+    rental = Rental.new(name, budget, days, listed, @production.scenes)
     @count_extra_days(sheet, rental)
     @production.rentals.push(rental)
   }
@@ -175,7 +165,7 @@ fn Books.read_rentals(edit self, text: Str) {
 fn Books.count_extra_days(edit self, sheet: Sheet, rental: Rental) {
   paid = rental.days else return
   extra = max(rental.days_used(@production.scenes, last_date) - paid, 0)
-  worth = rental.budget.mul_div(extra, paid, :floor) else fail sheet.mistake(too_much_money)
+  worth = rental.budget().mul_div(extra, paid, :floor) else fail sheet.mistake(too_much_money)
   @count_money(sheet, worth)
 }
 

@@ -107,7 +107,7 @@ test "a misspelled column can't turn a reshoot into new work" {
 test "each cost goes to its scene or rental, and each invoice to its order" {
   production = read(valid()).production
   settled = Invoice { date: march(2), amount: 120 }
-  expect production.rentals.map(rental => rental.serves) == [[0, 1], [0, 1]]
+  expect production.rentals.map(rental => rental.payers) == [[0, 1], [0, 1]]
   expect production.rentals[0].costs
     == Ledger { orders: [Order { date: march(1), amount: 300, invoices: [settled] }] }
   expect production.scenes[0].costs
@@ -133,7 +133,7 @@ fn with_third_scene(name: Str, listed: Str) -> Files {
 
 test "a rental can list a scene that has a comma in its name" {
   name = each("1,2", "23, 24")
-  expect read(with_third_scene(name, name)).production.rentals[0].serves == [2]
+  expect read(with_third_scene(name, name)).production.rentals[0].payers == [2]
 }
 
 test "a scene's name is refused if a rental's list would take it for other scenes" {
@@ -146,8 +146,8 @@ test "a rental serves just the scenes that it lists, whatever they're called" {
   pieces = ["", "1", "2", ",", ";", " ", "all", "-"]
   name = "{each(pieces)}{each(pieces)}{each(pieces)}"
   if refusal(with_third_scene(name, "1")) != "accepted" { return }
-  expect read(with_third_scene(name, name)).production.rentals[0].serves == [2]
-  expect read(with_third_scene(name, "{name}; 1")).production.rentals[0].serves == [0, 2]
+  expect read(with_third_scene(name, name)).production.rentals[0].payers == [2]
+  expect read(with_third_scene(name, "{name}; 1")).production.rentals[0].payers == [0, 2]
 }
 
 test "mistakes in the orders" {

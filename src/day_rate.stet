@@ -6,25 +6,25 @@ spec fn was_filmed_on(scenes: [Scene], at: Int, date: Date) -> Bool {
   scenes.get(at) is some(scene) and any each in scene.filming { each.date == date }
 }
 
-spec fn dates_filmed(serves: [Size], scenes: [Scene], day: Date) -> SpecSet<Date> {
+spec fn dates_filmed(payers: [Size], scenes: [Scene], day: Date) -> SpecSet<Date> {
   opaque
 
   claim every date: Date {
-    result.has(date) == (date <= day and any at in serves { was_filmed_on(scenes, at, date) })
+    result.has(date) == (date <= day and any at in payers { was_filmed_on(scenes, at, date) })
   }
 
-  last = serves.last() else return SpecSet<Date>()
+  last = payers.last() else return SpecSet<Date>()
   filming = if last < scenes.size { scenes[last].filming[..] } else { [] }
   dates = SpecSet.of(filming.map(each => each.date)).filter(date => date <= day)
-  dates_filmed(serves[..serves.size - 1], scenes, day).union(dates)
+  dates_filmed(payers[..payers.size - 1], scenes, day).union(dates)
 }
 
 pub spec fn Rental.dates_used(self, scenes: [Scene], day: Date) -> SpecSet<Date> {
-  dates_filmed(@serves, scenes, day)
+  dates_filmed(@payers, scenes, day)
 }
 
 spec fn Rental.is_finished(self, scenes: [Scene], day: Date) -> Bool {
-  every at in @serves {
+  every at in @payers {
     at < scenes.size and scenes[at].done_by(day) == scenes[at].pages
   }
 }
@@ -35,7 +35,7 @@ spec fn Rental.days_needed(self, scenes: [Scene], day: Date) -> Int {
 }
 
 spec fn Rental.worth(self, count: Int) -> Money {
-  if @days is some(days) { Money.units(@budget.units * count / days) } else { 0 }
+  if @days is some(days) { Money.units(@budget().units * count / days) } else { 0 }
 }
 
 spec fn Rental.worth_billed(self, day: Date) -> Money { @worth(max(@costs.net_days(day), 0)) }
@@ -51,9 +51,9 @@ pub fn Rental.days_used(self, scenes: [Scene], day: Date) -> Size {
   claim result == @dates_used(scenes, day).size()
 
   var dates = Set<Date>()
-  for index, at in @serves {
+  for index, at in @payers {
     invariant every date: Date {
-      dates.has(date) == dates_filmed(@serves[..index], scenes, day).has(date)
+      dates.has(date) == dates_filmed(@payers[..index], scenes, day).has(date)
     }
 
     spec before = dates
@@ -86,12 +86,12 @@ fn Rental.cost_by_day(self, scenes: [Scene], earned: Money, day: Date) -> (Money
   claim result.1 == result.0 - earned - @overspent(scenes, day)
 
   used = @days_used(scenes, day)
-  is_finished = @serves.all(at => scenes[at].pages_filmed(day) == scenes[at].pages)
+  is_finished = @payers.all(at => scenes[at].pages_filmed(day) == scenes[at].pages)
   needed = if is_finished { used } else { max(used, @days else never) }
 
   // A low rate isn't counted as a saving before the work that it pays for is filmed.
   so_far = @cost_of_days(used, day)
-  overspend = max(@cost_of_days(needed, day) - @budget, min(so_far - earned, 0))
+  overspend = max(@cost_of_days(needed, day) - @budget(), min(so_far - earned, 0))
   cost = max(so_far, earned + overspend)
   (cost, cost - earned - overspend)
 }
@@ -112,6 +112,6 @@ fn Rental.value_of(self, count: Int) -> Money {
   proved require @days is not none and count >= 0
   claim result == @worth(count)
 
-  @budget.mul_div(count, @days else never, :floor)
+  @budget().mul_div(count, @days else never, :floor)
     else panic("the worth of the days used was counted as the rental was read")
 }

@@ -40,7 +40,7 @@ pub spec fn Production.has_entry_on(self, day: Date) -> Bool {
 pub spec fn Production.has_net_refund(self, at: Int, day: Date) -> Bool {
   scene = @scenes.get(at) else return false
   scene.costs.booked(day) < 0
-    or any rental in @rentals { rental.serves.has(at) and rental.real_cost(@scenes, day) < 0 }
+    or any rental in @rentals { rental.payers.has(at) and rental.real_cost(@scenes, day) < 0 }
 }
 
 // Returns whether a scene has cost more than its whole budget, or a rental that serves it has
@@ -48,7 +48,7 @@ pub spec fn Production.has_net_refund(self, at: Int, day: Date) -> Bool {
 pub spec fn Production.has_overrun(self, at: Int, day: Date) -> Bool {
   scene = @scenes.get(at) else return false
   scene.costs.booked(day) > scene.budget()
-    or any rental in @rentals { rental.serves.has(at) and rental.has_overrun(@scenes, day) }
+    or any rental in @rentals { rental.payers.has(at) and rental.has_overrun(@scenes, day) }
 }
 
 // Returns what `eighths` of a scene are worth, at its own budget and its shares of `rentals`.
@@ -68,7 +68,7 @@ pub spec fn Production.earned(self, day: Date) -> Money {
 
 // Returns whether these are the whole film's figures on `day`.
 pub spec fn Production.comes_to(self, totals: Figures, day: Date) -> Bool {
-  totals.budget == @scenes.sum(scene => scene.budget()) + @rentals.sum(rental => rental.budget)
+  totals.budget == @scenes.sum(scene => scene.budget()) + @rentals.sum(rental => rental.budget())
     and totals.planned == @planned(day)
     and totals.earned == @earned(day)
     and totals.cost == @real_cost(day)
@@ -91,14 +91,14 @@ pub fn Production.by_scene(self, day: Date) -> List<Figures> {
 
   // The scenes carry every budget and every cost exactly once.
   claim result.sum(each => each.budget)
-    == @scenes.sum(scene => scene.budget()) + @rentals.sum(rental => rental.budget)
+    == @scenes.sum(scene => scene.budget()) + @rentals.sum(rental => rental.budget())
   claim result.sum(each => each.cost) == @real_cost(day)
 
   // A scene pays its own costs, and its shares of only those rentals that serve it.
   claim every at, scene in @scenes {
     result[at].cost
       == scene.costs.booked(day) + @rentals.sum(rental => {
-        if rental.serves.find(at) is some(index) {
+        if rental.payers.find(at) is some(index) {
           rental.shares(@scenes, day)[index].cost
         } else {
           0
@@ -144,11 +144,11 @@ pub fn Production.by_scene(self, day: Date) -> List<Figures> {
     }
 
     invariant totals.sum(each => each.budget)
-      == @scenes.sum(scene => scene.budget()) + @rentals[..done].sum(each => each.budget)
+      == @scenes.sum(scene => scene.budget()) + @rentals[..done].sum(each => each.budget())
     invariant every at, scene in @scenes {
       totals[at].cost
         == scene.costs.booked(day) + @rentals[..done].sum(each => {
-          if each.serves.find(at) is some(index) {
+          if each.payers.find(at) is some(index) {
             each.shares(@scenes, day)[index].cost
           } else {
             0
@@ -157,7 +157,7 @@ pub fn Production.by_scene(self, day: Date) -> List<Figures> {
     }
 
     spec before = totals
-    add_shares(edit totals, rental.serves, rental.shares(@scenes, day))
+    add_shares(edit totals, rental.payers, rental.shares(@scenes, day))
 
     // Each scene gains what its pages are worth of its share. Saying so keeps the proof quick.
     prove every at, scene in @scenes {
@@ -171,9 +171,9 @@ pub fn Production.by_scene(self, day: Date) -> List<Figures> {
   totals
 }
 
-fn add_shares(edit totals: List<Figures>, serves: [Size], shares: [Figures]) {
-  require shares.size == serves.size
-  proved require every at in 1..serves.size { serves[at - 1] < serves[at] }
+fn add_shares(edit totals: List<Figures>, payers: [Size], shares: [Figures]) {
+  require shares.size == payers.size
+  proved require every at in 1..payers.size { payers[at - 1] < payers[at] }
   claim totals.size == old totals.size
   claim totals.sum(each => each.budget)
     == (old totals).sum(each => each.budget) + shares.sum(each => each.budget)
@@ -183,22 +183,22 @@ fn add_shares(edit totals: List<Figures>, serves: [Size], shares: [Figures]) {
     == (old totals).sum(each => each.excess()) + shares.sum(each => each.excess())
 
   // A scene that a rental doesn't serve pays nothing for it.
-  claim every at in 0..totals.size { serves.has(at) or totals[at] == (old totals)[at] }
-  claim every index, at in serves {
+  claim every at in 0..totals.size { payers.has(at) or totals[at] == (old totals)[at] }
+  claim every index, at in payers {
     at < totals.size and totals[at].is_sum_of((old totals)[at], shares[index])
   }
 
-  for index, at in serves {
+  for index, at in payers {
     invariant every done in 0..index {
-      serves[done] < totals.size
-        and totals[serves[done]].is_sum_of((old totals)[serves[done]], shares[done])
+      payers[done] < totals.size
+        and totals[payers[done]].is_sum_of((old totals)[payers[done]], shares[done])
     }
 
     invariant every other in 0..totals.size {
-      serves[..index].has(other) or totals[other] == (old totals)[other]
+      payers[..index].has(other) or totals[other] == (old totals)[other]
     }
 
-    prove every done in 0..index { serves[done] < at }
+    prove every done in 0..index { payers[done] < at }
     totals[at] = totals[at].plus(shares[index])
   }
 }

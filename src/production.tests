@@ -15,9 +15,9 @@ fn sharing(take rentals: List<Rental>) -> Production {
   Production { scenes, rentals }
 }
 
-fn rental(budget: Allowance, take serves: List<Size>, invoices: [Money]) -> Rental {
+fn rental(budget: Allowance, take payers: List<Size>, invoices: [Money]) -> Rental {
   costs = Ledger { invoices: invoices.map(amount => Invoice { date: march(0), amount }) }
-  Rental { name: "crane", budget, serves, costs }
+  Rental { name: "crane", listed_budget: budget, payers, costs }
 }
 
 fn column(production: Production, day: Int, figure: fn(Figures) -> Money) -> Text {

@@ -7,18 +7,41 @@ import ./scene { Scene }
 
 part day_rate, proofs/day_rate
 
-// `serves` has the positions of its scenes in the production's list, each once. It leaves out those
-// that are omitted, unless they all are, and then it has no budget.
+// A rental is omitted when every scene that it lists is. As with a scene, its budget is then out of
+// the plan, but it may still be charged for.
 pub data Rental {
   name: Text,
-  budget: Allowance,
-  serves: List<Size>,
+  listed_budget: Allowance,
+  payers: List<Size>,      // The scenes that it's divided among, by position in the production.
   days: PaidDays? = none,  // Those that its budget pays for, if it's paid by the day.
   costs: Ledger = Ledger {},
-  omitted_budget: Allowance = 0,  // What left the plan with the last of its scenes.
-} where not serves.is_empty() and every at in 1..serves.size { serves[at - 1] < serves[at] }
+  is_omitted: Bool = false,
+} where not payers.is_empty() and every at in 1..payers.size { payers[at - 1] < payers[at] }
 
 pub type PaidDays = Int where it >= 1
+
+// `listed` has the positions in `scenes` of those that rentals.csv lists for it, in order.
+pub fn Rental.new(
+  name: Str,
+  listed_budget: Allowance,
+  days: PaidDays?,
+  listed: [Size],
+  scenes: [Scene],
+) -> Rental {
+  remaining = listed.filter(at => not scenes[at].is_omitted)
+  is_omitted = remaining.is_empty()
+
+  // Its cost has to go to some scene, even if none remains.
+  payers = if is_omitted { copy listed } else { remaining }
+  Rental { name, listed_budget, payers, days, is_omitted }
+}
+
+// Returns its budget in the plan.
+pub fn Rental.budget(self) -> Allowance {
+  claim result == if @is_omitted { 0 } else { @listed_budget }
+
+  if @is_omitted { 0 } else { @listed_budget }
+}
 
 // `share` is less than a cent from the part of `amount` that `weight` is of `whole`.
 pub spec fn is_fair(share: Money, amount: Money, weight: Int, whole: Int) -> Bool {
@@ -27,20 +50,20 @@ pub spec fn is_fair(share: Money, amount: Money, weight: Int, whole: Int) -> Boo
 }
 
 pub spec fn Rental.lengths(self, scenes: [Scene]) -> [Int] {
-  @serves.map(at => if at < scenes.size { Int(scenes[at].pages) } else { 0 })
+  @payers.map(at => if at < scenes.size { Int(scenes[at].pages) } else { 0 })
 }
 
 // Returns the scene's share of the budget, which depends on nothing but the scenes' lengths.
 pub spec fn Rental.budget_for(self, scenes: [Scene], at: Int) -> Money {
   claim result >= 0
 
-  index = @serves.find_where(each => each == at) else return 0
-  budgets = @budget.split_by_weights(@lengths(scenes)) else return 0
+  index = @payers.find_where(each => each == at) else return 0
+  budgets = @budget().split_by_weights(@lengths(scenes)) else return 0
   budgets[index]
 }
 
 pub spec fn Rental.earned(self, scenes: [Scene], day: Date) -> Money {
-  @serves.sum(at => {
+  @payers.sum(at => {
     if scenes.get(at) is some(scene) {
       scene.worth(scene.done_by(day), @budget_for(scenes, at))
     } else {
@@ -54,10 +77,10 @@ pub spec fn Rental.earned(self, scenes: [Scene], day: Date) -> Money {
 pub spec fn Rental.overspent(self, scenes: [Scene], day: Date) -> Money {
   if @days is none {
     cost = @costs.booked(day)
-    return min(cost - @earned(scenes, day), 0) + max(cost - @budget, 0)
+    return min(cost - @earned(scenes, day), 0) + max(cost - @budget(), 0)
   }
 
-  over = @cost_of(@days_needed(scenes, day), day) - @budget
+  over = @cost_of(@days_needed(scenes, day), day) - @budget()
   most_saved = max(@earned(scenes, day) - @cost_of(@dates_used(scenes, day).size(), day), 0)
   if over >= 0 { over } else { -min(-over, most_saved) }
 }
@@ -76,7 +99,7 @@ pub spec fn Rental.real_cost(self, scenes: [Scene], day: Date) -> Money {
 // its daily rate.
 pub spec fn Rental.has_overrun(self, scenes: [Scene], day: Date) -> Bool {
   is_dear = @days is not none and @costs.invoiced_with_days(day) > @worth_billed(day)
-  @real_cost(scenes, day) > @budget or (is_dear and @earned(scenes, day) == 0)
+  @real_cost(scenes, day) > @budget() or (is_dear and @earned(scenes, day) == 0)
 }
 
 // What a share has to cost, when the whole rental stands at these amounts, and the scene has
@@ -103,37 +126,37 @@ spec fn is_fair_cost(
   }
 }
 
-// Returns the rental's figures for each scene that it serves, in the order of `serves`.
+// Returns the rental's figures for each of its `payers`, in order.
 pub fn Rental.shares(self, scenes: [Scene], day: Date) -> List<Figures> {
-  claim result.size == @serves.size
+  claim result.size == @payers.size
 
   // No cent of the budget or of the cost is lost or made up.
-  claim result.sum(share => share.budget) == @budget
+  claim result.sum(share => share.budget) == @budget()
   claim result.sum(share => share.cost) == @real_cost(scenes, day)
 
   // The budget goes by pages, and each scene earns its share as it does its own budget.
   spec whole = @lengths(scenes).sum()
-  claim every index, at in @serves {
+  claim every index, at in @payers {
     at < scenes.size and result[index].budget == @budget_for(scenes, at)
   }
 
-  claim every index, at in @serves {
-    is_fair(result[index].budget, @budget, scenes[at].pages, whole)
+  claim every index, at in @payers {
+    is_fair(result[index].budget, @budget(), scenes[at].pages, whole)
   }
 
-  claim every index, at in @serves {
+  claim every index, at in @payers {
     scene = scenes[at]
     result[index].planned == scene.worth(scene.due_by(day), result[index].budget)
       and result[index].earned == scene.worth(scene.done_by(day), result[index].budget)
   }
 
-  claim every index, at in @serves {
+  claim every index, at in @payers {
     is_fair_cost(
       result[index],
       @real_cost(scenes, day),
       result.sum(share => share.ahead),
       result.sum(share => share.earned),
-      @budget,
+      @budget(),
       scenes[at].pages,
       whole,
     )
@@ -143,12 +166,12 @@ pub fn Rental.shares(self, scenes: [Scene], day: Date) -> List<Figures> {
   claim result.sum(share => share.excess()) == @overspent(scenes, day)
 
   // A scene that hasn't begun saves nothing on the rental, unless that has a net refund.
-  claim every index, at in @serves {
+  claim every index, at in @payers {
     if scenes[at].done_by(day) == 0 and @real_cost(scenes, day) >= 0 { result[index].excess() >= 0 }
   }
 
   // Nor does it overspend on a rental that hasn't overrun.
-  claim every index, at in @serves {
+  claim every index, at in @payers {
     if scenes[at].done_by(day) == 0 and not @has_overrun(scenes, day) {
       result[index].excess() <= 0
     }
@@ -163,14 +186,14 @@ pub fn Rental.shares(self, scenes: [Scene], day: Date) -> List<Figures> {
     every share in result { share.excess() >= 0 }
   }
 
-  pages = @serves.map(at => Int(scenes[at].pages))
+  pages = @payers.map(at => Int(scenes[at].pages))
   prove pages == @lengths(scenes)
-  budgets = divide(@budget, pages)
-  prove every index, at in @serves { budgets[index] == @budget_for(scenes, at) }
+  budgets = divide(@budget(), pages)
+  prove every index, at in @payers { budgets[index] == @budget_for(scenes, at) }
   var work = List<Figures>()
-  for index, at in @serves {
+  for index, at in @payers {
     invariant every done in 0..index {
-      scene = scenes[@serves[done]]
+      scene = scenes[@payers[done]]
       work[done].budget == budgets[done]
         and work[done].planned == scene.worth(scene.due_by(day), budgets[done])
         and work[done].earned == scene.worth(scene.done_by(day), budgets[done])
@@ -181,12 +204,12 @@ pub fn Rental.shares(self, scenes: [Scene], day: Date) -> List<Figures> {
 
   earned = work.sum(share => share.earned)
   prove earned == @earned(scenes, day)
-  prove work.sum(share => share.budget) == @budget
-  prove 0 <= earned <= @budget
+  prove work.sum(share => share.budget) == @budget()
+  prove 0 <= earned <= @budget()
   proof @stays_in_bounds(scenes, day)
   (cost, ahead) = if @days is none {
     booked = @costs.booked_by(day)
-    (booked, (booked - earned).clamp(0, @budget - earned))
+    (booked, (booked - earned).clamp(0, @budget() - earned))
   } else {
     @cost_by_day(scenes, earned, day)
   }

@@ -111,7 +111,7 @@ pub fn of(production: Production, as_of: Date, title: Str = "", currency: Str = 
     omitted: Omitted {
       scenes: production.scenes.count(scene => scene.is_omitted),
       own_budgets: production.scenes.sum(scene => scene.listed_budget - scene.budget()),
-      rental_budgets: production.rentals.sum(rental => rental.omitted_budget),
+      rental_budgets: production.rentals.sum(rental => rental.listed_budget - rental.budget()),
     },
     reshoot_dates: reshoots.keys().sorted(),
     underbilled_scenes: underbilled.count_scenes(production, as_of),

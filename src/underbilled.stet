@@ -40,7 +40,7 @@ pub fn count_rentals(production: Production, day: Date) -> Size {
   var count = 0
   for rental in production.rentals {
     if rental.days is not none { continue }
-    is_in_use = rental.serves.any(at => production.scenes[at].pages_filmed(day) > 0)
+    is_in_use = rental.payers.any(at => production.scenes[at].pages_filmed(day) > 0)
     if is_underbilled(figures.total(rental.shares(production.scenes, day)), is_in_use) {
       count += 1
     }

@@ -6,7 +6,7 @@ part of rental
 // invoices with days charge above the worth of theirs shows, less any net credit that gives none.
 pub proof fn unbilled_days_are_no_saving(rental: Rental, scenes: [Scene], day: Date) {
   require rental.days is not none
-  require any at in rental.serves {
+  require any at in rental.payers {
     at < scenes.size and scenes[at].done_by(day) < scenes[at].pages
   }
 
@@ -34,7 +34,9 @@ pub proof fn an_invoice_replaces_its_accrual(
   invoice: Invoice,
   day: Date,
 ) {
-  require after.budget == before.budget, after.serves == before.serves, after.days == before.days
+  require after.budget() == before.budget(),
+    after.payers == before.payers,
+    after.days == before.days
   require after.costs.orders == before.costs.orders
   require after.costs.invoices == before.costs.invoices + [invoice]
   require before.days is not none, invoice.days is not none, invoice.date <= day
@@ -77,10 +79,10 @@ proof fn Rental.more_days_cost_no_less(self, fewer: Int, more: Int, day: Date) {
 }
 
 proof fn Rental.earns_within_its_budget(self, scenes: [Scene], day: Date) {
-  claim @earned(scenes, day) <= @budget
+  claim @earned(scenes, day) <= @budget()
 
-  if @budget.split_by_weights(@lengths(scenes)) is some(budgets) {
-    prove every index, at in @serves { budgets[index] == @budget_for(scenes, at) }
+  if @budget().split_by_weights(@lengths(scenes)) is some(budgets) {
+    prove every index, at in @payers { budgets[index] == @budget_for(scenes, at) }
   }
 }
 
@@ -89,10 +91,10 @@ proof fn Rental.stays_in_bounds(self, scenes: [Scene], day: Date) {
   spec (cost, earned, over) =
     (@real_cost(scenes, day), @earned(scenes, day), @overspent(scenes, day))
 
-  require 0 <= earned <= @budget
+  require 0 <= earned <= @budget()
 
-  claim 0 <= cost - earned - over <= @budget - earned
-  claim if over <= 0 { cost <= @budget }
+  claim 0 <= cost - earned - over <= @budget() - earned
+  claim if over <= 0 { cost <= @budget() }
   claim if cost >= 0 { earned + over >= 0 }
   claim if earned == 0 and over > 0 { @has_overrun(scenes, day) }
 

@@ -14,7 +14,7 @@ spec fn Production.has_work_of(self, other: Production) -> Bool {
         and is_permutation(scene.without_reshoots(), twin.without_reshoots())
     }
     and every at, rental in @rentals {
-      rental.budget == other.rentals[at].budget and rental.serves == other.rentals[at].serves
+      rental.budget() == other.rentals[at].budget() and rental.payers == other.rentals[at].payers
     }
 }
 
