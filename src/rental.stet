@@ -5,7 +5,7 @@ import ./ledger { Invoice, Ledger }
 import ./money { Allowance, Money }
 import ./scene { Scene }
 
-part day_rate, proofs/day_rate
+part day_rate, proofs/day_rate, proofs/rental
 
 // A rental is omitted when every scene that it lists is. As with a scene, its budget is then out of
 // the plan, but it may still be charged for.
