@@ -1,11 +1,12 @@
 // Builds a production from the accountant's files, and checks that they agree with each other.
 import time { Date }
 import unicode { name_key }
+import ./day_rate { PaidDays }
 import ./ledger { BilledDays, Invoice, Ledger, Order }
 import ./money { Allowance, Money }
 import ./pages { Eighths }
 import ./production { Production }
-import ./rental { PaidDays, Rental }
+import ./rental { Rental }
 import ./scene { Filming, Scene, Slot }
 import ./sheet { Mistake, Sheet }
 

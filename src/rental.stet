@@ -1,11 +1,12 @@
 // A cost that several scenes share, and how it's divided among them.
 import time { Date }
+import ./day_rate { DayRate, PaidDays }
 import ./figures { Figures }
 import ./ledger { Invoice, Ledger }
 import ./money { Allowance, Money }
 import ./scene { Scene }
 
-part day_rate, proofs/day_rate, proofs/rental
+part accrual, proofs/day_rate, proofs/rental
 
 // A rental is omitted when every scene that it lists is. As with a scene, its budget is then out of
 // the plan, but it may still be charged for.
@@ -17,8 +18,6 @@ pub data Rental {
   costs: Ledger = Ledger {},
   is_omitted: Bool = false,
 } where not payers.is_empty() and every at in 1..payers.size { payers[at - 1] < payers[at] }
-
-pub type PaidDays = Int where it >= 1
 
 // `listed` has the positions in `scenes` of those that rentals.csv lists for it, in order.
 pub fn Rental.new(
@@ -72,34 +71,25 @@ pub spec fn Rental.earned(self, scenes: [Scene], day: Date) -> Money {
   })
 }
 
-// A rental has saved no more than it has cost less than it has earned. Without days, it has
-// overspent only what it has cost beyond its whole budget.
+// A rental has overspent what it will cost in all beyond its budget. But it has saved no more than
+// it has so far cost less than it has earned.
 pub spec fn Rental.overspent(self, scenes: [Scene], day: Date) -> Money {
-  if @days is none {
-    cost = @costs.booked(day)
-    return min(cost - @earned(scenes, day), 0) + max(cost - @budget(), 0)
-  }
-
-  over = @cost_of(@days_needed(scenes, day), day) - @budget()
-  most_saved = max(@earned(scenes, day) - @cost_of(@dates_used(scenes, day).size(), day), 0)
+  over = @charges(scenes, day).in_all - @budget()
+  most_saved = max(@earned(scenes, day) - @charges(scenes, day).so_far, 0)
   if over >= 0 { over } else { -min(-over, most_saved) }
 }
 
 pub spec fn Rental.real_cost(self, scenes: [Scene], day: Date) -> Money {
   claim result >= @costs.booked(day)
 
-  if @days is none { return @costs.booked(day) }
-  max(
-    @cost_of(@dates_used(scenes, day).size(), day),
-    @earned(scenes, day) + @overspent(scenes, day),
-  )
+  max(@charges(scenes, day).so_far, @earned(scenes, day) + @overspent(scenes, day))
 }
 
 // Returns whether it has cost more than its whole budget, or has earned nothing and is billed above
 // its daily rate.
 pub spec fn Rental.has_overrun(self, scenes: [Scene], day: Date) -> Bool {
-  is_dear = @days is not none and @costs.invoiced_with_days(day) > @worth_billed(day)
-  @real_cost(scenes, day) > @budget() or (is_dear and @earned(scenes, day) == 0)
+  @real_cost(scenes, day) > @budget()
+    or (@charges(scenes, day).is_dear and @earned(scenes, day) == 0)
 }
 
 // What a share has to cost, when the whole rental stands at these amounts, and the scene has
@@ -207,15 +197,29 @@ pub fn Rental.shares(self, scenes: [Scene], day: Date) -> List<Figures> {
   prove work.sum(share => share.budget) == @budget()
   prove 0 <= earned <= @budget()
   proof @stays_in_bounds(scenes, day)
-  (cost, ahead) = if @days is none {
-    booked = @costs.booked_by(day)
-    (booked, (booked - earned).clamp(0, @budget() - earned))
-  } else {
-    @cost_by_day(scenes, earned, day)
-  }
-
-  prove cost == @real_cost(scenes, day) and ahead == cost - earned - @overspent(scenes, day)
+  (cost, ahead) = @cost_and_ahead(scenes, earned, day)
   spread_cost(cost, ahead, work, pages)
+}
+
+// Returns the part of the real cost that's neither invoiced nor on order.
+pub fn Rental.accrued(self, scenes: [Scene], day: Date) -> Money {
+  claim result == @real_cost(scenes, day) - @costs.booked(day)
+
+  figures.total(@shares(scenes, day)).cost - @costs.booked_by(day)
+}
+
+// Returns the real cost of a rental that has `earned` this much, and the part of it that's
+// committed ahead.
+fn Rental.cost_and_ahead(self, scenes: [Scene], earned: Money, day: Date) -> (Money, Money) {
+  proved require earned == @earned(scenes, day)
+  claim result.0 == @real_cost(scenes, day)
+  claim result.1 == result.0 - earned - @overspent(scenes, day)
+
+  // A low price isn't counted as a saving before the work that it pays for is filmed.
+  (so_far, in_all) = @charges_by(scenes, day)
+  overspend = max(in_all - @budget(), min(so_far - earned, 0))
+  cost = max(so_far, earned + overspend)
+  (cost, cost - earned - overspend)
 }
 
 // The part of `cost` that's committed `ahead` goes to the pages still to be filmed, and the rest to

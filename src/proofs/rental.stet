@@ -1,5 +1,16 @@
-// What holds of every rental, with or without days.
+// What holds of every rental, and what that comes to for one without days.
 part of rental
+
+// It has overspent only what it has cost beyond its whole budget.
+pub proof fn nothing_accrues_without_days(rental: Rental, scenes: [Scene], day: Date) {
+  require rental.days is none
+
+  spec (booked, earned) = (rental.costs.booked(day), rental.earned(scenes, day))
+  claim rental.real_cost(scenes, day) == booked
+  claim rental.overspent(scenes, day) == min(booked - earned, 0) + max(booked - rental.budget(), 0)
+
+  rental.earns_within_its_budget(scenes, day)
+}
 
 // A rental that has earned no more, on no fewer days, has saved no more.
 pub proof fn Rental.less_work_saves_no_more(self, before: [Scene], after: [Scene], day: Date) {
@@ -8,8 +19,13 @@ pub proof fn Rental.less_work_saves_no_more(self, before: [Scene], after: [Scene
   require if @is_finished(after, day) { @is_finished(before, day) }
   claim min(@overspent(after, day), 0) >= min(@overspent(before, day), 0)
 
-  @more_days_cost_no_less(@dates_used(before, day).size(), @dates_used(after, day).size(), day)
-  @more_days_cost_no_less(@days_needed(before, day), @days_needed(after, day), day)
+  if @day_rate() is some(rate) {
+    spec (was_used, is_used) = (@dates_used(before, day).size(), @dates_used(after, day).size())
+    rate.more_days_cost_no_less(was_used, is_used, @costs, day)
+
+    spec (was_needed, is_needed) = (@days_needed(rate, before, day), @days_needed(rate, after, day))
+    rate.more_days_cost_no_less(was_needed, is_needed, @costs, day)
+  }
 }
 
 proof fn Rental.earns_within_its_budget(self, scenes: [Scene], day: Date) {
@@ -32,5 +48,8 @@ proof fn Rental.stays_in_bounds(self, scenes: [Scene], day: Date) {
   claim if cost >= 0 { earned + over >= 0 }
   claim if earned == 0 and over > 0 { @has_overrun(scenes, day) }
 
-  @more_days_cost_no_less(@dates_used(scenes, day).size(), @days_needed(scenes, day), day)
+  if @day_rate() is some(rate) {
+    spec (used, needed) = (@dates_used(scenes, day).size(), @days_needed(rate, scenes, day))
+    rate.more_days_cost_no_less(used, needed, @costs, day)
+  }
 }
