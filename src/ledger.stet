@@ -143,6 +143,12 @@ pub fn Ledger.booked_by(self, day: Date) -> Money {
   total_by(@invoices, day) + @orders.sum(order => order.booked_by(day))
 }
 
+pub fn Ledger.invoiced_by(self, day: Date) -> Money {
+  claim result == @invoiced(day)
+
+  total_by(@invoices, day) + @orders.sum(order => total_by(order.invoices, day))
+}
+
 // Returns the part of what's booked that hasn't been invoiced yet.
 pub fn Ledger.on_order(self, day: Date) -> Money {
   claim result == @booked(day) - @invoiced(day)

@@ -215,7 +215,7 @@ pub fn Production.on_order(self, day: Date) -> Money {
 pub fn Production.accrued(self, day: Date) -> Money {
   claim result == @real_cost(day) - @booked(day)
 
-  @rentals.sum(rental => rental.accrued(@scenes, day))
+  @rentals.sum(rental => rental.statement(@scenes, day).accrued)
 }
 
 // Returns the days that the schedule gives to scenes that aren't omitted, in order.

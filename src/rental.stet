@@ -201,11 +201,20 @@ pub fn Rental.shares(self, scenes: [Scene], day: Date) -> List<Figures> {
   spread_cost(cost, ahead, work, pages)
 }
 
-// Returns the part of the real cost that's neither invoiced nor on order.
-pub fn Rental.accrued(self, scenes: [Scene], day: Date) -> Money {
-  claim result == @real_cost(scenes, day) - @costs.booked(day)
+// A whole rental's figures, and the three parts of its real cost.
+pub data Statement { whole: Figures, invoiced: Money, on_order: Money, accrued: Money }
 
-  figures.total(@shares(scenes, day)).cost - @costs.booked_by(day)
+pub fn Rental.statement(self, scenes: [Scene], day: Date) -> Statement {
+  claim result.whole.budget == @budget() and result.whole.earned == @earned(scenes, day)
+  claim result.whole.cost == @real_cost(scenes, day)
+  claim result.whole.excess() == @overspent(scenes, day)
+  claim result.invoiced == @costs.invoiced(day)
+  claim result.on_order == @costs.booked(day) - @costs.invoiced(day)
+  claim result.accrued == @real_cost(scenes, day) - @costs.booked(day)
+
+  whole = figures.total(@shares(scenes, day))
+  (invoiced, on_order) = (@costs.invoiced_by(day), @costs.on_order(day))
+  Statement { whole, invoiced, on_order, accrued: whole.cost - (invoiced + on_order) }
 }
 
 // Returns the real cost of a rental that has `earned` this much, and the part of it that's

@@ -4,6 +4,8 @@ import time { Date }
 import ./curves { Curves }
 import ./figures { Figures }
 import ./production { Production }
+import ./rental { Rental, Statement }
+import ./scene { Scene }
 
 const figure_columns: List<Text> = [
   "planned", "earned", "real_cost", "committed_ahead", "overspend",
@@ -48,33 +50,37 @@ pub fn by_scene(production: Production, as_of: Date) -> Text {
   byte_order_mark + out.take_text()
 }
 
-// Returns a name as a cell, guarded as the scenes' are. It's written apart from its figures,
-// because this writer quotes the whole of a row that has a negative amount.
-fn guarded(name: Text) -> Text {
-  var out = csv.Writer.for_people(',', line_ending: :lf)
-  out.write_row([name])
-  out.take_text().trim_suffix("\n")
-}
-
 // Returns a row for each rental, in the order of rentals.csv.
 pub fn by_rental(production: Production, as_of: Date) -> Text {
-  var out = "{byte_order_mark}{rental_columns.join(",")}\n"
+  var out = copy byte_order_mark
+  csv.add_exact_row(edit out, rental_columns, ',', line_ending: :lf)
   for rental in production.rentals {
-    days: List<Text> = if rental.days is some(paid) {
-      (used, billed) = (rental.days_used(production.scenes, as_of), rental.costs.days_billed(as_of))
-      ["{paid}", "{used}", "{billed}"]
-    } else {
-      ["", "", ""]
-    }
-
-    whole = figures.total(rental.shares(production.scenes, as_of))
-    on_order = rental.costs.on_order(as_of)
-    invoiced = rental.costs.booked_by(as_of) - on_order
-    accrued = rental.accrued(production.scenes, as_of)
-    amounts = [whole.earned, invoiced, on_order, accrued, whole.ahead, whole.overspend()]
-    row = [guarded(rental.name), whole.budget.text()] + days + amounts.map(amount => amount.text())
-    out.add("{row.join(",")}\n")
+    add_named_row(edit out, rental.name, rental_cells(rental, production.scenes, as_of))
   }
 
   out
+}
+
+fn rental_cells(rental: Rental, scenes: [Scene], as_of: Date) -> List<Text> {
+  days: List<Text> = match rental.days {
+    some(paid) => [
+      "{paid}",
+      "{rental.days_used(scenes, as_of)}",
+      "{rental.costs.days_billed(as_of)}",
+    ]
+    none => ["", "", ""]
+  }
+
+  Statement { whole, invoiced, on_order, accrued } = rental.statement(scenes, as_of)
+  amounts = [whole.earned, invoiced, on_order, accrued, whole.ahead, whole.overspend()]
+  [whole.budget.text()] + days + amounts.map(amount => amount.text())
+}
+
+// Adds a row whose name is guarded as the scenes' are, and whose numbers are never quoted. No one
+// writer does both: the one for people quotes the whole of a row that has a negative amount.
+fn add_named_row(edit out: Text, name: Text, numbers: [Text]) {
+  var guarded = csv.Writer.for_people(',', line_ending: :lf)
+  guarded.write_row([name])
+  out.add(guarded.take_text().trim_suffix("\n"))
+  csv.add_exact_row(edit out, [""] + numbers, ',', line_ending: :lf)  // The name fills this cell.
 }
