@@ -193,21 +193,8 @@ pub fn Ledger.entry_dates(self) -> List<Date> {
 
 pub fn Ledger.closing_dates(self) -> List<Date> { @orders.filter_map(order => order.closed) }
 
-// The harm to rule out is that the cost rises just because the paperwork arrived.
-pub proof fn an_invoice_within_its_order_costs_nothing_more(
-  before: Order,
-  after: Order,
-  invoice: Invoice,
-  day: Date,
-) {
-  require after.date == before.date, after.amount == before.amount, after.closed == before.closed
-  require after.invoices == before.invoices + [invoice]
-  require before.is_open(day), 0 <= invoice.amount <= before.unsettled(day)
-  claim after.booked_by(day) == before.booked_by(day)
-}
-
-// The same goes for a whole ledger, wherever the order and the invoice are listed. Only what's
-// billed beyond the order is new cost.
+// The harm to rule out is that the cost rises just because the paperwork arrived. Only what's
+// billed beyond the order is new cost, wherever the order and the invoice are listed.
 pub proof fn an_invoice_replaces_what_it_settles(
   before: Ledger,
   after: Ledger,
@@ -226,9 +213,10 @@ pub proof fn an_invoice_replaces_what_it_settles(
 
   spec invoice = settled.invoices[row]
 
-  require order.stands(day), invoice.date <= day, invoice.amount >= 0
+  require order.stands(day), invoice.amount >= 0
 
+  spec amount = if invoice.date <= day { invoice.amount } else { 0 }
   spec left = max(order.amount - billed(order.invoices, day), 0)
-  claim after.booked_by(day) == before.booked_by(day) + max(invoice.amount - left, 0)
-  claim after.on_order(day) == before.on_order(day) - min(invoice.amount, left)
+  claim after.booked_by(day) == before.booked_by(day) + max(amount - left, 0)
+  claim after.on_order(day) == before.on_order(day) - min(amount, left)
 }

@@ -23,7 +23,6 @@ pub fn Pace.days_behind(self) -> Days { Days(@elapsed) - @done }
 
 // Returns the work that won't fit in the scheduled days that are still to come.
 pub fn Pace.days_to_make_up(self) -> Days {
-  claim result >= 0
   claim result.units == max(@work_left.units - max(@scheduled - @elapsed, 0) * 10, 0)
 
   // No day is charged for that has no work to fill it.

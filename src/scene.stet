@@ -200,7 +200,8 @@ pub fn Scene.own_figures(self, day: Date) -> Figures {
   work.with_cost(cost, (cost - used).clamp(0, work.budget - work.earned))
 }
 
-// A reshoot may be logged on any row, and the rows may come in any order.
+// `reshoots_and_spending_move_only_the_cost` covers only money. This adds that a reshoot films no
+// pages, which the wrap goes by even if the scene has no budget. The rows may come in any order.
 pub proof fn a_reshoot_earns_nothing(before: Scene, after: Scene, reshoot: Filming, day: Date) {
   require reshoot.is_reshoot, after.pages == before.pages
   require is_permutation(after.filming, before.filming + [reshoot])
