@@ -72,9 +72,10 @@ pub fn Frame.days_off(self, calendar: Calendar) -> List<Html> {
   })
 }
 
+// Draws and labels a line at each round amount that's within the frame.
 pub fn Frame.money_axis(self, currency: Str) -> List<Html> {
   step = round_step((@high - @low) / 9.0)
-  var shapes = List<Html>(), value = -(-@low / step).floor() * step + 0.0
+  var shapes = List<Html>(), value = (@low / step).ceil() * step
   while value <= @high {
     y = @y_of(value)
     label = short_amount(value, currency)

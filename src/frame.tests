@@ -21,6 +21,12 @@ test "the frame reaches back to an early refund, and down to it" {
   expect frame.first == march(-8) and frame.y(-400) == 300.0
 }
 
+test "the money axis starts at its lowest round amount, and zero has no sign" {
+  (low, first) = each((0.0, "$0"), (-30.0, "$0"), (-50.0, "−$50"), (-70.0, "−$50"))
+  frame = Frame { area, first: march(1), last: march(5), low, high: 300.0 }
+  expect frame.money_axis("$")[1].text().contains(">{first}<")
+}
+
 expect [0.01, 1.5, 4.0, 5.5, 130000.0].map(least => round_step(least)) == [1.0, 2.0, 5.0, 10.0, 2e5]
 
 expect [0.0, 500.0, -2500.0, 1.2e6].map(value => short_amount(value, "$"))
