@@ -142,7 +142,8 @@ fn Scene.value_of(self, done: Int, budget: Allowance) -> Allowance {
 }
 
 // Returns what's planned and earned of `budget`, which is the scene's own or a share of a rental's.
-pub fn Scene.work(self, budget: Allowance, day: Date) -> Figures {
+// It's inline because it runs for every share of every rental, on every day of the curves.
+pub inline fn Scene.work(self, budget: Allowance, day: Date) -> Figures {
   claim result.budget == budget and result.cost == 0 and result.ahead == 0
   claim result.planned == @worth(@due_by(day), budget)
   claim result.earned == @worth(@done_by(day), budget)
