@@ -33,6 +33,13 @@ proof fn Rental.earns_within_its_budget(self, scenes: [Scene], day: Date) {
 
   if @budget().split_by_weights(@lengths(scenes)) is some(budgets) {
     prove every index, at in @payers { budgets[index] == @budget_for(scenes, at) }
+
+    // No scene earns more than its share. Saying so keeps the proof quick.
+    prove every index, at in @payers {
+      if scenes.get(at) is some(scene) {
+        scene.worth(scene.done_by(day), @budget_for(scenes, at)) <= budgets[index]
+      }
+    }
   }
 }
 
