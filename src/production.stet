@@ -135,6 +135,7 @@ pub fn Production.by_scene(self, day: Date) -> List<Figures> {
       totals[at].budget == @worth(at, scene.pages, @rentals[..done])
     }
 
+    // What's planned goes by the pages due, as what's earned goes by the pages filmed.
     invariant every at, scene in @scenes {
       totals[at].planned == @worth(at, scene.due_by(day), @rentals[..done])
     }
