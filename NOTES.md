@@ -73,8 +73,6 @@
     above booked is accrued. Committed ahead is real cost less earned and overspend.
 
 ### Orders and invoices
-- An advance stays as cover until it's credited. So an invoice that deducts one is entered in full,
-  with its days, beside a credit note for the advance, with none.
 - A credit note reopens its order, since it undoes part of an invoice. A refund that won't be billed
   again needs the order closed, or no order on the credit. If the order has no invoice to undo, more
   is shown as on order than was ordered.

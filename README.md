@@ -1,23 +1,30 @@
 # shootcost
 
-Draws one SVG chart of a film's planned cost, the budgeted value of what's been filmed, and the real
-cost. It tells a production that's behind from one that's overspending: brackets give the gaps in
-shooting days and in money, a fan extends the range of final costs, and two lists name the scenes.
+shootcost tells a film's accountant whether the production is behind schedule, overspending, or
+both. Spending can look healthy just because the expensive scenes keep being postponed, so the
+program compares three curves: what was planned, what the filmed work was budgeted at, and what it
+has really cost. It reads six CSV files and draws one SVG chart, which gives the gaps in shooting
+days and in money, a range of final costs, and the scenes that account for them.
+
+## Running it
+From the top of this project, these commands build the program and chart the film in example/.
 
     stet build -o tmp/shootcost
     tmp/shootcost example --title "The Salt Road" -o tmp/chart.svg
+
+Open tmp/chart.svg in a browser. The film has cost $135,438.86 less than planned, but only because
+its storm, fire and regatta were postponed. It's 5.5 shooting days behind, and $66,385.60 over
+budget. Its grip crew is paid by the day, 10% above its rate, and has five days that aren't billed.
+
+You can also chart an earlier date, change the currency's sign, or print the figures as a table.
+
     tmp/shootcost example --as-of 2026-10-16 --currency £ > tmp/last-week.svg
     tmp/shootcost example --format scenes
     tmp/shootcost example --format rentals
 
-The example has cost $135,438.86 less than planned, but only because its storm, fire and regatta
-were postponed. It's 5.5 shooting days behind, and $66,385.60 over budget. Its grip crew is paid by
-the day, 10% above its rate, and has five days that aren't billed yet.
-
 The report is as of the latest day on which anything was filmed, ordered or invoiced, unless
 `--as-of` names one. Once every page is filmed, closing dates count too, so that the last report
-releases what wasn't spent. The command never reads the clock, so an order or an invoice that's
-dated in the future still sets the date.
+releases what wasn't spent.
 
 `--format days`, `--format scenes` and `--format rentals` give the figures as CSV. The last has
 every rental in the file's order, and one without days has blank day cells and accrues 0.00. The
@@ -25,19 +32,19 @@ exit code is 1 for a mistake in the records, 2 for a wrong option or an unreadab
 the output can't be written.
 
 ## What the accountant supplies
-A folder of six UTF-8 CSV files, as in example/. One with nothing to list needs only its heading
-row. Columns in brackets may be left out. Any that aren't listed here are ignored, and named on
-standard error, with a line for each file, in the order below. One with no heading is named by its
-position from 1, if any cell in it is filled. A run that's refused prints only its refusal.
+The input is a folder of six UTF-8 CSV files, as in example/. One with nothing to list needs only
+its heading row. Columns in brackets may be left out. Any that aren't listed here are ignored, and
+named on standard error, with a line for each file, in the order below. One with no heading is named
+by its position from 1, if any cell in it is filled. A run that's refused prints only its refusal.
 
     shootcost: orders.csv: ignored columns: "Date closed", "notes", column 7
 
 | File | Columns | |
 |-|-|-|
 | scenes.csv | scene, [title], pages, budget, [omitted] | The budget leaves out shared rentals. `omitted` is yes, no or blank. |
-| schedule.csv | date, scene, [pages] | The original schedule, with every page once, unless its scene is omitted. Blank pages mean the whole scene. |
-| filmed.csv | date, scene, pages, reshoot | Pages completed that day. `reshoot` is yes, no or blank. |
-| rentals.csv | rental, budget, scenes, [days] | Any shared cost. `scenes` is a list such as `4; 11; 12A`, or `all`. If it's paid by the day, `days` is how many its budget pays for, 1 or more. |
+| schedule.csv | date, scene, [pages] | This is the original schedule. It has every page once, unless its scene is omitted. Blank pages mean the whole scene. |
+| filmed.csv | date, scene, pages, reshoot | Each row gives pages that were completed that day. `reshoot` is yes, no or blank. |
+| rentals.csv | rental, budget, scenes, [days] | A rental is any shared cost. `scenes` is a list such as `4; 11; 12A`, or `all`. If it's paid by the day, `days` is how many its budget pays for, 1 or more. |
 | orders.csv | order, date, for, amount, [closed] | `for` is a scene or a rental. On the `closed` date, what isn't invoiced is released. |
 | invoices.csv | invoice, [vendor], date, order, for, amount, [days] | Fill in the `order` that it settles, or else `for`. A negative amount is a credit note. `days` is the days billed, 0 or more, and is only for a rental with days. |
 
@@ -100,87 +107,74 @@ A row for an omitted scene in filmed.csv is refused, even a reshoot, and so is o
   that gap is only because filming is behind, and **isn't a saving**.
 - The chart warns that **costs may be understated** when a begun scene, or a rental without days,
   has invoices and orders of its own for less than half of what it has earned of its own budget.
-  Exactly half doesn't count. A smaller shortfall gets no warning, and can still read as a saving.
+  Such a scene or rental is **underbilled**. Exactly half doesn't count.
+
+## Limits
+Take care over these when you keep the files:
+
+- An order that's still open needs a blank `closed`, and not a far-off date. Once every page is
+  filmed, that date would become the report's, and the order would be released.
+- An invoice that deducts an advance is entered in full, with its days, beside a credit note for the
+  advance, with none. An advance goes on covering unbilled days until it's credited.
+- An invoice that leaves out its order is counted on top of that order.
+- The program never reads the clock, so an order or an invoice that's dated in the future sets the
+  report's date.
+- Omitting the schedule's last scenes can make the likely wrap read late, and so can a mistyped date
+  on an omitted scene's row. If the crew will use those days, delete those rows from schedule.csv.
+- An input file can't be a link to another folder.
+
+Keep these in mind when you read the figures:
+
+- A late bill with no order can read as a saving, except for the days of a rental with days. The
+  chart warns of it only if the scene or the rental is underbilled.
+- Postponing a scene can hide an overrun that's still within its budget, and so turn a film that's
+  over budget into one that's under. It can also lower the second and third forecasts, which assume
+  that the scene will run as the others have.
+- Crew days that were spent on few pages read as committed ahead. Only the top forecast allows for
+  them.
+- An omitted scene's share of a rental goes to the scenes that remain, and can read as a saving
+  there.
 
 ## What's proved
 The proofs cover the money: today's totals, every point of the curves, and each scene's budget,
 planned, earned and real cost. They start once the files have been read, and end before anything is
-drawn or printed. Two things that you'll rely on are only tested:
-
-- **The days behind, the work left and the wrap date.** That includes that on a given date no
-  reshoot, invoice or closing date changes them, that no budget changes the wrap or the days to make
-  up, and that omitting a scene never turns a date into a shooting day.
-- **Each scene's overspend and committed ahead, as its row gives them.** The parts are proved, for
-  its own budget and for each rental, and so is the film's total. Adding them up into the right row
-  isn't, beyond what's said below of scenes that haven't begun or are omitted.
-
-These rules are proved:
+drawn or printed. They're about runs that finish, and don't rule out a crash.
 
 - **Nothing counts twice.** An open order counts at its amount or its invoices, whichever is more.
-  Before its date, and from the day it's closed, only its invoices count. Real cost is that, plus
-  the invoices that name no order, plus what rentals with days have accrued. So an invoice that
-  leaves out its order is counted on top of it. One within its open order changes neither the total
-  that's invoiced or on order, nor what a scene has overspent of its own budget. That it leaves
-  what's accrued and the forecasts alone, unless it gives days, is only tested.
-- **A scene never earns more than its budget.** It earns its own budget, and its share of each
-  rental, in proportion to the pages filmed, rounded down. The plan is valued by the pages due.
-- **A reshoot earns nothing.** No reshoot, order or invoice changes what any scene has planned or
-  earned. That a reshoot never lowers the film's real cost or overspend is only tested.
-- **A deposit isn't overspending.** If a scene's only cost is a deposit within its own budget, no
-  filming puts it over that budget. Cost beyond that budget always counts as overspending. Once the
-  scene is finished, its overspend is exactly its cost less that budget. Its shares of the rentals
-  are added to this, and may be over or under.
-- **Rentals are divided to the cent.** The shares of budget and of cost add up exactly, and a scene
-  pays nothing for a rental that doesn't serve it. A share of the budget is less than a cent from
-  exact. So is each of the three parts of a share of the cost, which NOTES.md describes. Which scene
-  gets an odd cent is only tested.
-- **On a rental with days, unbilled days aren't a saving.** Its days used and billed, real cost and
-  overspend are as NOTES.md gives them. While it has pages left to film, its overspend is at least
-  what invoices with days charge above the budget's rate, less any net credit without days. Scenes
-  and other rentals have no such rule, so a bill that's late, with no order, can read as a saving.
-- **A large shortfall is counted for the warning.** If no scene is counted, no begun scene has saved
-  more than half of what it has earned of its own budget. The same goes for rentals without days.
-  That the counts are exact, and that the chart shows them, is only tested.
-- **An invoice replaces its accrual.** Once a rental's scenes are finished and every day used is
-  billed, nothing is accrued. An invoice with no order that bills accrued days at the budget's rate
-  changes neither real cost nor overspend. That assumes that no advance or order covers those days,
-  and that no more days had been credited than billed. The same for an invoice within an order is
-  only tested.
-- **Postponing isn't a saving.** What the film has overspent doesn't depend on the schedule.
-  - A scene that hasn't begun shows a saving only if it, or a rental that serves it, was refunded
-    more than it cost.
-  - It's over budget only if it or such a rental has cost more than its whole budget, or if a rental
-    with days is billed above its rate before any of it is earned.
-  - With the same orders and invoices, filming fewer pages never adds to the savings on scenes and
-    rentals, unless a rental with days is used on fewer days.
-  - But it can hide an overrun that's still within a scene's budget, and so turn a film that's over
-    budget into one that's under. It can also lower the second and third forecasts, which assume
-    that a postponed scene will run as the others have.
-- **An omitted scene plans and earns nothing,** and all of its own cost is overspending. Like any
-  scene that hasn't begun, it shows a saving only from a refund. The film counts as all filmed just
-  when its other scenes are. Taking away its budget, its schedule and its place in the rentals is
-  part of reading the files, and is only tested. Its share of a rental goes to the scenes that
-  remain, and can read as a saving there.
-- **A closing date doesn't set the report's date while pages are left to film.** The default is then
-  the latest day on which anything was filmed, ordered or invoiced, if there is one. That closing
-  dates count after the wrap is only tested.
-- **No forecast is below the real cost so far.** The first is the budget plus what's overspent. The
-  third is never below the second, and is above it only when there are days to make up, which are
-  never more than the work left. The sizes of the second and third are only tested.
+  At other times only its invoices count. A finished rental that has billed every day used accrues
+  nothing.
+- **A scene never earns more than its budget.** It earns in proportion to its pages filmed, rounded
+  down, and no reshoot, order or invoice changes what it has planned or earned.
+- **A deposit isn't overspending** if it's the scene's only cost and is within its own budget. Cost
+  beyond that budget always is.
+- **Rentals are divided to the cent,** among only the scenes that they serve. The shares add up
+  exactly, and each share of a budget is less than a cent from its part by pages.
+- **Unbilled days aren't a saving** while a rental with days has pages left to film, and a high rate
+  shows, net of credit notes.
+- **Postponing isn't a saving,** though it can hide an overrun, as the limits say. What's overspent
+  doesn't depend on the schedule, and a scene that hasn't begun saves only by a refund. With the
+  same orders and invoices, filming fewer pages never adds to the savings on scenes and rentals,
+  unless a rental with days is used on fewer days.
+- **An omitted scene plans and earns nothing,** and all of its own cost is overspending.
+- **A large shortfall is counted.** A begun scene, or a rental without days, that has saved more
+  than half of what it has earned of its own budget makes the count of underbilled ones above 0.
+- **A closing date doesn't set the report's default date** while pages are left to film.
+- **No forecast is below the real cost so far.** The first is the budget plus what's overspent, and
+  the third is above the second only when there are days to make up.
+
+`stet prove --list-claims` lists every claim, with its exact conditions.
 
 ## What's only tested
-- These are compared with an independent model, on generated productions of three scenes, of which
-  up to two are omitted: all the figures above, the days that the curves have points for, the days
-  behind and to make up, the wrap date, the three forecasts and the table of rentals.
-- The finished SVG is read back by its own axes and legend, and compared with the same model: the
-  curves, the band, the fan, the brackets, the marked days, the headline figures, the legend's
-  totals, what's omitted, and the warnings about missing costs and postponed work, which have to fit
-  together.
-- The lines about ignored columns are checked on generated headings, in every file and format.
-- Examples cover reading the files (which includes matching invoices to orders, and refusing a bad
-  record by file and line), the other CSV tables, the lists of scenes, the other wording and where
-  labels go.
+The days behind, the work left, the days to make up, the wrap date and the sizes of the second and
+third forecasts are only tested. So are each scene's overspend and committed ahead, as its row gives
+them, which scene gets an odd cent, and which scenes share a rental once some are omitted. All these
+are compared with an independent model, on generated films of three scenes. So is the finished
+chart, whose curves, brackets, headline figures and warnings are read back by its own axes.
 
-That the amounts and the worth of the days used fit in 64 bits of cents, that a rental lists each
-scene once, and that an omitted scene has no budget, schedule or filming, are checked at run time,
-as they're read. The proofs are about runs that finish, and don't rule out a crash.
+Other generated films check that a reshoot never lowers the film's cost or overspend, that an
+invoice within its open order moves no forecast unless it gives days, that no budget or cost moves
+the wrap, and that omitting a scene never makes a shooting day. Examples check the tables, the other
+wording, where labels go, and how the files are read, which includes matching invoices to orders.
+
+As it reads the files, the program checks that the amounts fit in 64 bits of cents, that a rental
+lists each scene once, and that no omitted scene is filmed.
